@@ -1,0 +1,145 @@
+// A route, as the production manager draws it, and the rules for accepting one.
+import json { Json }
+import ./names { Name }
+import ./reach
+
+// A piece is always at a step, or at one of these two ends. No step may have their names.
+pub const finished: Str = "finished"
+pub const scrap: Str = "scrap"
+
+// An estimate's time grows with about the fourth power of this.
+pub const max_steps = 100
+
+pub type Share = Decimal(4)
+pub type Rate = Share where 0 <= it <= 1
+
+// `sends_to` has the step's arrows: onward for a pass, back for a reject, or to an end. `rates` is
+// the share of pieces that the manager expects on each, and one that's left out gets none.
+pub data Step is Json {
+  name: Name,
+  bench: Name,
+  sends_to: List<Name>,
+  rates: Map<Name, Rate>? = none,
+}
+
+pub fn is_end(place: Str) -> Bool { place == finished or place == scrap }
+
+// Blanks start at the first step.
+pub type Route { pub readonly steps: List<Step> }
+  claim 1 <= @steps.size <= max_steps
+  claim every at in 0..@steps.size { can_end(@steps, at) }
+
+// Whether the arrows lead from this step to completion or scrap, by way of `hops` other steps.
+spec fn ends_after(steps: [Step], at: Int, hops: Int) -> Bool {
+  require 0 <= at < steps.size
+  decreases max(hops, 0)
+
+  if hops <= 0 {
+    return any place in steps[at].sends_to { place == "finished" or place == "scrap" }
+  }
+
+  any next in 0..steps.size {
+    steps[at].sends_to.has(steps[next].name) and ends_after(steps, next, hops - 1)
+  }
+}
+
+spec fn can_end(steps: [Step], at: Int) -> Bool {
+  require 0 <= at < steps.size
+
+  any hops: reach.Hops { ends_after(steps, at, hops.count) }
+}
+
+// Why a drawing isn't accepted. Each case that has a name has the step's first.
+pub type Flaw =
+  | step_count
+  | reserved_name(Text)
+  | repeated_name(Text)
+  | unknown_place(Text, Text)
+  | repeated_arrow(Text, Text)
+  | rate_without_arrow(Text, Text)
+  | rates_not_whole(Text)
+  | no_way_out(List<Text>)
+
+pub fn Route.new(take steps: List<Step>) -> Route {
+  claim if succeeds { identical(result.steps, old steps) }
+  claim if fails Flaw.no_way_out(_) {
+    any at in 0..(old steps).size { not can_end(old steps, at) }
+  }
+
+  if not 1 <= steps.size <= max_steps { fail Flaw.step_count }
+  for step in steps { check_step(step, steps) }
+
+  has_way_out = ways_out(steps)
+  if has_way_out.has(false) {
+    fail Flaw.no_way_out(names_where(steps, at => not has_way_out[at]))
+  }
+
+  Route { steps }
+}
+
+fn check_step(step: Step, steps: [Step]) {
+  if is_end(step.name) { fail Flaw.reserved_name(step.name) }
+  if steps.count(other => other.name == step.name) > 1 { fail Flaw.repeated_name(step.name) }
+
+  var seen = Set<Text>()
+  for place in step.sends_to {
+    if not (is_end(place) or steps.any(other => other.name == place)) {
+      fail Flaw.unknown_place(step.name, place)
+    }
+
+    if not seen.add(place) { fail Flaw.repeated_arrow(step.name, place) }
+  }
+
+  rates = step.rates else return
+  for place, _ in rates {
+    if not seen.has(place) { fail Flaw.rate_without_arrow(step.name, place) }
+  }
+
+  if rates.values().sum(rate => Share(rate)) != 1 { fail Flaw.rates_not_whole(step.name) }
+}
+
+// A flag for each step, which is set if it can lead to an end. It searches backward from the ends.
+fn ways_out(steps: [Step]) -> List<Bool> {
+  claim result.size == steps.size
+  claim every at in 0..steps.size { result[at] == can_end(steps, at) }
+
+  senders = steps.map(to => steps.map(from => from.sends_to.has(to.name)))
+  is_last = steps.map(step => step.sends_to.any(place => is_end(place)))
+  prove every hops: reach.Hops {
+    every at in 0..steps.size {
+      reach.has_path(senders, is_last, at, hops.count) == ends_after(steps, at, hops.count)
+    }
+  } by {
+    paths_are_ways_out(steps, senders, is_last, hops.count)
+  }
+
+  reach.reached(senders, is_last)
+}
+
+proof fn paths_are_ways_out(steps: [Step], senders: [List<Bool>], is_last: [Bool], hops: Int) {
+  require reach.is_square(senders, steps.size), is_last.size == steps.size
+  require every at in 0..steps.size { is_last[at] == ends_after(steps, at, 0) }
+  require every to in 0..steps.size {
+    every from in 0..steps.size {
+      senders[to][from] == steps[from].sends_to.has(steps[to].name)
+    }
+  }
+
+  claim every at in 0..steps.size {
+    reach.has_path(senders, is_last, at, hops) == ends_after(steps, at, hops)
+  }
+
+  decreases max(hops, 0)
+
+  if hops > 0 { paths_are_ways_out(steps, senders, is_last, hops - 1) }
+}
+
+// The names of the steps whose positions pass a test, in the route's order.
+pub fn names_where(steps: [Step], is_wanted: pure fn(Int) -> Bool) -> List<Text> {
+  var found = List<Text>()
+  for at, step in steps {
+    if is_wanted(at) { found.push(step.name) }
+  }
+
+  found
+}
