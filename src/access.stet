@@ -6,6 +6,7 @@ import keys
 import sql { Row }
 import server/auth
 import server/http { Staff }
+import server/row_ids
 import server/tables
 
 // ## Callers
@@ -48,3 +49,16 @@ Accounts is tables.OfMember {
 pub fn accounts_for_manager(manager: Staff<Text>) -> sql.Writable<Accounts, sql.Everyone> {
   Accounts.whole().for_staff(manager)
 }
+
+pub type Routes {}
+Routes is tables.Shared { name = "route" }
+
+// A change's reply needs its row's `Id`, to be repeated for the same idempotency key.
+pub Routes is row_ids.Table {
+  Key = Int
+  fn column() -> row_ids.Column { Routes.whole().ids_in("id") }
+}
+
+pub fn routes() -> sql.Rows<Routes> { Routes.rows().read_only() }
+
+pub fn routes_for_manager(_: Staff<Text>) -> sql.Writable<Routes, sql.Everyone> { Routes.rows() }

@@ -22,5 +22,14 @@ pub Migrations is db.Schema {
         insert into account (name, role) values ('admin', 'manager')
         """,
     ),
+    db.step(
+      "create_route",
+      """
+        create table route (
+          id bigserial primary key,
+          name text not null unique,
+          drawing jsonb not null)
+        """,
+    ),
   ]
 }

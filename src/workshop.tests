@@ -1,7 +1,7 @@
 // Helpers for the tests that run the real server, on an empty database and a simulated network.
 import json
 import keys { FakeKeys }
-import server/scenarios { TestClient, as_user }
+import server/scenarios { Reply, TestClient, as_user }
 
 const admin_token: Str = "the admin's token for tests"
 
@@ -20,3 +20,21 @@ pub fn add_account(name: Str, role: Str = "inspector") -> TestClient {
   body = json.object().put("name", name).put("role", role).finish()
   with_token(name, manager().post("/accounts", body).text_at("token"))
 }
+
+// Polishing sends a fifth of its pieces back to grinding, and shares a bench with it.
+pub const scissors: Str = `
+  [
+    {"name":"grind","bench":"wheels","sends_to":["harden","scrap"],"rates":{"harden":0.9,"scrap":0.1}},
+    {"name":"harden","bench":"furnace","sends_to":["polish"],"rates":{"polish":1}},
+    {"name":"polish","bench":"wheels","sends_to":["finished","grind","scrap"],
+     "rates":{"finished":0.75,"grind":0.2,"scrap":0.05}}
+  ]
+  `
+
+pub fn drawing(name: Str, steps: Str) -> Text { "\{\"name\":{json.quote(name)},\"steps\":{steps}}" }
+
+pub fn try_to_draw(name: Str, steps: Str) -> Reply {
+  manager().post("/routes", drawing(name, steps))
+}
+
+pub fn draw(name: Str, steps: Str) -> Int { try_to_draw(name, steps).int_at("id") }

@@ -1,0 +1,92 @@
+// The manager draws routes, and everyone can look them up.
+import error
+import json { Json }
+import sql { Row }
+import server/db { Page, Tx }
+import server/http { Created, SignedIn, Staff }
+import server/owned
+import server/row_ids { Id }
+import server/verbs { Verbs }
+import ./access { Routes }
+import ./names { Name }
+import ./refusals
+import ./route { Flaw, Route, Step }
+
+pub fn add_routes(edit router: http.Router<Text>) {
+  // This fits the most steps, with every arrow drawn between them and names of a usual length.
+  router.with(http.Options { max_body: 1 << 20 }, group => { group.change("POST /routes", draw) })
+  router.read("GET /routes", list)
+  router.query("GET /routes/:id", show)
+}
+
+data Drawing is Json { name: Name, steps: List<Step> }
+
+data Drawn is Json { id: Id<Routes>, name: Text, steps: List<Step> }
+Drawn is row_ids.Searchable { skip steps }
+
+// A route is only ever read and written whole, so its steps are kept in one column.
+data SavedSteps { steps: List<Step> }
+SavedSteps is Json { is_saved = true }
+
+data Stored is Row { id: Id<Routes>, name: Text, drawing: json.AsText<SavedSteps> }
+
+fn draw(manager: Staff<Text>, edit tx: Tx, new: Drawing) -> Created<Drawn> {
+  accepted = accept(new.steps)
+  id = tx.execute_one<Id<Routes>>("""
+    insert into {access.routes_for_manager(manager)} (name, drawing)
+    values ({new.name}, {to_save(accepted)})
+    on conflict (name) do nothing returning id
+    """)
+    else fail name_taken()
+
+  Created(Drawn { id, name: new.name, steps: accepted.steps })
+}
+
+fn to_save(accepted: Route) -> json.AsText<SavedSteps> {
+  json.AsText(SavedSteps { steps: accepted.steps })
+}
+
+fn name_taken() -> error.Error {
+  error.conflict("A route has that name already.", code: "name_taken")
+}
+
+data Listed is Json, Row { id: Int, name: Text }
+
+fn list(_: SignedIn<Text>, paging: owned.Wanted<100>) -> Page<Listed> {
+  db.page<Listed>(access.routes(), "id", paging.page())
+}
+
+fn show(_: SignedIn<Text>, edit tx: Tx, id: Int) -> Drawn {
+  stored = error.found(tx.find<Stored>(access.routes(), id))
+  Drawn { id: stored.id, name: stored.name, steps: stored.drawing.value.steps }
+}
+
+fn accept(steps: [Step]) -> Route {
+  Route(steps) catch flaw { fail refusal_for(flaw) }
+}
+
+fn refusal_for(flaw: Flaw) -> error.Error {
+  bad = error.new(422, code: "bad_route")
+  match flaw {
+    :step_count => error.new(422, "A route has 1 to {route.max_steps} steps.", code: "bad_route")
+    :reserved_name(step) => refusals.about_step(bad, `No step may be called {step}.`, step)
+    :repeated_name(step) => refusals.about_step(bad, `Two steps are called {step}.`, step)
+    :unknown_place(step, place) =>
+      refusals.about_step(bad, `The step {step} sends to {place}, which isn't a step.`, step, place)
+    :repeated_arrow(step, place) =>
+      refusals.about_step(bad, `The step {step} lists {place} twice.`, step, place)
+    :rate_without_arrow(step, place) => refusals.about_step(
+      bad,
+      `The step {step} has a rate for {place}, but doesn't send there.`,
+      step,
+      place,
+    )
+    :rates_not_whole(step) =>
+      refusals.about_step(bad, `The rates of {step} don't add up to 1.`, step)
+    :no_way_out(steps) => refusals.about_step(
+      error.new(422, code: "no_way_out"),
+      `These steps can't lead to completion or scrap: {step}.`,
+      steps.join(", "),
+    )
+  }
+}
