@@ -1,0 +1,119 @@
+// Where one order's pieces are. A place is a step's name, or one of the route's two ends.
+import ./route
+
+// The most blanks that one order may start, which keeps every total far from overflow.
+pub const max_pieces = 1_000_000_000
+
+pub type Count = Int where 0 <= it <= max_pieces
+
+pub type Pieces {
+  pub readonly started: Count = 0,
+  pub readonly waiting: Map<Text, Int> = Map(),
+  pub readonly finished: Int = 0,
+  pub readonly scrapped: Int = 0,
+}
+  claim @started == @waiting.values().sum() + @finished + @scrapped
+  claim @finished >= 0 and @scrapped >= 0 and every _, count in @waiting { count >= 0 }
+
+// Returns none if the numbers don't add up.
+pub fn Pieces.restore(
+  started: Count,
+  take waiting: Map<Text, Int>,
+  finished: Count,
+  scrapped: Count,
+) -> Pieces? {
+  if waiting.any((_, count) => count < 0) { return none }
+  if started != waiting.values().sum() + finished + scrapped { return none }
+  Pieces { started, waiting, finished, scrapped }
+}
+
+pub fn Pieces.new() -> Pieces { Pieces {} }
+
+pub fn Pieces.in_progress(self) -> Int {
+  claim @started == result + @finished + @scrapped
+
+  @waiting.values().sum()
+}
+
+pub fn Pieces.at(self, place: Str) -> Int {
+  if place == route.finished { return @finished }
+  if place == route.scrap { return @scrapped }
+  @waiting.get(place) else 0
+}
+
+pub data TooMany {}
+
+pub fn Pieces.start(edit self, first_step: Str, blanks: Count) {
+  require not route.is_end(first_step)
+  claim fails == (old @started + blanks > max_pieces)
+  claim if fails { identical(self, old self) } else { @started == old @started + blanks }
+  claim every place: Text {
+    if succeeds {
+      @at(place) == (old self).at(place) + if place == first_step { blanks } else { 0 }
+    }
+  }
+
+  if @started + blanks > max_pieces { fail TooMany {} }
+  @started += blanks
+  @waiting[first_step] = (@waiting.get(first_step) else 0) + blanks
+}
+
+// How many pieces an inspector sent to one place.
+pub data Move { place: Text, pieces: Count }
+
+// A place doesn't hold as many pieces as were to be taken from it.
+pub data TooFew { place: Text }
+
+spec fn sent_to(moves: [Move], place: Str) -> Int {
+  moves.sum(move => if move.place == place { move.pieces } else { 0 })
+}
+
+// Moves the pieces that were inspected at a step. They all have to be there beforehand, even those
+// that are sent straight back to it.
+pub fn Pieces.send(edit self, step: Str, moves: [Move]) {
+  claim fails == (moves.sum(move => move.pieces) > (old self).at(step))
+  claim if fails { identical(self, old self) }
+  claim @started == old @started
+  claim every place: Text {
+    if succeeds {
+      @at(place)
+        == (old self).at(place)
+          + sent_to(moves, place)
+          - if place == step { moves.sum(move => move.pieces) } else { 0 }
+    }
+  }
+
+  if moves.sum(move => move.pieces) > @at(step) { fail TooFew { place: step } }
+  for done, move in moves {
+    invariant @started == old @started
+    invariant every place: Text {
+      @at(place)
+        == (old self).at(place)
+          + sent_to(moves[..done], place)
+          - if place == step { moves[..done].sum(each => each.pieces) } else { 0 }
+    }
+
+    @move(step, move.place, move.pieces)
+  }
+}
+
+fn Pieces.move(edit self, from: Str, to: Str, count: Count) {
+  require count <= @at(from)
+  claim @started == old @started
+  claim every place: Text {
+    @at(place)
+      == (old self).at(place)
+        + (if place == to { count } else { 0 })
+        - (if place == from { count } else { 0 })
+  }
+
+  for (place, change) in [(from, -count), (to, Int(count))] {
+    if place == route.finished {
+      @finished += change
+    } else if place == route.scrap {
+      @scrapped += change
+    } else {
+      @waiting[place] = (@waiting.get(place) else 0) + change
+    }
+  }
+}

@@ -1,0 +1,36 @@
+fn ten_at_grinding() -> Pieces {
+  var pieces = Pieces()
+  pieces.start("grind", 10)
+  pieces
+}
+
+fn moves(pairs: [(Str, Count)]) -> List<Move> {
+  pairs.map(((place, pieces)) => Move { place, pieces })
+}
+
+test "pieces pass, return, finish and become scrap" {
+  var pieces = ten_at_grinding()
+  pieces.send("grind", moves([("polish", 8), ("scrap", 1)]))
+  pieces.send("polish", moves([("finished", 5), ("grind", 2)]))
+  expect (pieces.at("grind"), pieces.at("polish")) == (3, 1)
+  expect (pieces.started, pieces.in_progress(), pieces.finished, pieces.scrapped) == (10, 4, 5, 1)
+}
+
+test "a piece that's sent back to its own step isn't inspected twice at once" {
+  var pieces = ten_at_grinding()
+  expect pieces.send("grind", moves([("grind", 6), ("polish", 5)])) fails TooFew { place: "grind" }
+  pieces.send("grind", moves([("grind", 6), ("polish", 4)]))
+  expect pieces.at("grind") == 6
+}
+
+test "an order starts at most a billion blanks" {
+  var pieces = ten_at_grinding()
+  pieces.start("grind", 999_999_990)
+  expect pieces.start("grind", 1) fails TooMany {}
+}
+
+test "stored numbers that don't add up aren't restored" {
+  expect Pieces.restore(5, Map.of_pairs([("grind", 2)]), 2, 1) is not none
+  expect Pieces.restore(5, Map.of_pairs([("grind", 2)]), 2, 2) is none
+  expect Pieces.restore(5, Map.of_pairs([("grind", -1)]), 6, 0) is none
+}
