@@ -62,3 +62,26 @@ pub Routes is row_ids.Table {
 pub fn routes() -> sql.Rows<Routes> { Routes.rows().read_only() }
 
 pub fn routes_for_manager(_: Staff<Text>) -> sql.Writable<Routes, sql.Everyone> { Routes.rows() }
+
+pub type Orders {}
+
+Orders is tables.Shared {
+  name = "work_order"
+  fixed = ["route_id"]
+}
+
+pub Orders is row_ids.Table {
+  Key = Int
+  fn column() -> row_ids.Column { Orders.whole().ids_in("id") }
+}
+
+pub fn orders() -> sql.Rows<Orders> { Orders.rows().read_only() }
+
+pub fn orders_for_manager(_: Staff<Text>) -> sql.Writable<Orders, sql.Everyone> { Orders.rows() }
+
+pub type Piles {}
+Piles is tables.Shared { name = "pile" }
+
+// These two are for saving an order's pieces, so package.stet lets only orders.stet call them.
+pub fn order_totals() -> sql.Writable<Orders, sql.Everyone> { Orders.rows() }
+pub fn piles() -> sql.Writable<Piles, sql.Everyone> { Piles.rows() }

@@ -1,5 +1,6 @@
 // The tables, and the rules that the database keeps for them.
 import server/db
+import server/db_rules
 import server/idempotency_sql
 
 pub type Migrations {}
@@ -29,6 +30,33 @@ pub Migrations is db.Schema {
           id bigserial primary key,
           name text not null unique,
           drawing jsonb not null)
+        """,
+    ),
+    db.step(
+      "create_order",
+      """
+        create table work_order (
+          id bigserial primary key,
+          reference text not null unique,
+          route_id bigint not null references route,
+          quantity bigint not null check (quantity > 0),
+          started bigint not null default 0,
+          finished bigint not null default 0 check (finished >= 0),
+          scrapped bigint not null default 0 check (scrapped >= 0));
+        create index work_order_by_route on work_order (route_id);
+        create table pile (
+          order_id bigint not null references work_order,
+          step text not null,
+          pieces bigint not null check (pieces > 0),
+          primary key (order_id, step))
+        """,
+    ),
+    db_rules.always(
+      "pieces_add_up",
+      "work_order",
+      """
+        started = finished + scrapped
+          + (select coalesce(sum(pieces), 0) from pile where order_id = work_order.id)
         """,
     ),
   ]

@@ -1,8 +1,11 @@
 // These tests run the real server beside an empty database, on a simulated network and clock.
+import error
 import server/db { Schema }
 import server/scenarios { anonymous }
 import server/test_db
-import ./workshop { add_account, draw, drawing, manager, scissors, try_to_draw }
+import ./workshop {
+  add_account, add_order, counts, start_blanks, draw, drawing, manager, scissors, try_to_draw,
+}
 
 with scenarios
 with Keys, KeyChecks = workshop.fake_keys()
@@ -61,5 +64,54 @@ test "a mistake in a drawing is explained" {
     for rate in ["-0.75", "1.75", "0.75001"] {
       expect try_to_draw("Range", scissors.replace("0.75", rate)).status() == 400
     }
+  })
+}
+
+// ## Orders
+
+test "an order's blanks start at the first step" {
+  with_server(() => {
+    order = add_order("PO-1", draw("Scissors", scissors), 100, blanks: 60)
+    expect start_blanks(order, 5).json_at("waiting") == `{"grind":65}`
+    expect counts(order) == (65, 65, 0, 0)
+    expect manager().get("/orders").text_at("items.0.reference") == "PO-1"
+  })
+}
+
+test "a bad order or a bad start changes nothing" {
+  with_server(() => {
+    route_id = draw("Scissors", scissors)
+    order = add_order("PO-1", route_id, 100, blanks: 1)
+    expect workshop.try_to_order("PO-1", route_id, 5).text_at("code") == "reference_taken"
+    expect workshop.try_to_order("PO-2", route_id + 1, 5).status() == 404
+    expect workshop.try_to_order("PO-2", route_id, 0).status() == 400
+    expect start_blanks(order, -1).status() == 400
+    expect start_blanks(order, 1_000_000_000).text_at("code") == "too_many"
+    expect start_blanks(order, 5, by: add_account("Asma")).status() == 403
+    expect counts(order) == (1, 1, 0, 0) and manager().get("/orders").int_at("items.size") == 1
+  })
+}
+
+test "the database refuses a write that loses or invents a piece" {
+  with_server(() => {
+    order = add_order("PO-1", draw("Scissors", scissors), 100, blanks: 60)
+    with db.Pool = db.new_pool(), db.Db = test_db.of_scene() {
+      expect db.transaction(tx => tx.execute("update pile set pieces = 59")) fails error.Error {
+        ..,
+      }
+
+      expect db.transaction(tx => tx.execute("delete from pile")) fails error.Error { .. }
+      expect db.transaction(
+        tx => tx.execute("update work_order set finished = 1")
+      ) fails error.Error { .. }
+
+      // Together they add up, so it was the rule that refused them.
+      db.transaction(tx => {
+        tx.execute("update pile set pieces = 59")
+        tx.execute("update work_order set finished = 1")
+      })
+    }
+
+    expect counts(order) == (60, 59, 1, 0)
   })
 }

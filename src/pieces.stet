@@ -5,6 +5,7 @@ import ./route
 pub const max_pieces = 1_000_000_000
 
 pub type Count = Int where 0 <= it <= max_pieces
+pub type Quantity = Int where 1 <= it <= max_pieces
 
 pub type Pieces {
   pub readonly started: Count = 0,

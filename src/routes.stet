@@ -30,6 +30,11 @@ SavedSteps is Json { is_saved = true }
 
 data Stored is Row { id: Id<Routes>, name: Text, drawing: json.AsText<SavedSteps> }
 
+pub fn load(edit tx: Tx, id: Int) -> Route {
+  stored = tx.find<Stored>(access.routes(), id) else fail error.not_found("There's no such route.")
+  Route(stored.drawing.value.steps) catch _ { panic("only a route that was accepted is saved") }
+}
+
 fn draw(manager: Staff<Text>, edit tx: Tx, new: Drawing) -> Created<Drawn> {
   accepted = accept(new.steps)
   id = tx.execute_one<Id<Routes>>("""

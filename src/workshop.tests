@@ -38,3 +38,30 @@ pub fn try_to_draw(name: Str, steps: Str) -> Reply {
 }
 
 pub fn draw(name: Str, steps: Str) -> Int { try_to_draw(name, steps).int_at("id") }
+
+pub fn try_to_order(reference: Str, route_id: Int, quantity: Int) -> Reply {
+  body =
+    json.object().put("reference", reference).put("route_id", route_id).put("quantity", quantity)
+  manager().post("/orders", body.finish())
+}
+
+pub fn start_blanks(order: Int, count: Int, by: TestClient = manager()) -> Reply {
+  by.post("/orders/{order}/blanks", json.object().put("count", count).finish())
+}
+
+pub fn add_order(reference: Str, route_id: Int, quantity: Int, blanks: Int = 0) -> Int {
+  id = try_to_order(reference, route_id, quantity).int_at("id")
+  if blanks > 0 { expect start_blanks(id, blanks).status() == 200 }
+  id
+}
+
+// An order's pieces that are started, in progress, finished and scrapped.
+pub fn counts(order: Int) -> (Int, Int, Int, Int) {
+  shown = manager().get("/orders/{order}")
+  (
+    shown.int_at("started"),
+    shown.int_at("in_progress"),
+    shown.int_at("finished"),
+    shown.int_at("scrapped"),
+  )
+}

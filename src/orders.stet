@@ -1,0 +1,145 @@
+// The manager takes orders, and starts blanks for them.
+import error
+import json { Json }
+import sql { Row }
+import server/db { Page, Tx }
+import server/http { Created, SignedIn, Staff }
+import server/owned
+import server/row_ids { Id }
+import server/verbs { Verbs }
+import ./access { Orders }
+import ./names { Name }
+import ./pieces { Count, Pieces, Quantity }
+import ./routes
+
+pub fn add_routes(edit router: http.Router<Text>) {
+  router.change("POST /orders", add)
+  router.read("GET /orders", list)
+  router.query("GET /orders/:id", show)
+  router.change("POST /orders/:id/blanks", start_blanks)
+}
+
+// ## Loading and saving
+
+pub data Order {
+  id: Id<Orders>,
+  reference: Text,
+  route_id: Int,
+  quantity: Quantity,
+  pieces: Pieces,
+}
+
+data Stored is Row {
+  id: Id<Orders>,
+  reference: Text,
+  route_id: Int,
+  quantity: Quantity,
+  started: Count,
+  finished: Count,
+  scrapped: Count,
+}
+
+data Pile is Row { order_id: Int, step: Text, pieces: Int }
+
+pub fn load(edit tx: Tx, id: Int) -> Order {
+  row = error.found(tx.find<Stored>(access.orders(), id))
+  piles = tx.all<Pile>("select * from {access.piles()} where order_id = {id} order by step")
+  waiting = Map.of(piles, pile => (pile.step, pile.pieces))
+  counted = Pieces.restore(row.started, waiting, row.finished, row.scrapped)
+    else panic("the database's rule keeps an order's pieces adding up")
+  Order {
+    id: row.id,
+    reference: row.reference,
+    route_id: row.route_id,
+    quantity: row.quantity,
+    pieces: counted,
+  }
+}
+
+pub fn save_pieces(edit tx: Tx, order: Order) {
+  (id, counted) = (order.id.value, order.pieces)
+  tx.must_change("""
+    update {access.order_totals()}
+    set started = {counted.started}, finished = {counted.finished}, scrapped = {counted.scrapped}
+    where id = {id}
+    """)
+  tx.execute("delete from {access.piles()} where order_id = {id}")
+  piles = order.piles().map((step, count) => Pile { order_id: id, step, pieces: count })
+  _ = tx.insert_all(access.piles(), piles)
+}
+
+// The pieces at each step that has any, in order of the steps' names.
+fn Order.piles(self) -> Map<Text, Int> {
+  piles =
+    @pieces.waiting.filter_map((step, count) => if count > 0 { (copy step, count) } else { none })
+  Map.of_pairs(piles.sorted())
+}
+
+// ## Replies
+
+pub data Shown is Json {
+  id: Id<Orders>,
+  reference: Text,
+  route_id: Int,
+  quantity: Int,
+  started: Int,
+  in_progress: Int,
+  finished: Int,
+  scrapped: Int,
+  waiting: Map<Text, Int>,
+}
+
+pub Shown is row_ids.Searchable { skip waiting }
+
+pub fn Order.shown(self) -> Shown {
+  claim result.started == result.in_progress + result.finished + result.scrapped
+
+  Shown {
+    id: @id,
+    reference: @reference,
+    route_id: @route_id,
+    quantity: @quantity,
+    started: @pieces.started,
+    in_progress: @pieces.in_progress(),
+    finished: @pieces.finished,
+    scrapped: @pieces.scrapped,
+    waiting: @piles(),
+  }
+}
+
+// ## Handlers
+
+data NewOrder is Json { reference: Name, route_id: Int, quantity: Quantity }
+
+fn add(manager: Staff<Text>, edit tx: Tx, new: NewOrder) -> Created<Shown> {
+  _ = routes.load(edit tx, new.route_id)
+  id = tx.execute_one<Int>("""
+    insert into {access.orders_for_manager(manager)} (reference, route_id, quantity)
+    values ({new.reference}, {new.route_id}, {new.quantity})
+    on conflict (reference) do nothing returning id
+    """)
+    else fail error.conflict("An order has that reference already.", code: "reference_taken")
+
+  Created(load(edit tx, id).shown())
+}
+
+data Listed is Json, Row { id: Int, reference: Text, route_id: Int, quantity: Int, finished: Int }
+
+fn list(_: SignedIn<Text>, paging: owned.Wanted<100>) -> Page<Listed> {
+  db.page<Listed>(access.orders(), "id", paging.page())
+}
+
+fn show(_: SignedIn<Text>, edit tx: Tx, id: Int) -> Shown { load(edit tx, id).shown() }
+
+data Blanks is Json { count: Quantity }
+
+fn start_blanks(_: Staff<Text>, edit tx: Tx, id: Int, blanks: Blanks) -> Shown {
+  var order = load(edit tx, id)
+  first_step = routes.load(edit tx, order.route_id).steps[0].name
+  order.pieces.start(first_step, blanks.count) catch _ {
+    fail error.conflict("An order may start {pieces.max_pieces} blanks in all.", code: "too_many")
+  }
+
+  save_pieces(edit tx, order)
+  order.shown()
+}
