@@ -5,7 +5,7 @@ import json { Json }
 import keys
 import sql { Row }
 import server/auth
-import server/http { Staff }
+import server/http { SignedIn, Staff }
 import server/row_ids
 import server/tables
 
@@ -85,3 +85,25 @@ Piles is tables.Shared { name = "pile" }
 // These two are for saving an order's pieces, so package.stet lets only orders.stet call them.
 pub fn order_totals() -> sql.Writable<Orders, sql.Everyone> { Orders.rows() }
 pub fn piles() -> sql.Writable<Piles, sql.Everyone> { Piles.rows() }
+
+pub type Inspections {}
+
+Inspections is tables.Shared {
+  name = "inspection"
+  fixed = ["order_id", "inspector_id", "step", "sent"]
+}
+
+pub Inspections is row_ids.Table {
+  Key = Int
+  fn column() -> row_ids.Column { Inspections.whole().ids_in("id") }
+}
+
+pub fn inspections() -> sql.Rows<Inspections> { Inspections.rows().read_only() }
+
+pub fn account_id(caller: SignedIn<Text>) -> Int {
+  caller.id.to_int() else panic("sign_in gives each caller their account's number")
+}
+
+pub fn own_inspections(caller: SignedIn<Text>) -> sql.Writable<Inspections, sql.Everyone> {
+  Inspections.rows().restrict_to("inspector_id = {account_id(caller)}")
+}

@@ -59,5 +59,18 @@ pub Migrations is db.Schema {
           + (select coalesce(sum(pieces), 0) from pile where order_id = work_order.id)
         """,
     ),
+    db.step(
+      "create_inspection",
+      """
+        create table inspection (
+          id bigserial primary key,
+          order_id bigint not null references work_order,
+          inspector_id bigint not null references account,
+          recorded_at timestamptz not null default now(),
+          step text not null,
+          sent jsonb not null);
+        create index inspection_by_order on inspection (order_id, id)
+        """,
+    ),
   ]
 }

@@ -1,10 +1,12 @@
 // These tests run the real server beside an empty database, on a simulated network and clock.
 import error
+import tasks
 import server/db { Schema }
 import server/scenarios { anonymous }
 import server/test_db
 import ./workshop {
-  add_account, add_order, counts, start_blanks, draw, drawing, manager, scissors, try_to_draw,
+  add_account, add_order, counts, start_blanks, draw, drawing, inspect, manager, scissors,
+  try_to_draw,
 }
 
 with scenarios
@@ -113,5 +115,60 @@ test "the database refuses a write that loses or invents a piece" {
     }
 
     expect counts(order) == (60, 59, 1, 0)
+  })
+}
+
+// ## Inspections
+
+test "inspections move pieces onward, back and out" {
+  with_server(() => {
+    (asma, order) = (add_account("Asma"), add_order("PO-1", draw("Scissors", scissors), 100, 60))
+    expect inspect(asma, order, "grind", `{"harden":50,"scrap":4}`).status() == 201
+    expect inspect(asma, order, "harden", `{"polish":40}`).status() == 201
+    last = inspect(asma, order, "polish", `{"finished":30,"grind":10,"scrap":0}`)
+    expect last.json_at("order.waiting") == `{"grind":16,"harden":10}`
+    expect counts(order) == (60, 26, 30, 4)
+
+    listed = manager().get("/orders/{order}/inspections")
+    expect listed.int_at("items.size") == 3 and listed.int_at("items.0.sent.harden") == 50
+    expect listed.int_at("items.0.inspector_id") == 2
+  })
+}
+
+test "an inspection that couldn't have happened is refused" {
+  with_server(() => {
+    (asma, order) = (add_account("Asma"), add_order("PO-1", draw("Scissors", scissors), 100, 60))
+    expect inspect(asma, order, "grind", `{"harden":60,"scrap":1}`).text_at("error")
+      == "The order doesn't have that many pieces at grind."
+    expect inspect(asma, order, "grind", `{"finished":1}`).text_at("error")
+      == "The route has no arrow from grind to finished."
+    expect inspect(asma, order, "harden", `{"polish":1}`).text_at("code") == "too_few"
+    expect inspect(asma, order, "scrap", `{"grind":1}`).text_at("code") == "unknown_step"
+    expect inspect(asma, order, "grind", `{"scrap":0}`).text_at("code") == "no_pieces"
+    expect inspect(asma, order, "grind", `{"harden":5,"scrap":-1}`).status() == 400
+    expect inspect(asma, order, "grind", `{"harden":5,"harden":1}`).status() == 400
+    expect inspect(asma, order + 1, "grind", `{"harden":1}`).status() == 404
+    expect counts(order) == (60, 60, 0, 0)
+    expect asma.get("/orders/{order}/inspections").int_at("items.size") == 0
+  })
+}
+
+test "when three inspectors report on the same pieces at once, none is moved twice" {
+  with_server(() => {
+    inspectors = ["Asma", "Bilal", "Danish"].map(name => add_account(name))
+    order = add_order("PO-1", draw("Scissors", scissors), 100, 60)
+    statuses =
+      tasks.map_index(3, i => inspect(inspectors[i], order, "grind", `{"scrap":25}`).status())
+    expect statuses.sorted() == [201, 201, 409] and counts(order) == (60, 10, 0, 50)
+  })
+}
+
+test "a retried inspection counts once, even if its reply was lost" {
+  with_server(() => {
+    asma = add_account("Asma").with_header("idempotency-key", "tray 7")
+    order = add_order("PO-1", draw("Scissors", scissors), 100, 60)
+    _ = simulate(only: [:lost_reply], () => inspect(asma, order, "grind", `{"scrap":5}`))
+    expect inspect(asma, order, "grind", `{"scrap":5}`).status() == 201
+    expect counts(order) == (60, 55, 0, 5)
   })
 }

@@ -65,3 +65,7 @@ pub fn counts(order: Int) -> (Int, Int, Int, Int) {
     shown.int_at("scrapped"),
   )
 }
+
+pub fn inspect(by: TestClient, order: Int, step: Str, sent: Str) -> Reply {
+  by.post("/orders/{order}/inspections", "\{\"step\":{json.quote(step)},\"sent\":{sent}}")
+}
