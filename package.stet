@@ -8,4 +8,5 @@ limits src/main.stet
   // One file says which rows a statement can reach. Plain SQL can reach any (stet doc POSTGRES).
   only src/access may use server/tables
   only src/orders may use src/access.order_totals, src/access.piles
+  only src/history may use src/access.tallies
   nobody may use db.unchecked

@@ -107,3 +107,9 @@ pub fn account_id(caller: SignedIn<Text>) -> Int {
 pub fn own_inspections(caller: SignedIn<Text>) -> sql.Writable<Inspections, sql.Everyone> {
   Inspections.rows().restrict_to("inspector_id = {account_id(caller)}")
 }
+
+pub type Tallies {}
+Tallies is tables.Shared { name = "tally" }
+
+// package.stet lets only history.stet call this.
+pub fn tallies() -> sql.Writable<Tallies, sql.Everyone> { Tallies.rows() }

@@ -72,5 +72,16 @@ pub Migrations is db.Schema {
         create index inspection_by_order on inspection (order_id, id)
         """,
     ),
+    db.step(
+      "create_tally",
+      """
+        create table tally (
+          route_id bigint not null references route,
+          step text not null,
+          place text not null,
+          pieces bigint not null check (pieces >= 0),
+          primary key (route_id, step, place))
+        """,
+    ),
   ]
 }

@@ -9,6 +9,7 @@ import server/row
 import server/row_ids { Id }
 import server/verbs { Verbs }
 import ./access { Inspections }
+import ./history
 import ./names { Name }
 import ./orders
 import ./pieces { Count, Move }
@@ -67,6 +68,7 @@ fn record(caller: SignedIn<Text>, edit tx: Tx, id: Int, report: Report) -> Creat
   order.pieces.send(report.step, sent.moves()) catch short { fail too_few(short) }
 
   orders.save_pieces(edit tx, order)
+  history.add(edit tx, order.route_id, report.step, sent.moves())
   stored = row.required(tx.execute_one<Stored>("""
     insert into {access.own_inspections(caller)} (order_id, inspector_id, step, sent)
     values ({id}, {access.account_id(caller)}, {report.step}, {json.AsText(sent)}) returning *

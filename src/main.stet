@@ -11,6 +11,7 @@ import server/http
 import ./access { Role }
 import ./accounts
 import ./database
+import ./history
 import ./inspections
 import ./orders
 import ./refusals
@@ -21,6 +22,7 @@ fn add_routes(edit router: http.Router<Text>) {
   routes.add_routes(edit router)
   orders.add_routes(edit router)
   inspections.add_routes(edit router)
+  history.add_routes(edit router)
   router.health("/healthz", () => true)
 }
 

@@ -172,3 +172,30 @@ test "a retried inspection counts once, even if its reply was lost" {
     expect counts(order) == (60, 55, 0, 5)
   })
 }
+
+// ## Rates
+
+test "a step's rates come from all of its route's orders, and from no other route's" {
+  with_server(() => {
+    (route_id, other) = (draw("Scissors", scissors), draw("Forceps", scissors))
+    _ = inspect(manager(), add_order("PO-1", route_id, 9, 9), "grind", `{"harden":3,"scrap":2}`)
+    _ = inspect(manager(), add_order("PO-2", route_id, 9, 9), "grind", `{"harden":1}`)
+    _ = inspect(manager(), add_order("PO-3", other, 9, 9), "grind", `{"scrap":9}`)
+
+    shown = manager().get("/routes/{route_id}/rates")
+    expect shown.json_at("steps.0")
+      == `{"step":"grind","source":"history","inspected":6,"rates":{"harden":0.6667,"scrap":0.3333}}`
+    expect shown.json_at("steps.1")
+      == `{"step":"harden","source":"stated","inspected":0,"rates":{"polish":1.0000}}`
+  })
+}
+
+test "inspections of different orders at once are all counted in the history" {
+  with_server(() => {
+    route_id = draw("Scissors", scissors)
+    ids = ["A", "B", "C"].map(reference => add_order(reference, route_id, 9, 9))
+    statuses = tasks.map_index(3, i => inspect(manager(), ids[i], "grind", `{"scrap":2}`).status())
+    expect statuses == [201, 201, 201]
+    expect manager().get("/routes/{route_id}/rates").int_at("steps.0.inspected") == 6
+  })
+}
