@@ -1,0 +1,118 @@
+// Follows pieces through every branch and loop, and finds what happens to them on average.
+//
+// A step's visits are the pieces that begin there, plus its share of the visits to each step that
+// sends to it. That's one linear equation for each step, and solving them together accounts for any
+// number of trips round a loop. It's all done in whole numbers, so nothing is rounded.
+import big { Integer }
+import ./fraction { Fraction }
+import ./reach
+
+// How one step divides its pieces: a weight for each step of the route, and for each end.
+pub data Split { to_steps: List<Size>, finished: Size, scrapped: Size }
+
+fn Split.total(self) -> Int { @to_steps.sum() + @finished + @scrapped }
+
+// `visits` has a figure for each step.
+pub data Flow { visits: List<Fraction>, finished: Fraction, scrapped: Fraction }
+
+// Pieces get to the steps that are flagged, and by these weights never come to an end from there.
+pub data Trapped { is_trap: List<Bool> }
+
+// `waiting` has the pieces that begin at each step.
+pub fn follow(splits: [Split], waiting: [Int]) -> Flow {
+  require splits.size == waiting.size
+
+  visited = visited_steps(splits, waiting)
+  solved = solve(visited.map(at => equation(splits, waiting, visited, at)))
+
+  // Each unknown is a step's visits divided by its total weight, which keeps the equations whole.
+  var per_weight = List.filled(splits.size, Integer.from_int(0))
+  for position, at in visited { per_weight[at] = solved.tops[position] }
+
+  flow = Flow {
+    visits: List.filled_by(
+      splits.size,
+      at => Fraction(per_weight[at].mul_int(splits[at].total()), solved.bottom),
+    ),
+    finished: Fraction(weighted(per_weight, splits, split => split.finished), solved.bottom),
+    scrapped: Fraction(weighted(per_weight, splits, split => split.scrapped), solved.bottom),
+  }
+
+  if not is_balanced(flow, per_weight, splits, waiting) { panic("the solver's answer is wrong") }
+  flow
+}
+
+// The steps that some piece gets to. If each has a way out, their equations have just one solution.
+fn visited_steps(splits: [Split], waiting: [Int]) -> List<Int> {
+  size = splits.size
+  onward = splits.map(split => split.to_steps.map(weight => weight > 0))
+  backward = List.filled_by(size, to => onward.map(row => row[to]))
+  is_visited = reach.reached(onward, waiting.map(count => count > 0))
+  can_end = reach.reached(backward, splits.map(split => split.finished > 0 or split.scrapped > 0))
+
+  is_trap = List.filled_by(size, at => is_visited[at] and not can_end[at])
+  if is_trap.has(true) { fail Trapped { is_trap } }
+  List.filled_by(size, at => Int(at)).filter(at => is_visited[at])
+}
+
+// What leaves a step, less what's sent to it, is what began there. That's the row's last number.
+fn equation(splits: [Split], waiting: [Int], visited: [Int], at: Int) -> List<Integer> {
+  factors = visited.map(from => {
+    leaving = if from == at { splits[at].total() } else { 0 }
+    leaving - splits[from].to_steps[at]
+  })
+
+  (factors + [waiting[at]]).map(number => Integer.from_int(number))
+}
+
+fn weighted(per_weight: [Integer], splits: [Split], weight: fn(Split) -> Int) -> Integer {
+  var sum = Integer.from_int(0)
+  for at, split in splits { sum = sum.add(per_weight[at].mul_int(weight(split))) }
+  sum
+}
+
+// Whether each step's visits equal its arrivals, and every piece ends up finished or scrapped.
+fn is_balanced(flow: Flow, per_weight: [Integer], splits: [Split], waiting: [Int]) -> Bool {
+  bottom = flow.finished.bottom
+  for at, visits in flow.visits {
+    sent_here = weighted(per_weight, splits, split => split.to_steps[at])
+    if visits.top != sent_here.add(bottom.mul_int(waiting[at])) { return false }
+  }
+
+  flow.finished.top.add(flow.scrapped.top) == bottom.mul_int(waiting.sum())
+}
+
+// The unknowns, as fractions that share a bottom.
+data Solution { tops: List<Integer>, bottom: Integer }
+
+// Bareiss's elimination, in which every division is exact. No rows need swapping, since each pivot
+// is positive when every step has a way out.
+fn solve(take rows: List<List<Integer>>) -> Solution {
+  size = rows.size
+  var last_pivot = Integer.from_int(1)
+  for top in 0..size {
+    pivot_row = copy rows[top]
+    for edit row in rows[top + 1..] {
+      for column in top + 1..=size {
+        crossed = row[column].mul(pivot_row[top]).sub(row[top].mul(pivot_row[column]))
+        row[column] = divide_exactly(crossed, last_pivot)
+      }
+    }
+
+    last_pivot = pivot_row[top]
+  }
+
+  var tops = List.filled(size, Integer.from_int(0))
+  for at in reverse 0..size {
+    var rest = rows[at][size].mul(last_pivot)
+    for column in at + 1..size { rest = rest.sub(rows[at][column].mul(tops[column])) }
+    tops[at] = divide_exactly(rest, rows[at][at])
+  }
+
+  Solution { tops, bottom: last_pivot }
+}
+
+fn divide_exactly(number: Integer, pivot: Integer) -> Integer {
+  division = number.div_rem_truncated(pivot) else panic("a pivot is positive")
+  division.quotient
+}

@@ -1,0 +1,76 @@
+fn split(to_steps: [Size], finished: Size = 0, scrapped: Size = 0) -> Split {
+  Split { to_steps, finished, scrapped }
+}
+
+fn is_exactly(figure: Fraction, top: Int, bottom: Int = 1) -> Bool {
+  figure.top.mul_int(bottom) == figure.bottom.mul_int(top)
+}
+
+test "a step that returns half of its pieces to itself is visited twice" {
+  flow = follow([split([2], finished: 1, scrapped: 1)], [10])
+  expect is_exactly(flow.visits[0], 20)
+  expect is_exactly(flow.finished, 5) and is_exactly(flow.scrapped, 5)
+}
+
+test "a loop through three steps loses pieces on every trip" {
+  splits = [split([0, 9, 0], scrapped: 1), split([0, 0, 1]), split([4, 0, 0], 15, 1)]
+
+  // Of 100 visits to the first step, 18 come back to it, so 82 were new.
+  flow = follow(splits, [82, 0, 0])
+  expect is_exactly(flow.visits[0], 100) and is_exactly(flow.visits[2], 90)
+  expect is_exactly(flow.finished, 135, 2)
+}
+
+test "a loop with no way out only matters if a piece gets to it" {
+  splits = [split([0, 0, 0], finished: 1), split([0, 0, 1]), split([0, 1, 0])]
+  expect is_exactly(follow(splits, [3, 0, 0]).finished, 3)
+  expect follow(splits, [3, 1, 0]) fails Trapped { is_trap: [false, true, true] }
+  expect is_exactly(follow(splits, [0, 0, 0]).finished, 0)
+}
+
+type Weight = Int where 0 <= it <= 3
+data Drawn { to_steps: [Weight; 4], finished: Weight, scrapped: Weight, waiting: Weight }
+
+data Rounds { visits: List<F64>, finished: F64, left: F64 }
+
+// The plain way: move all the pieces on by one step, again and again, until next to none is left.
+fn by_rounds(steps: [Drawn]) -> Rounds {
+  var here = steps.map(step => F64(step.waiting)), visits = List.filled(4, 0.0), finished = 0.0
+  for _ in 0..200_000 {
+    if here.sum() < 1e-9 { break }
+    var next = List.filled(4, 0.0)
+    for at, step in steps {
+      visits[at] += here[at]
+      total = F64(step.to_steps.sum() + step.finished + step.scrapped)
+      if total == 0.0 {
+        next[at] += here[at]
+        continue
+      }
+
+      for to, weight in step.to_steps { next[to] += here[at] * F64(weight) / total }
+      finished += here[at] * F64(step.finished) / total
+    }
+
+    here = next
+  }
+
+  Rounds { visits, finished, left: here.sum() }
+}
+
+fn is_near(figure: Fraction, wanted: F64) -> Bool {
+  figure.top.divide_to_float(figure.bottom) is some(value) and (value - wanted).abs() < 1e-4
+}
+
+test "the equations agree with moving the pieces a round at a time" (steps: [Drawn; 4]) {
+  splits = steps.map(
+    step => split(step.to_steps.map(weight => Size(weight)), step.finished, step.scrapped)
+  )
+  plain = by_rounds(steps)
+  flow = follow(splits, steps.map(step => Int(step.waiting))) catch _ {
+    expect plain.left > 1e-4
+    return
+  }
+
+  expect plain.left < 1e-9 and is_near(flow.finished, plain.finished)
+  for at, visits in flow.visits { expect is_near(visits, plain.visits[at]) }
+}
