@@ -1,5 +1,6 @@
 // Which rates apply at each step: the inspectors' history if there is any, or else the manager's.
 import json { Json }
+import ./flow { Split }
 import ./route { Step }
 
 // How many pieces have gone from a step to a place, over all of a route's orders.
@@ -46,6 +47,45 @@ pub fn weights(step: Step, history: History) -> Map<Text, Size> {
   )
 }
 
+// These steps can be reached, and have neither history nor stated rates.
+pub data Missing { steps: List<Text> }
+
+pub spec fn is_gap(steps: [Step], history: History, is_start: [Bool], at: Int) -> Bool {
+  require is_start.size == steps.size, 0 <= at < steps.size
+
+  route.can_reach(steps, is_start, at) and has_no_rate(steps[at], history)
+}
+
+// How each step divides its pieces, for following those that begin at the flagged steps.
+pub fn splits(steps: [Step], history: History, is_start: [Bool]) -> List<Split> {
+  require is_start.size == steps.size
+  claim fails == any at in 0..steps.size { is_gap(steps, history, is_start, at) }
+  claim if fails Missing { steps: named } {
+    (every at in 0..steps.size {
+      if is_gap(steps, history, is_start, at) { named.has(steps[at].name) }
+    })
+      and every name in named {
+        any at in 0..steps.size {
+          steps[at].name == name and is_gap(steps, history, is_start, at)
+        }
+      }
+  }
+
+  is_reachable = route.reachable(steps, is_start)
+  is_missing =
+    List.filled_by(steps.size, at => is_reachable[at] and source(steps[at], history) == :missing)
+  if is_missing.has(true) { fail Missing { steps: route.names_of(steps, is_missing) } }
+  steps.map(step => split_of(weights(step, history), steps))
+}
+
+fn split_of(by_place: Map<Text, Size>, steps: [Step]) -> Split {
+  Split {
+    to_steps: steps.map(step => by_place.get(step.name) else 0),
+    finished: by_place.get(route.finished) else 0,
+    scrapped: by_place.get(route.scrap) else 0,
+  }
+}
+
 test "history replaces the stated rates from the first piece, if its arrow is drawn" {
   stated = Step {
     name: "a",
@@ -61,4 +101,23 @@ test "history replaces the stated rates from the first piece, if its arrow is dr
     Map.of_pairs([(("a", "erased"), 5), (("z", "scrap"), 5), (("a", "scrap"), 0)])
   expect source(stated, elsewhere) == :stated
   expect source(Step { ..stated, rates: none }, elsewhere) == :missing
+}
+
+test "a step with no rates is named if an arrow leads to it, even one that's never been used" {
+  steps = [
+    Step { name: "grind", bench: "b", sends_to: ["finished", "mend"] },
+    Step { name: "mend", bench: "b", sends_to: ["scrap"] },
+    Step { name: "aside", bench: "b", sends_to: ["grind"] },
+  ]
+
+  from_first = [true, false, false]
+  expect splits(steps, Map(), from_first) fails Missing { steps: ["grind", "mend"] }
+
+  var history: History = Map.of_pairs([(("grind", "finished"), 7)])
+  expect splits(steps, history, from_first) fails Missing { steps: ["mend"] }
+
+  history[("mend", "scrap")] = 1
+  expect splits(steps, history, from_first)[0]
+    == Split { to_steps: [0, 0, 0], finished: 7, scrapped: 0 }
+  expect splits(steps, history, [true, false, true]) fails Missing { steps: ["aside"] }
 }

@@ -71,7 +71,7 @@ pub fn Route.new(take steps: List<Step>) -> Route {
 
   has_way_out = ways_out(steps)
   if has_way_out.has(false) {
-    fail Flaw.no_way_out(names_where(steps, at => not has_way_out[at]))
+    fail Flaw.no_way_out(names_of(steps, has_way_out.map(has => not has)))
   }
 
   Route { steps }
@@ -134,11 +134,71 @@ proof fn paths_are_ways_out(steps: [Step], senders: [List<Bool>], is_last: [Bool
   if hops > 0 { paths_are_ways_out(steps, senders, is_last, hops - 1) }
 }
 
-// The names of the steps whose positions pass a test, in the route's order.
-pub fn names_where(steps: [Step], is_wanted: pure fn(Int) -> Bool) -> List<Text> {
+// Whether the arrows lead to this step from one that's flagged as a start, in `hops` moves.
+spec fn arrives_after(steps: [Step], is_start: [Bool], at: Int, hops: Int) -> Bool {
+  require is_start.size == steps.size, 0 <= at < steps.size
+  decreases max(hops, 0)
+
+  if hops <= 0 { return is_start[at] }
+  any from in 0..steps.size {
+    steps[from].sends_to.has(steps[at].name) and arrives_after(steps, is_start, from, hops - 1)
+  }
+}
+
+pub spec fn can_reach(steps: [Step], is_start: [Bool], at: Int) -> Bool {
+  require is_start.size == steps.size, 0 <= at < steps.size
+
+  any hops: reach.Hops { arrives_after(steps, is_start, at, hops.count) }
+}
+
+// A flag for each step, which is set if it's a start or the arrows lead to it from one.
+pub fn reachable(steps: [Step], is_start: [Bool]) -> List<Bool> {
+  require is_start.size == steps.size
+  claim result.size == steps.size
+  claim every at in 0..steps.size { result[at] == can_reach(steps, is_start, at) }
+
+  arrows = steps.map(from => steps.map(to => from.sends_to.has(to.name)))
+  prove every hops: reach.Hops {
+    every at in 0..steps.size {
+      reach.has_path(arrows, is_start, at, hops.count)
+        == arrives_after(steps, is_start, at, hops.count)
+    }
+  } by {
+    paths_are_arrivals(steps, arrows, is_start, hops.count)
+  }
+
+  reach.reached(arrows, is_start)
+}
+
+proof fn paths_are_arrivals(steps: [Step], arrows: [List<Bool>], is_start: [Bool], hops: Int) {
+  require reach.is_square(arrows, steps.size), is_start.size == steps.size
+  require every from in 0..steps.size {
+    every to in 0..steps.size { arrows[from][to] == steps[from].sends_to.has(steps[to].name) }
+  }
+
+  claim every at in 0..steps.size {
+    reach.has_path(arrows, is_start, at, hops) == arrives_after(steps, is_start, at, hops)
+  }
+
+  decreases max(hops, 0)
+
+  if hops > 0 { paths_are_arrivals(steps, arrows, is_start, hops - 1) }
+}
+
+// The names of the steps that are flagged, in the route's order.
+pub fn names_of(steps: [Step], is_flagged: [Bool]) -> List<Text> {
+  require is_flagged.size == steps.size
+  claim every at in 0..steps.size {
+    if is_flagged[at] { result.has(steps[at].name) }
+  }
+
+  claim every name in result {
+    any at in 0..steps.size { is_flagged[at] and steps[at].name == name }
+  }
+
   var found = List<Text>()
   for at, step in steps {
-    if is_wanted(at) { found.push(step.name) }
+    if is_flagged[at] { found.push(step.name) }
   }
 
   found
