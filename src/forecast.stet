@@ -1,0 +1,150 @@
+// Estimates the blanks that an order needs, and the visits that its pieces will make.
+import json { Json }
+import ./flow { Flow, Split }
+import ./fraction { Fraction }
+import ./pieces { Pieces, Quantity }
+import ./rates { History }
+import ./route { Route, Step }
+
+pub type Reason = no_rate | endless_loop | nothing_finishes | too_large
+
+// Why there's no estimate, and the steps that it's down to, if there are any.
+pub data Withheld is Json { reason: Reason, steps: List<Text> = [] }
+
+// A figure under this has at most 15 digits with its hundredths, so any JSON reader keeps it exact.
+const max_figure = 1_000_000_000_000
+
+pub type Amount = Decimal(2)
+pub type Yield = Decimal(6)
+
+pub data StepLoad is Json { step: Text, bench: Text, inspected: Int, waiting: Int, visits: Amount }
+pub data BenchLoad is Json { bench: Text, waiting: Int, visits: Amount }
+
+// `expected_finished` and `is_enough` are about the pieces that have been started already. The
+// visits are those still to come, from the pieces in progress and from `blanks_to_start`.
+pub data Forecast is Json {
+  blanks_to_start: Int,
+  is_enough: Bool,
+  expected_finished: Amount,
+  yield_per_blank: Yield,
+  benches: List<BenchLoad>,
+  steps: List<StepLoad>,
+}
+
+pub fn for_order(drawn: Route, history: History, quantity: Quantity, counted: Pieces) -> Forecast {
+  claim every at in 0..drawn.steps.size {
+    if rates.is_gap(drawn.steps, history, starts(drawn.steps, counted), at) {
+      fails Withheld { reason: :no_rate, steps: named } and named.has(drawn.steps[at].name)
+    }
+  }
+
+  claim if fails Withheld { reason: :no_rate, .. } {
+    any at in 0..drawn.steps.size {
+      rates.is_gap(drawn.steps, history, starts(drawn.steps, counted), at)
+    }
+  }
+
+  steps = drawn.steps
+  splits = rates.splits(steps, history, starts(steps, counted)) catch missing {
+    fail Withheld { reason: :no_rate, steps: missing.steps }
+  }
+
+  waiting = steps.map(step => counted.at(step.name))
+  one_blank = follow(steps, splits, List.filled_by(steps.size, at => if at == 0 { 1 } else { 0 }))
+  underway = follow(steps, splits, waiting)
+  expected = underway.finished.plus(fraction.whole(counted.finished))
+  blanks = blanks_needed(quantity, expected, one_blank.finished)
+  visits =
+    List.filled_by(steps.size, at => underway.visits[at].plus(one_blank.visits[at].times(blanks)))
+
+  Forecast {
+    blanks_to_start: blanks,
+    is_enough: blanks == 0,
+
+    // Rounded down, so that an order which falls just short doesn't look as if it were met.
+    expected_finished: amount(expected, :floor),
+    yield_per_blank: Yield.units(
+      one_blank.finished.in_parts(1_000_000, :half_even) else panic("a yield is at most 1")
+    ),
+    benches: by_bench(steps, waiting, visits),
+    steps: List.filled_by(steps.size, at => StepLoad {
+      step: steps[at].name,
+      bench: steps[at].bench,
+      inspected: rates.inspected(steps[at], history),
+      waiting: waiting[at],
+      visits: amount(visits[at], :half_even),
+    }),
+  }
+}
+
+// An order's pieces set out from the first step, and from wherever some are waiting.
+fn starts(steps: [Step], counted: Pieces) -> List<Bool> {
+  claim result.size == steps.size
+  claim every at in 0..steps.size { result[at] == (at == 0 or counted.at(steps[at].name) > 0) }
+
+  List.filled_by(steps.size, at => at == 0 or counted.at(steps[at].name) > 0)
+}
+
+fn follow(steps: [Step], splits: [Split], waiting: [Int]) -> Flow {
+  flow.follow(splits, waiting) catch trapped {
+    fail Withheld { reason: :endless_loop, steps: route.names_of(steps, trapped.is_trap) }
+  }
+}
+
+// Whether expected + blanks * per_blank >= quantity, with the fractions multiplied out.
+spec fn is_met(quantity: Int, expected: Fraction, per_blank: Fraction, blanks: Int) -> Bool {
+  expected.top.value() * per_blank.bottom.value()
+      + blanks * per_blank.top.value() * expected.bottom.value()
+    >= quantity * expected.bottom.value() * per_blank.bottom.value()
+}
+
+// The fewest blanks that bring the expected finished pieces up to the quantity.
+fn blanks_needed(quantity: Quantity, expected: Fraction, per_blank: Fraction) -> Int {
+  claim if succeeds {
+    result >= 0 and is_met(quantity, expected, per_blank, result)
+  }
+
+  claim if succeeds and result > 0 { not is_met(quantity, expected, per_blank, result - 1) }
+  claim if is_met(quantity, expected, per_blank, 0) { succeeds and result == 0 }
+  claim if per_blank.top.value() > 0 and is_met(quantity, expected, per_blank, max_figure) {
+    succeeds
+  }
+
+  shortfall = expected.bottom.mul_int(quantity).sub(expected.top)
+  if shortfall.sign() <= 0 { return 0 }
+  if not per_blank.is_positive() { fail Withheld { reason: :nothing_finishes } }
+
+  exact = shortfall.mul(per_blank.bottom).div_rounded(expected.bottom.mul(per_blank.top), :ceiling)
+    else panic("both factors of the divisor are positive")
+  if exact.to_int() is some(blanks) and blanks <= max_figure { return blanks }
+  fail Withheld { reason: :too_large }
+}
+
+fn amount(figure: Fraction, rounding: Round) -> Amount {
+  if figure.in_parts(100, rounding) is some(hundredths) and hundredths <= max_figure * 100 {
+    return Amount.units(hundredths)
+  }
+
+  fail Withheld { reason: :too_large }
+}
+
+// Adds up the steps that share a bench. The busiest comes first, since work piles up there.
+fn by_bench(steps: [Step], waiting: [Int], visits: [Fraction]) -> List<BenchLoad> {
+  claim if fails { fails Withheld { reason: :too_large, .. } }
+
+  var totals = Map<Text, (Int, Fraction)>()
+  for at, step in steps {
+    totals[step.bench] = match totals.get(step.bench) {
+      some((count, so_far)) => (count + waiting[at], so_far.plus(visits[at]))
+      none => (waiting[at], visits[at])
+    }
+  }
+
+  loads = totals.map((bench, total) => BenchLoad {
+    bench,
+    waiting: total.0,
+    visits: amount(total.1, :half_even),
+  })
+
+  loads.sorted_by(load => (-load.visits.units, load.bench[..]))
+}

@@ -1,0 +1,107 @@
+import ./names { Name }
+import ./pieces { Move }
+import ./route { Rate }
+
+fn step(name: Str, bench: Str, stated: [(Str, Rate)]) -> Step {
+  Step {
+    name,
+    bench,
+    sends_to: stated.map(((place, _)) => Name(place)),
+    rates: Map.of(stated, ((place, rate)) => (Name(place), rate)),
+  }
+}
+
+// Of 100 visits to grinding, 82 are new blanks and 67.5 finish.
+fn scissors() -> Route {
+  Route([
+    step("grind", "wheels", [("harden", 0.9), ("scrap", 0.1)]),
+    step("harden", "furnace", [("polish", 1)]),
+    step("polish", "wheels", [("finished", 0.75), ("grind", 0.2), ("scrap", 0.05)]),
+  ])
+}
+
+fn one_step(stated: [(Str, Rate)]) -> Route { Route([step("grind", "wheels", stated)]) }
+
+fn placed(started: Quantity, place: Str) -> Pieces {
+  var counted = Pieces()
+  counted.start("grind", started)
+  counted.send("grind", [Move { place, pieces: started }])
+  counted
+}
+
+test "an estimate counts rework, and adds up the steps that share a bench" {
+  made = for_order(scissors(), Map(), 675, Pieces())
+  expect made.blanks_to_start == 820 and made.yield_per_blank == 0.823171 and not made.is_enough
+  expect made.steps.map(load => load.visits) == [1000, 900, 900]
+  expect made.benches.map(load => (load.bench, load.visits)) == [("wheels", 1900), ("furnace", 900)]
+  expect for_order(scissors(), Map(), 676, Pieces()).blanks_to_start == 822
+}
+
+test "a yield that divides the order exactly needs no extra blank" {
+  drawn = one_step([("finished", 0.7), ("scrap", 0.3)])
+  expect for_order(drawn, Map(), 21, Pieces()).blanks_to_start == 30
+  expect for_order(drawn, Map(), 21, placed(30, "grind")).is_enough
+}
+
+test "a piece that's further along is likelier to finish" {
+  // From polishing, 75 of 82 finish.
+  made = for_order(scissors(), Map(), 75, placed(82, "polish"))
+  expect made.is_enough and made.blanks_to_start == 0 and made.expected_finished == 75
+  expect made.steps.map(load => (load.waiting, load.visits)) == [(0, 20), (0, 18), (82, 100)]
+
+  early = for_order(scissors(), Map(), 75, placed(82, "grind"))
+  expect not early.is_enough and early.blanks_to_start == 10 and early.expected_finished == 67.5
+}
+
+test "finished pieces count toward the order, and scrapped ones don't" {
+  expect for_order(scissors(), Map(), 700, placed(25, "finished")).blanks_to_start == 820
+  expect for_order(scissors(), Map(), 675, placed(25, "scrap")).blanks_to_start == 820
+}
+
+test "an order that falls just short isn't shown as met" {
+  made =
+    for_order(one_step([("finished", 0.9999), ("scrap", 0.0001)]), Map(), 1, placed(1, "grind"))
+  expect made.expected_finished == 0.99 and made.blanks_to_start == 1
+}
+
+test "rates that leave no way out, or finish nothing, withhold the estimate" {
+  expect for_order(one_step([("grind", 1), ("finished", 0)]), Map(), 5, Pieces()) fails Withheld {
+    reason: :endless_loop,
+    steps: ["grind"],
+  }
+
+  hopeless = one_step([("scrap", 1), ("finished", 0)])
+  expect for_order(hopeless, Map(), 5, Pieces()) fails Withheld { reason: :nothing_finishes, .. }
+  expect for_order(hopeless, Map(), 5, placed(5, "finished")).is_enough
+}
+
+test "a figure over a trillion is withheld" {
+  thin = one_step([("finished", 0.001), ("scrap", 0.999)])
+  expect for_order(thin, Map(), 1_000_000_000, Pieces()).blanks_to_start == 1_000_000_000_000
+
+  thinner = one_step([("finished", 0.0001), (each("scrap", "grind"), 0.9999)])
+  expect for_order(thinner, Map(), 1_000_000_000, Pieces()) fails Withheld {
+    reason: :too_large,
+    ..,
+  }
+}
+
+type Few = Int where 1 <= it <= 500
+
+test "starting the estimated blanks is enough, and one fewer isn't" (
+  quantity: Few,
+  passed: Few,
+  returned: Few,
+  lost: Few,
+) {
+  history: History = Map.of_pairs([
+    (("polish", "finished"), passed),
+    (("polish", "grind"), returned),
+    (("polish", "scrap"), lost),
+  ])
+
+  blanks = for_order(scissors(), history, quantity, Pieces()).blanks_to_start
+  expect blanks >= quantity
+  expect for_order(scissors(), history, quantity, placed(blanks, "grind")).is_enough
+  expect for_order(scissors(), history, quantity, placed(blanks - 1, "grind")).blanks_to_start == 1
+}
