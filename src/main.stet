@@ -11,6 +11,7 @@ import server/http
 import ./access { Role }
 import ./accounts
 import ./database
+import ./estimates
 import ./history
 import ./inspections
 import ./orders
@@ -23,6 +24,7 @@ fn add_routes(edit router: http.Router<Text>) {
   orders.add_routes(edit router)
   inspections.add_routes(edit router)
   history.add_routes(edit router)
+  estimates.add_routes(edit router)
   router.health("/healthz", () => true)
 }
 

@@ -199,3 +199,50 @@ test "inspections of different orders at once are all counted in the history" {
     expect manager().get("/routes/{route_id}/rates").int_at("steps.0.inspected") == 6
   })
 }
+
+// ## Estimates
+
+test "a route gives an estimate for any quantity" {
+  with_server(() => {
+    route_id = draw("Scissors", scissors)
+    made = add_account("Asma").get("/routes/{route_id}/estimate?quantity=675")
+    expect made.text_at("status") == "estimated" and made.int_at("blanks_to_start") == 820
+    expect made.json_at("benches.0") == `{"bench":"wheels","waiting":0,"visits":1900.00}`
+    expect manager().get("/routes/{route_id}/estimate?quantity=0").status() == 400
+    expect manager().get("/routes/{route_id + 1}/estimate?quantity=5").status() == 404
+  })
+}
+
+test "an order that had enough needs more blanks after a bad batch" {
+  with_server(() => {
+    order = add_order("PO-1", draw("Scissors", scissors), 675, blanks: 820)
+    expect manager().get("/orders/{order}/estimate").json_at("is_enough") == "true"
+
+    // Grinding now passes half. So 5 in 12 finish from there, and 5 in 6 from hardening.
+    _ = inspect(manager(), order, "grind", `{"harden":410,"scrap":410}`)
+    made = manager().get("/orders/{order}/estimate")
+    expect made.json_at("is_enough") == "false" and made.json_at("expected_finished") == "341.66"
+    expect made.int_at("blanks_to_start") == 800
+    expect made.json_at("steps.1")
+      == `{"step":"harden","bench":"furnace","inspected":0,"waiting":410,"visits":900.00}`
+  })
+}
+
+const unrated: Str = `
+  [{"name":"grind","bench":"wheels","sends_to":["pack"]},
+   {"name":"pack","bench":"table","sends_to":["finished","scrap"]}]
+  `
+
+test "an estimate is withheld until every reachable step has history" {
+  with_server(() => {
+    order = add_order("PO-1", draw("Probe", unrated), 10, blanks: 4)
+    expect manager().get("/orders/{order}/estimate").body
+      == `{"status":"withheld","reason":"no_rate","steps":["grind","pack"]}`
+
+    _ = inspect(manager(), order, "grind", `{"pack":4}`)
+    expect manager().get("/orders/{order}/estimate").json_at("steps") == `["pack"]`
+
+    _ = inspect(manager(), order, "pack", `{"finished":1,"scrap":1}`)
+    expect manager().get("/orders/{order}/estimate").int_at("blanks_to_start") == 16
+  })
+}

@@ -1,0 +1,45 @@
+// The routes that give estimates. Each reads one snapshot, and lets go of the database before it
+// computes, since a large route's equations can take a while.
+import json { Json }
+import server/db
+import server/http { SignedIn }
+import server/verbs { Verbs }
+import ./forecast { Forecast, Withheld }
+import ./history
+import ./orders
+import ./pieces { Pieces, Quantity }
+import ./rates { History }
+import ./route { Route }
+import ./routes
+
+pub fn add_routes(edit router: http.Router<Text>) {
+  router.read("GET /routes/:id/estimate", for_route)
+  router.read("GET /orders/:id/estimate", for_order)
+}
+
+// An estimate that's withheld is an answer about the workshop, and not a fault in the request.
+type Estimate = estimated(Forecast) | withheld(Withheld)
+Estimate is Json { tag = :member("status") }
+
+fn estimate(drawn: Route, recorded: History, quantity: Quantity, counted: Pieces) -> Estimate {
+  :estimated(forecast.for_order(drawn, recorded, quantity, counted) catch why {
+    return :withheld(why)
+  })
+}
+
+data Wanted is http.Query { quantity: Quantity }
+
+// For an order that hasn't been taken yet.
+fn for_route(_: SignedIn<Text>, request: http.Request, id: Int, wanted: Wanted) -> Estimate {
+  (drawn, recorded) = db.snapshot(tx => (routes.load(edit tx, id), history.load(edit tx, id)))
+  request.compute(() => estimate(drawn, recorded, wanted.quantity, Pieces()))
+}
+
+fn for_order(_: SignedIn<Text>, request: http.Request, id: Int) -> Estimate {
+  (order, drawn, recorded) = db.snapshot(tx => {
+    found = orders.load(edit tx, id)
+    (found, routes.load(edit tx, found.route_id), history.load(edit tx, found.route_id))
+  })
+
+  request.compute(() => estimate(drawn, recorded, order.quantity, order.pieces))
+}
