@@ -11,10 +11,12 @@ import ./pieces { Pieces, Quantity }
 import ./rates { History }
 import ./route { Route }
 import ./routes
+import ./workload { Underway, Workload }
 
 pub fn add_routes(edit router: http.Router<Text>) {
   router.read("GET /routes/:id/estimate", for_route)
   router.read("GET /orders/:id/estimate", for_order)
+  router.read("GET /benches", for_workshop)
 }
 
 // An estimate that's withheld is an answer about the workshop, and not a fault in the request.
@@ -42,4 +44,18 @@ fn for_order(_: SignedIn<Text>, request: http.Request, id: Int) -> Estimate {
   })
 
   request.compute(() => estimate(drawn, recorded, order.quantity, order.pieces))
+}
+
+fn for_workshop(_: SignedIn<Text>, request: http.Request) -> Workload {
+  work = db.snapshot(tx => {
+    var found = List<Underway>()
+    for route_id, waiting in orders.waiting_by_route(edit tx) {
+      (drawn, recorded) = (routes.load(edit tx, route_id), history.load(edit tx, route_id))
+      found.push(Underway { route_id, drawn, history: recorded, waiting })
+    }
+
+    found
+  })
+
+  request.compute(() => workload.of(work))
 }

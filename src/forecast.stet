@@ -45,10 +45,7 @@ pub fn for_order(drawn: Route, history: History, quantity: Quantity, counted: Pi
   }
 
   steps = drawn.steps
-  splits = rates.splits(steps, history, starts(steps, counted)) catch missing {
-    fail Withheld { reason: :no_rate, steps: missing.steps }
-  }
-
+  splits = splits_from(steps, history, starts(steps, counted))
   waiting = steps.map(step => counted.at(step.name))
   one_blank = follow(steps, splits, List.filled_by(steps.size, at => if at == 0 { 1 } else { 0 }))
   underway = follow(steps, splits, waiting)
@@ -83,6 +80,20 @@ fn starts(steps: [Step], counted: Pieces) -> List<Bool> {
   claim every at in 0..steps.size { result[at] == (at == 0 or counted.at(steps[at].name) > 0) }
 
   List.filled_by(steps.size, at => at == 0 or counted.at(steps[at].name) > 0)
+}
+
+// The visits that pieces in progress have still to make. `piles` has those at each step.
+pub fn for_underway(drawn: Route, history: History, piles: Map<Text, Int>) -> List<BenchLoad> {
+  steps = drawn.steps
+  waiting = steps.map(step => piles.get(step.name) else 0)
+  splits = splits_from(steps, history, waiting.map(count => count > 0))
+  by_bench(steps, waiting, follow(steps, splits, waiting).visits)
+}
+
+fn splits_from(steps: [Step], history: History, is_start: [Bool]) -> List<Split> {
+  rates.splits(steps, history, is_start) catch missing {
+    fail Withheld { reason: :no_rate, steps: missing.steps }
+  }
 }
 
 fn follow(steps: [Step], splits: [Split], waiting: [Int]) -> Flow {

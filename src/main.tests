@@ -246,3 +246,41 @@ test "an estimate is withheld until every reachable step has history" {
     expect manager().get("/orders/{order}/estimate").int_at("blanks_to_start") == 16
   })
 }
+
+// ## The workshop's benches
+
+test "a bench's work adds up over orders and routes" {
+  with_server(() => {
+    expect manager().get("/benches").body == `{"benches":[],"withheld":[]}`
+
+    (route_id, other) = (draw("Scissors", scissors), draw("Forceps", scissors))
+    _ = (
+      add_order("A", route_id, 5, 40),
+      add_order("B", route_id, 5, 42),
+      add_order("C", other, 5, 164),
+    )
+    shown = add_account("Asma").get("/benches")
+    expect shown.json_at("benches.0") == `{"bench":"wheels","waiting":246,"visits":570.00}`
+    expect shown.json_at("benches.1") == `{"bench":"furnace","waiting":0,"visits":270.00}`
+  })
+}
+
+test "a bench's visits are withheld if one of its routes lacks a rate" {
+  with_server(() => {
+    probe = draw("Probe", unrated)
+    _ = add_order("A", draw("Scissors", scissors), 5, 82)
+    order = add_order("B", probe, 5, 100)
+    _ = add_order("C", draw("Forceps", scissors), 5, 82)
+
+    shown = manager().get("/benches")
+    expect shown.json_at("benches.0") == `{"bench":"wheels","waiting":264,"visits":null}`
+    expect shown.json_at("benches.1") == `{"bench":"furnace","waiting":0,"visits":180.00}`
+    expect shown.json_at("withheld")
+      == "[\{\"route_id\":{probe},\"reason\":\"no_rate\",\"steps\":[\"grind\",\"pack\"]}]"
+
+    _ = inspect(manager(), order, "grind", `{"pack":100}`)
+    _ = inspect(manager(), order, "pack", `{"finished":10}`)
+    expect manager().get("/benches").json_at("benches.2")
+      == `{"bench":"table","waiting":90,"visits":90.00}`
+  })
+}

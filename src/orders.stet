@@ -75,6 +75,22 @@ fn Order.piles(self) -> Map<Text, Int> {
   Map.of_pairs(piles.sorted())
 }
 
+data RoutePile is Row { route_id: Int, step: Text, pieces: Int }
+
+// For each route that has pieces in progress, how many of all its orders' are at each step.
+pub fn waiting_by_route(edit tx: Tx) -> Map<Int, Map<Text, Int>> {
+  var by_route = Map<Int, Map<Text, Int>>()
+  for pile in tx.all<RoutePile>("""
+    select route_id, step, sum(pieces)::bigint as pieces
+    from {access.piles()} join {access.orders()} on work_order.id = pile.order_id
+    group by route_id, step order by route_id
+    """) {
+    by_route.get_or_insert(pile.route_id, Map())[pile.step] = pile.pieces
+  }
+
+  by_route
+}
+
 // ## Replies
 
 pub data Shown is Json {
