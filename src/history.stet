@@ -25,6 +25,10 @@ pub fn add(edit tx: Tx, route_id: Int, step: Str, moves: [Move]) {
   }
 }
 
+pub fn forget(edit tx: Tx, route_id: Int, steps: [Text]) {
+  tx.execute("delete from {access.tallies()} where route_id = {route_id} and step = any({steps})")
+}
+
 data Tally is Row { step: Text, place: Text, pieces: Size }
 
 pub fn load(edit tx: Tx, route_id: Int) -> History {

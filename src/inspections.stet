@@ -85,7 +85,7 @@ fn check_report(drawn: Route, report: Report) {
     }
   }
 
-  step = drawn.steps.first_where(each => each.name == report.step) else fail refusals.about_step(
+  step = drawn.step_named(report.step) else fail refusals.about_step(
     error.new(422, code: "unknown_step"),
     `The route has no step called {step}.`,
     report.step,

@@ -5,7 +5,7 @@ import server/db { Schema }
 import server/scenarios { anonymous }
 import server/test_db
 import ./workshop {
-  add_account, add_order, counts, start_blanks, draw, drawing, inspect, manager, scissors,
+  add_account, add_order, counts, start_blanks, draw, drawing, inspect, manager, redraw, scissors,
   try_to_draw,
 }
 
@@ -282,5 +282,70 @@ test "a bench's visits are withheld if one of its routes lacks a rate" {
     _ = inspect(manager(), order, "pack", `{"finished":10}`)
     expect manager().get("/benches").json_at("benches.2")
       == `{"bench":"table","waiting":90,"visits":90.00}`
+  })
+}
+
+// ## Redrawing a route
+
+test "stating the missing rates brings the estimate, and keeps the history" {
+  with_server(() => {
+    route_id = draw("Probe", unrated)
+    order = add_order("PO-1", route_id, 10, blanks: 4)
+    _ = inspect(manager(), order, "grind", `{"pack":4}`)
+
+    rated = unrated.replace(`["finished","scrap"]`, `["scrap","finished"],"rates":{"finished":1}`)
+    expect add_account("Asma").put("/routes/{route_id}", drawing("Probe", rated)).status() == 403
+    expect redraw(route_id, "Probe", rated).status() == 200
+    expect manager().get("/orders/{order}/estimate").int_at("blanks_to_start") == 6
+  })
+}
+
+// The scissors' route, with hardening called something else.
+fn tempered() -> Text { scissors.replace("harden", "temper") }
+
+test "a step whose arrows change begins its history again" {
+  with_server(() => {
+    route_id = draw("Scissors", scissors)
+    order = add_order("PO-1", route_id, 675, blanks: 10)
+    _ = inspect(manager(), order, "grind", `{"harden":5,"scrap":5}`)
+    _ = inspect(manager(), order, "harden", `{"polish":5}`)
+    _ = inspect(manager(), order, "polish", `{"finished":5}`)
+
+    expect redraw(route_id, "Scissors", tempered()).status() == 200
+    expect redraw(route_id, "Scissors", scissors).status() == 200
+    shown = manager().get("/routes/{route_id}/rates")
+    expect [0, 1, 2].map(at => shown.int_at("steps.{at}.inspected")) == [0, 0, 5]
+  })
+}
+
+test "a redrawing is refused if it would strand pieces, has no way out or takes a name" {
+  with_server(() => {
+    (route_id, _) = (draw("Scissors", scissors), draw("Forceps", scissors))
+    _ = inspect(manager(), add_order("PO-1", route_id, 5, 5), "grind", `{"harden":5}`)
+    before = manager().get("/routes/{route_id}").body
+
+    expect redraw(route_id, "Scissors", tempered()).text_at("error")
+      == "Pieces are waiting at harden, so it has to stay."
+    trap = `[{"name":"harden","bench":"furnace","sends_to":["harden"]}]`
+    expect redraw(route_id, "Scissors", trap).text_at("code") == "no_way_out"
+    expect redraw(route_id, "Forceps", scissors).text_at("code") == "name_taken"
+    expect redraw(route_id + 9, "Probe", scissors).status() == 404
+    expect manager().get("/routes/{route_id}").body == before
+  })
+}
+
+test "a step isn't dropped while pieces are being sent to it" {
+  with_server(() => {
+    route_id = draw("Scissors", scissors)
+    order = add_order("PO-1", route_id, 5, 5)
+    statuses = tasks.map_index(2, i => {
+      if i == 0 {
+        return inspect(manager(), order, "grind", `{"harden":5}`).status()
+      }
+
+      redraw(route_id, "Scissors", tempered()).status()
+    })
+
+    expect statuses == [201, 409] or statuses == [422, 200]
   })
 }

@@ -75,6 +75,14 @@ fn Order.piles(self) -> Map<Text, Int> {
   Map.of_pairs(piles.sorted())
 }
 
+// The steps of a route where any order has pieces.
+pub fn steps_in_use(edit tx: Tx, route_id: Int) -> List<Text> {
+  tx.all<Text>("""
+    select distinct step from {access.piles()} join {access.orders()} on work_order.id = pile.order_id
+    where route_id = {route_id} order by step
+    """)
+}
+
 data RoutePile is Row { route_id: Int, step: Text, pieces: Int }
 
 // For each route that has pieces in progress, how many of all its orders' are at each step.

@@ -77,6 +77,19 @@ pub fn Route.new(take steps: List<Step>) -> Route {
   Route { steps }
 }
 
+pub fn Route.step_named(self, name: Str) -> read Step? {
+  @steps.first_where(step => step.name == name)
+}
+
+// The names of this route's steps that a later drawing drops, or gives other arrows.
+pub fn Route.steps_changed_in(self, later: Route) -> List<Text> {
+  @steps.filter_map(step => {
+    is_kept =
+      later.step_named(step.name) is some(same) and Set.of(same.sends_to) == Set.of(step.sends_to)
+    if is_kept { none } else { Text(step.name) }
+  })
+}
+
 fn check_step(step: Step, steps: [Step]) {
   if is_end(step.name) { fail Flaw.reserved_name(step.name) }
   if steps.count(other => other.name == step.name) > 1 { fail Flaw.repeated_name(step.name) }

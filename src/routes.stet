@@ -8,13 +8,19 @@ import server/owned
 import server/row_ids { Id }
 import server/verbs { Verbs }
 import ./access { Routes }
+import ./history
 import ./names { Name }
+import ./orders
 import ./refusals
 import ./route { Flaw, Route, Step }
 
 pub fn add_routes(edit router: http.Router<Text>) {
   // This fits the most steps, with every arrow drawn between them and names of a usual length.
-  router.with(http.Options { max_body: 1 << 20 }, group => { group.change("POST /routes", draw) })
+  router.with(http.Options { max_body: 1 << 20 }, group => {
+    group.change("POST /routes", draw)
+    group.change("PUT /routes/:id", redraw)
+  })
+
   router.read("GET /routes", list)
   router.query("GET /routes/:id", show)
 }
@@ -45,6 +51,35 @@ fn draw(manager: Staff<Text>, edit tx: Tx, new: Drawing) -> Created<Drawn> {
     else fail name_taken()
 
   Created(Drawn { id, name: new.name, steps: accepted.steps })
+}
+
+// The new drawing applies at once to all of the route's orders. Steps are matched by name.
+fn redraw(manager: Staff<Text>, edit tx: Tx, id: Id<Routes>, new: Drawing) -> Drawn {
+  (earlier, accepted) = (load(edit tx, id.value), accept(new.steps))
+  if tx.one<Int>("select id from {access.routes()} where name = {new.name} and id <> {id}")
+      is not none {
+    fail name_taken()
+  }
+
+  for step in orders.steps_in_use(edit tx, id.value) {
+    if accepted.step_named(step) is none {
+      fail refusals.about_step(
+        error.conflict(code: "step_in_use"),
+        `Pieces are waiting at {step}, so it has to stay.`,
+        step,
+      )
+    }
+  }
+
+  // Old history would mislead. If a step is put in after grinding, all that's left of grinding's
+  // history is its scrap.
+  history.forget(edit tx, id.value, earlier.steps_changed_in(accepted))
+  tx.must_change("""
+    update {access.routes_for_manager(manager)} set name = {new.name}, drawing = {to_save(accepted)}
+    where id = {id}
+    """)
+
+  Drawn { id, name: new.name, steps: accepted.steps }
 }
 
 fn to_save(accepted: Route) -> json.AsText<SavedSteps> {

@@ -69,3 +69,7 @@ pub fn counts(order: Int) -> (Int, Int, Int, Int) {
 pub fn inspect(by: TestClient, order: Int, step: Str, sent: Str) -> Reply {
   by.post("/orders/{order}/inspections", "\{\"step\":{json.quote(step)},\"sent\":{sent}}")
 }
+
+pub fn redraw(route_id: Int, name: Str, steps: Str) -> Reply {
+  manager().put("/routes/{route_id}", drawing(name, steps))
+}
