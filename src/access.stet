@@ -5,7 +5,7 @@ import json { Json }
 import keys
 import sql { Row }
 import server/auth
-import server/http { SignedIn, Staff }
+import server/http { MaybeStaff, SignedIn, Staff }
 import server/row_ids
 import server/tables
 
@@ -106,6 +106,11 @@ pub fn account_id(caller: SignedIn<Text>) -> Int {
 
 pub fn own_inspections(caller: SignedIn<Text>) -> sql.Writable<Inspections, sql.Everyone> {
   Inspections.rows().restrict_to("inspector_id = {account_id(caller)}")
+}
+
+// A manager may void anyone's inspection, and an inspector only their own.
+pub fn voidable_inspections(user: MaybeStaff<Text>) -> sql.Writable<Inspections, sql.Everyone> {
+  if user.staff is none { own_inspections(user.caller) } else { Inspections.rows() }
 }
 
 pub type Tallies {}

@@ -83,5 +83,12 @@ pub Migrations is db.Schema {
           primary key (route_id, step, place))
         """,
     ),
+    db.step(
+      "void_inspections",
+      """
+        alter table inspection add column voided_by bigint references account;
+        alter table tally add column first_inspection_id bigint not null default 0
+        """,
+    ),
   ]
 }

@@ -15,12 +15,23 @@ pub fn add_routes(edit router: http.Router<Text>) {
   router.query("GET /routes/:id/rates", show_rates)
 }
 
-pub fn add(edit tx: Tx, route_id: Int, step: Str, moves: [Move]) {
+pub fn add(edit tx: Tx, route_id: Int, inspection_id: Int, step: Str, moves: [Move]) {
   for move in moves {
     tx.execute("""
-      insert into {access.tallies()} (route_id, step, place, pieces)
-      values ({route_id}, {step}, {move.place}, {move.pieces})
+      insert into {access.tallies()} (route_id, step, place, pieces, first_inspection_id)
+      values ({route_id}, {step}, {move.place}, {move.pieces}, {inspection_id})
       on conflict (route_id, step, place) do update set pieces = tally.pieces + excluded.pieces
+      """)
+  }
+}
+
+// An inspection from before its step's history was forgotten isn't in the totals, so it's left out.
+pub fn take_back(edit tx: Tx, route_id: Int, inspection_id: Int, step: Str, moves: [Move]) {
+  for move in moves {
+    tx.execute("""
+      update {access.tallies()} set pieces = pieces - {move.pieces}
+      where route_id = {route_id} and step = {step} and place = {move.place}
+        and first_inspection_id <= {inspection_id}
       """)
   }
 }

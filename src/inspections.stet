@@ -3,7 +3,7 @@ import error
 import json { Json }
 import sql { Row }
 import server/db { Page, Tx }
-import server/http { Created, SignedIn }
+import server/http { Created, MaybeStaff, SignedIn }
 import server/owned
 import server/row
 import server/row_ids { Id }
@@ -20,6 +20,7 @@ import ./routes
 pub fn add_routes(edit router: http.Router<Text>) {
   router.change("POST /orders/:id/inspections", record)
   router.query("GET /orders/:id/inspections", list)
+  router.change("POST /inspections/:id/void", void)
 }
 
 // How many of the pieces at a step were sent to each place.
@@ -37,6 +38,7 @@ data Stored is Row {
   recorded_at: Moment,
   step: Text,
   sent: json.AsText<Sent>,
+  voided_by: Int?,
 }
 
 data Shown is Json {
@@ -45,6 +47,7 @@ data Shown is Json {
   recorded_at: Moment,
   step: Text,
   sent: Map<Name, Count>,
+  voided_by: Int?,
 }
 
 Shown is row_ids.Searchable { skip sent }
@@ -56,6 +59,7 @@ fn Stored.shown(self) -> Shown {
     recorded_at: @recorded_at,
     step: @step,
     sent: @sent.value.counts,
+    voided_by: @voided_by,
   }
 }
 
@@ -68,12 +72,12 @@ fn record(caller: SignedIn<Text>, edit tx: Tx, id: Int, report: Report) -> Creat
   order.pieces.send(report.step, sent.moves()) catch short { fail too_few(short) }
 
   orders.save_pieces(edit tx, order)
-  history.add(edit tx, order.route_id, report.step, sent.moves())
   stored = row.required(tx.execute_one<Stored>("""
     insert into {access.own_inspections(caller)} (order_id, inspector_id, step, sent)
     values ({id}, {access.account_id(caller)}, {report.step}, {json.AsText(sent)}) returning *
     """))
 
+  history.add(edit tx, order.route_id, stored.id.value, report.step, sent.moves())
   Created(Outcome { inspection: stored.shown(), order: order.shown() })
 }
 
@@ -105,6 +109,39 @@ fn check_report(drawn: Route, report: Report) {
   if report.sent.all((_, count) => count == 0) {
     fail error.new(422, "An inspection has at least one piece.", code: "no_pieces")
   }
+}
+
+// Takes back an inspection that was recorded by mistake. It stays in the list, marked as void.
+fn void(user: MaybeStaff<Text>, edit tx: Tx, id: Int) -> Outcome {
+  stored = error.found(tx.find<Stored>(access.inspections(), id))
+  voidable = access.voidable_inspections(user)
+  if tx.find<Stored>(voidable, id) is none {
+    fail error.forbidden("Only its inspector or a manager may void an inspection.")
+  }
+
+  if stored.voided_by is not none {
+    fail error.conflict("It's void already.", code: "already_void")
+  }
+
+  var order = orders.load(edit tx, stored.order_id)
+  if routes.load(edit tx, order.route_id).step_named(stored.step) is none {
+    fail refusals.about_step(
+      error.conflict(code: "step_gone"),
+      `The route no longer has a step called {step}.`,
+      stored.step,
+    )
+  }
+
+  moves = stored.sent.value.moves()
+  order.pieces.recall(stored.step, moves) catch short { fail too_few(short) }
+
+  orders.save_pieces(edit tx, order)
+  history.take_back(edit tx, order.route_id, id, stored.step, moves)
+  voided = row.required(tx.execute_one<Stored>("""
+    update {voidable} set voided_by = {access.account_id(user.caller)} where id = {id} returning *
+    """))
+
+  Outcome { inspection: voided.shown(), order: order.shown() }
 }
 
 fn too_few(short: pieces.TooFew) -> error.Error {

@@ -6,7 +6,7 @@ import server/scenarios { anonymous }
 import server/test_db
 import ./workshop {
   add_account, add_order, counts, start_blanks, draw, drawing, inspect, manager, redraw, scissors,
-  try_to_draw,
+  try_to_draw, void,
 }
 
 with scenarios
@@ -347,5 +347,59 @@ test "a step isn't dropped while pieces are being sent to it" {
     })
 
     expect statuses == [201, 409] or statuses == [422, 200]
+  })
+}
+
+// ## Voiding an inspection
+
+test "voiding an inspection brings back its pieces and the earlier estimate" {
+  with_server(() => {
+    (asma, order) = (add_account("Asma"), add_order("PO-1", draw("Scissors", scissors), 100, 60))
+    before = asma.get("/orders/{order}/estimate").body
+    typo = inspect(asma, order, "grind", `{"harden":5,"scrap":55}`)
+    expect asma.get("/orders/{order}/estimate").body != before
+
+    expect void(add_account("Bilal"), typo).status() == 403
+    expect void(asma, typo).json_at("order.waiting") == `{"grind":60}`
+    expect asma.get("/orders/{order}/estimate").body == before
+    expect asma.get("/orders/{order}/inspections").int_at("items.0.voided_by") == 2
+  })
+}
+
+test "an inspection is voided once, even by two people at once" {
+  with_server(() => {
+    (asma, order) = (add_account("Asma"), add_order("PO-1", draw("Scissors", scissors), 100, 60))
+    (first, _) =
+      (inspect(asma, order, "grind", `{"scrap":5}`), inspect(asma, order, "grind", `{"scrap":9}`))
+    people = [asma, manager()]
+    expect tasks.map_index(2, i => void(people[i], first).status()).sorted() == [200, 409]
+    expect counts(order) == (60, 51, 0, 9)
+  })
+}
+
+test "an inspection can't be voided once its pieces have moved on, or its step is gone" {
+  with_server(() => {
+    route_id = draw("Scissors", scissors)
+    (asma, order) = (add_account("Asma"), add_order("PO-1", route_id, 5, 5))
+    ground = inspect(asma, order, "grind", `{"harden":5}`)
+    hardened = inspect(asma, order, "harden", `{"polish":5}`)
+    expect void(manager(), ground).text_at("code") == "too_few"
+
+    _ = redraw(route_id, "Scissors", tempered())
+    expect void(manager(), hardened).text_at("code") == "step_gone"
+    expect asma.get("/orders/{order}").json_at("waiting") == `{"polish":5}`
+  })
+}
+
+test "voiding an inspection from before a redrawing leaves the new history alone" {
+  with_server(() => {
+    route_id = draw("Scissors", scissors)
+    order = add_order("PO-1", route_id, 5, 20)
+    earlier = inspect(manager(), order, "grind", `{"scrap":5}`)
+    _ = redraw(route_id, "Scissors", tempered())
+    _ = inspect(manager(), order, "grind", `{"scrap":2}`)
+
+    expect void(manager(), earlier).status() == 200 and counts(order) == (20, 18, 0, 2)
+    expect manager().get("/routes/{route_id}/rates").int_at("steps.0.inspected") == 2
   })
 }

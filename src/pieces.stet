@@ -98,6 +98,37 @@ pub fn Pieces.send(edit self, step: Str, moves: [Move]) {
   }
 }
 
+// Undoes a `send`. It fails if a place no longer has as many pieces as were sent to it.
+pub fn Pieces.recall(edit self, step: Str, moves: [Move]) {
+  claim if fails { identical(self, old self) }
+  claim @started == old @started
+  claim every place: Text {
+    if succeeds {
+      @at(place)
+        == (old self).at(place)
+          - sent_to(moves, place)
+          + if place == step { moves.sum(move => move.pieces) } else { 0 }
+    }
+  }
+
+  var after = copy self
+  for done, move in moves {
+    invariant after.started == @started
+    invariant every place: Text {
+      after.at(place)
+        == @at(place)
+          - sent_to(moves[..done], place)
+          + if place == step { moves[..done].sum(each => each.pieces) } else { 0 }
+    }
+
+    if move.place == step { continue }
+    if move.pieces > after.at(move.place) { fail TooFew { place: move.place } }
+    after.move(move.place, step, move.pieces)
+  }
+
+  self = after
+}
+
 fn Pieces.move(edit self, from: Str, to: Str, count: Count) {
   require count <= @at(from)
   claim @started == old @started

@@ -23,6 +23,20 @@ test "a piece that's sent back to its own step isn't inspected twice at once" {
   expect pieces.at("grind") == 6
 }
 
+test "a recall undoes a send, unless the pieces have moved on" {
+  var pieces = ten_at_grinding()
+  sent = moves([("scrap", 1), ("grind", 2), ("polish", 7)])
+  pieces.send("grind", sent)
+  pieces.send("polish", moves([("finished", 1)]))
+  expect pieces.recall("grind", sent) fails TooFew { place: "polish" }
+  expect pieces.scrapped == 1
+
+  pieces.recall("polish", moves([("finished", 1)]))
+  pieces.recall("grind", sent)
+  expect (pieces.at("grind"), pieces.at("polish"), pieces.finished, pieces.scrapped)
+    == (10, 0, 0, 0)
+}
+
 test "an order starts at most a billion blanks" {
   var pieces = ten_at_grinding()
   pieces.start("grind", 999_999_990)

@@ -73,3 +73,8 @@ pub fn inspect(by: TestClient, order: Int, step: Str, sent: Str) -> Reply {
 pub fn redraw(route_id: Int, name: Str, steps: Str) -> Reply {
   manager().put("/routes/{route_id}", drawing(name, steps))
 }
+
+// `recorded` is the reply to the inspection.
+pub fn void(by: TestClient, recorded: Reply) -> Reply {
+  by.post("/inspections/{recorded.int_at("inspection.id")}/void", "")
+}
