@@ -26,6 +26,19 @@ test "only a manager adds accounts, and each name is used once" {
   })
 }
 
+test "a new token ends the account's last one" {
+  with_server(() => {
+    asma = add_account("Asma")
+    expect manager().get("/accounts").json_at("items.1")
+      == `{"id":2,"name":"Asma","role":"inspector"}`
+    expect asma.post("/accounts/2/token", "").status() == 403
+
+    again = workshop.with_token("Asma", manager().post("/accounts/2/token", "").text_at("token"))
+    expect again.get("/routes").status() == 200 and asma.get("/routes").status() == 401
+    expect manager().post("/accounts/3/token", "").status() == 404
+  })
+}
+
 // ## Routes
 
 test "a manager draws a route, and an inspector can only read it" {
