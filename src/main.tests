@@ -1,7 +1,10 @@
 // These tests run the real server beside an empty database, on a simulated network and clock.
 import error
+import json
 import tasks
+import server/access_test { Customer }
 import server/db { Schema }
+import server/request_search
 import server/scenarios { anonymous }
 import server/test_db
 import ./workshop {
@@ -415,4 +418,43 @@ test "voiding an inspection from before a redrawing leaves the new history alone
     expect void(manager(), earlier).status() == 200 and counts(order) == (20, 18, 0, 2)
     expect manager().get("/routes/{route_id}/rates").int_at("steps.0.inspected") == 2
   })
+}
+
+// ## Every route at once
+
+fn set_up_workshop(name: Str) -> Customer {
+  (boss, inspector) = (add_account("{name} manager", "manager"), add_account("{name} inspector"))
+  route_id = boss.post("/routes", drawing("{name} scissors", scissors)).int_at("id")
+  _ = boss.put("/routes/{route_id}", drawing("{name} scissors", scissors))
+  new_order = json.object().put("reference", name).put("route_id", route_id).put("quantity", 3)
+  order = boss.post("/orders", new_order.finish()).int_at("id")
+  _ = start_blanks(order, 9, by: boss)
+  _ = void(inspector, inspect(inspector, order, "grind", `{"scrap":1}`))
+  _ = inspect(inspector, order, "grind", `{"harden":2,"scrap":1}`)
+  _ = boss.get("/routes/{route_id}/estimate?quantity=3")
+
+  Customer {
+    people: [boss, inspector],
+    refused: [
+      (inspector, "GET POST /accounts/*"),
+      (inspector, "POST PUT /routes/*"),
+      (inspector, "POST /orders"),
+      (inspector, "POST /orders/:id/blanks"),
+    ],
+    never_changes: [
+      ([inspector], "select * from route"),
+      ([inspector], "select id, reference, route_id, quantity, started from work_order"),
+    ],
+  }
+}
+
+// There's one workshop, so all its people share their data, and this tests their roles.
+test "no request lets a stranger in, or lets an inspector do a manager's work" {
+  set_time_limit(5m)
+  access_test.run(with_server, set_up_workshop, [:shared("/*")], read_rows: test_db.rows)
+}
+
+test "no sequence of requests breaks a rule or gets a 500" (seed: request_search.Seed) {
+  set_time_limit(5m)
+  request_search.run(with_server, seed, set_up_workshop)
 }
