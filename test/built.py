@@ -1,0 +1,172 @@
+#!/usr/bin/env python3
+"""Runs two copies of the built server on one database, under a busy shift and at the largest sizes."""
+import json
+import math
+import os
+import random
+import subprocess
+import time
+import urllib.error
+import urllib.request
+from collections import Counter
+from concurrent.futures import ThreadPoolExecutor
+from fractions import Fraction
+
+TOKEN = "a token for this script alone"
+PORTS = [int(os.environ["PORT"]) + offset for offset in (0, 1)]
+ENDS = ["finished", "scrap"]
+
+
+def send(method, path, body=None, copy=0):
+    request = urllib.request.Request(
+        f"http://127.0.0.1:{PORTS[copy]}{path}",
+        method=method,
+        data=None if body is None else json.dumps(body).encode(),
+        headers={"authorization": f"Bearer {TOKEN}", "content-type": "application/json"},
+    )
+    try:
+        with urllib.request.urlopen(request, timeout=60) as reply:
+            return reply.status, json.load(reply, parse_float=Fraction)
+    except urllib.error.HTTPError as refusal:
+        return refusal.code, refusal.read()
+
+
+def call(method, path, body=None):
+    status, reply = send(method, path, body)
+    assert status < 300, (method, path, status, reply)
+    return reply
+
+
+def timed(label, method, path, body=None):
+    began = time.monotonic()
+    reply = call(method, path, body)
+    print(f"{label}: {time.monotonic() - began:.2f} s")
+    return reply
+
+
+def wait_until_up(copy):
+    for _ in range(300):
+        try:
+            return send("GET", "/routes", copy=copy)
+        except OSError:
+            time.sleep(0.1)
+    raise AssertionError("the server didn't start")
+
+
+def add_order(reference, route, quantity, blanks):
+    order = call("POST", "/orders", {"reference": reference, "route_id": route, "quantity": quantity})
+    call("POST", f"/orders/{order['id']}/blanks", {"count": blanks})
+    return order["id"]
+
+
+def chances_of_finishing(history):
+    """Each step's chance of leading to a finished piece. The server solves for visits instead."""
+    names = list(history)
+    rows = []
+    for name in names:
+        total = sum(history[name].values())
+        rows.append([(name == to) - Fraction(history[name][to], total) for to in names])
+        rows[-1].append(Fraction(history[name]["finished"], total))
+
+    for at in range(len(names)):
+        rows[at] = [cell / rows[at][at] for cell in rows[at]]
+        for other, row in enumerate(rows):
+            if other != at:
+                rows[other] = [cell - row[at] * pivot for cell, pivot in zip(row, rows[at])]
+    return {name: row[-1] for name, row in zip(names, rows)}
+
+
+def busy_shift():
+    """Eight inspectors share two orders. What they were told was saved has to be all that was."""
+    arrows = {
+        "forge": ["grind", "scrap"],
+        "grind": ["harden", "polish", "grind", "scrap"],
+        "harden": ["polish", "grind"],
+        "polish": ["finished", "grind", "harden", "scrap"],
+    }
+    steps = [{"name": name, "bench": name, "sends_to": places} for name, places in arrows.items()]
+    route = call("POST", "/routes", {"name": "Scissors", "steps": steps})["id"]
+    held = {add_order(f"PO-{n}", route, 5000, 900): Counter(forge=900) for n in range(2)}
+
+    def inspect(seed):
+        rng = random.Random(seed)
+        order, step = rng.choice(list(held)), rng.choice(list(arrows))
+        sent = {place: rng.randint(1, 5) for place in arrows[step]}
+        status, reply = send("POST", f"/orders/{order}/inspections", {"step": step, "sent": sent}, seed % 2)
+        assert status == 201 or b"too_few" in reply, (status, reply)
+        return (order, step, sent) if status == 201 else None
+
+    history = {name: Counter() for name in arrows}
+    with ThreadPoolExecutor(8) as inspectors:
+        for order, step, sent in filter(None, inspectors.map(inspect, range(500))):
+            held[order].update(sent)
+            held[order][step] -= sum(sent.values())
+            history[step].update(sent)
+
+    chances = chances_of_finishing(history)
+    for order, places in held.items():
+        shown = call("GET", f"/orders/{order}")
+        assert shown["waiting"] == {name: places[name] for name in arrows if places[name]}
+        assert (shown["finished"], shown["scrapped"]) == (places["finished"], places["scrap"])
+
+        expected = places["finished"] + sum(places[name] * chances[name] for name in arrows)
+        estimate = call("GET", f"/orders/{order}/estimate")
+        assert estimate["expected_finished"] == Fraction(math.floor(expected * 100), 100)
+        assert estimate["blanks_to_start"] == math.ceil((5000 - expected) / chances["forge"])
+
+
+def many_routes():
+    """A large catalog, with 300 routes of 40 steps that all have pieces in progress."""
+    names = [f"step {n}" for n in range(40)] + ["finished"]
+    steps = []
+    for n in range(40):
+        rates = {names[n + 1]: 0.9371, names[max(n - 3, 0)]: 0.0507, "scrap": 0.0122}
+        steps.append({"name": names[n], "bench": f"bench {n % 12}", "sends_to": list(rates), "rates": rates})
+    for n in range(300):
+        route = call("POST", "/routes", {"name": f"Pattern {n}", "steps": steps})["id"]
+        add_order(f"Stock {n}", route, 1000, 1000)
+
+    benches = timed("benches for 300 routes", "GET", "/benches")["benches"]
+    assert next(bench for bench in benches if bench["bench"] == "bench 0")["waiting"] == 300_000
+
+
+def largest_route():
+    """100 steps, with every arrow drawn and used, and an order of a billion."""
+    rng = random.Random(1)
+    names = [f"{'a step with a very long name, ' * 3}{n:03}" for n in range(100)]
+    steps = [{"name": name, "bench": "the one bench", "sends_to": names + ENDS} for name in names]
+    drawing = {"name": "Tangle", "steps": steps}
+    route = timed("draw the largest route", "POST", "/routes", drawing)["id"]
+    order = add_order("Tangle", route, 10**9, 10**9)
+
+    # Every step finishes three pieces for each that it scraps, so the yield is 3/4 however they wander.
+    path = f"/orders/{order}/inspections"
+    for name in names:
+        most = 9_000_000 if name == names[0] else 70_000
+        lost = rng.randint(1, most // 4)
+        sent = {to: rng.randint(most * 9 // 10, most) for to in names}
+        call("POST", path, {"step": name, "sent": {**sent, "finished": 3 * lost, "scrap": lost}})
+
+    timed("redraw it", "PUT", f"/routes/{route}", drawing)
+    timed("its rates", "GET", f"/routes/{route}/rates")
+    estimate = timed("its order's estimate", "GET", f"/orders/{order}/estimate")
+    assert estimate["yield_per_blank"] == Fraction(3, 4)
+    assert estimate["expected_finished"] == 750_000_000
+    assert estimate["blanks_to_start"] == 333_333_334
+    assert timed("benches with it too", "GET", "/benches")["withheld"] == []
+
+
+servers = [
+    subprocess.Popen([os.environ["PROGRAM"]], env={**os.environ, "PORT": str(port), "ADMIN_TOKEN": TOKEN})
+    for port in PORTS
+]
+try:
+    wait_until_up(0)
+    wait_until_up(1)
+    busy_shift()
+    many_routes()
+    largest_route()
+finally:
+    for server in servers:
+        server.terminate()
+        server.wait()
