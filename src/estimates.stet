@@ -14,9 +14,13 @@ import ./routes
 import ./workload { Underway, Workload }
 
 pub fn add_routes(edit router: http.Router<Text>) {
-  router.read("GET /routes/:id/estimate", for_route)
-  router.read("GET /orders/:id/estimate", for_order)
-  router.read("GET /benches", for_workshop)
+  // The largest route takes a second, and the benches take a few milliseconds for each route that's
+  // in use. That's done on a helper thread, so other requests don't wait for it.
+  router.with(http.Options { cpu: 30s }, group => {
+    group.read("GET /routes/:id/estimate", for_route)
+    group.read("GET /orders/:id/estimate", for_order)
+    group.read("GET /benches", for_workshop)
+  })
 }
 
 // An estimate that's withheld is an answer about the workshop, and not a fault in the request.

@@ -16,7 +16,7 @@ import ./route { Flaw, Route, Step }
 
 pub fn add_routes(edit router: http.Router<Text>) {
   // This fits the most steps, with every arrow drawn between them and names of a usual length.
-  router.with(http.Options { max_body: 1 << 20 }, group => {
+  router.with(http.Options { max_body: 1 << 20, cpu: 2s }, group => {
     group.change("POST /routes", draw)
     group.change("PUT /routes/:id", redraw)
   })
