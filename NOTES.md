@@ -22,3 +22,29 @@
 4. An estimate counts every branch and every trip round a loop.
 5. The blanks that I'm told to forge are enough on average, and one fewer wouldn't be.
 6. Only a manager draws routes, takes orders and starts blanks.
+
+## Other rules
+
+- A step with one arrow still needs history or a stated rate of 1.
+- A step is reachable from the route's first step, or from one where the order has pieces. For
+  `GET /benches`, only from those that have pieces. A route may have steps that aren't reachable.
+- History belongs to one step of one route, over all its orders, and never expires. A piece that has
+  been reworked is taken to fare like any other.
+- Pieces only move along drawn arrows, so a step needs an arrow to `scrap` to record any. They never
+  move between orders, and an order may finish more than its quantity.
+- An order can't be changed, closed or deleted. Nor can a route be deleted.
+- A redrawing applies at once to all of the route's orders, and matches steps by name. It can't drop
+  a step where pieces are waiting. A step that's dropped, or whose arrows change, begins its history
+  again.
+- An inspection can be voided once, while its step is on the route and each place that it sent to
+  still has that many of the order's pieces. It then leaves the history, and stays in the list.
+- Benches are matched by name across routes. "Busiest" means the most visits, since a bench's speed
+  isn't known.
+- In `GET /benches`, a route whose estimate is withheld is listed in `withheld`, and the `visits` of
+  all its benches are null. Those benches are ranked by the pieces waiting.
+- Blanks are rounded up and `expected_finished` down. Visits are rounded to the nearest hundredth,
+  and `GET /benches` adds up each route's rounded figures.
+- Names have 1 to 100 characters and are compared exactly. Those of accounts and routes, and orders'
+  references, are unique.
+- A route has up to 100 steps, in a request of up to 1 MiB, and a stated rate has up to four decimal
+  places. An order is for up to a billion pieces, and may start a billion blanks.

@@ -1,3 +1,105 @@
 # How Many Blanks to Forge
 
-An HTTP service on Postgres for a surgical instrument workshop. SPEC.md says what it's for.
+An HTTP service on Postgres for one surgical instrument workshop. The manager draws each route, and
+inspectors record where its pieces go. The service follows every branch and rework loop, and
+estimates the blanks that an order needs, the visits to each bench, and whether the pieces underway
+will be enough. Estimates are averages, with no safety margin. NOTES.md has the finer rules.
+
+## Running it
+
+Postgres 14 or later has to be installed.
+
+    export ADMIN_TOKEN=$(openssl rand -hex 16)
+    stet run        # serves http://127.0.0.1:8080, on a development database
+
+`stet release` builds it into out/, to run on the Postgres that DATABASE_URL names. HOST and PORT
+say where it listens, and HOSTS lists the names that it answers to. ADMIN_TOKEN signs in the first
+manager. With the same ADMIN_TOKEN in another shell:
+
+    api() { path=$1; shift; curl -s "127.0.0.1:8080$path" -H "Authorization: Bearer $ADMIN_TOKEN" "$@"; echo; }
+
+    api /routes --json '{"name": "Mayo scissors", "steps": [
+      {"name": "grind", "bench": "wheels", "sends_to": ["harden", "scrap"],
+       "rates": {"harden": 0.9, "scrap": 0.1}},
+      {"name": "harden", "bench": "furnace", "sends_to": ["polish"], "rates": {"polish": 1}},
+      {"name": "polish", "bench": "wheels", "sends_to": ["finished", "grind", "scrap"],
+       "rates": {"finished": 0.75, "grind": 0.2, "scrap": 0.05}}]}'
+    api '/routes/1/estimate?quantity=675'   # 820 blanks, and 1,900 visits to the wheels
+
+    api /orders --json '{"reference": "PO-1", "route_id": 1, "quantity": 675}'
+    api /orders/1/blanks --json '{"count": 820}'
+    api /orders/1/inspections --json '{"step": "grind", "sent": {"harden": 410, "scrap": 410}}'
+    api /orders/1/estimate                  # after that batch it's not enough: start 800 more
+    api /benches
+
+    api /accounts --json '{"name": "Asma", "role": "inspector"}'   # shows her token, once
+
+Blanks start at a route's first step. A step's `sends_to` lists its arrows: onward for a pass, back
+for a reject, or to `finished` or `scrap`. Its `rates` are optional, and add up to 1.
+
+## Requests
+
+Each needs a bearer token, apart from `GET /healthz`.
+
+| Request | Who | What it does |
+|-|-|-|
+| `POST /accounts`, `GET /accounts` | manager | Adds a `manager` or an `inspector`, or lists them |
+| `POST /accounts/:id/token` | manager | Gives a new token, and ends the last |
+| `POST /routes`, `PUT /routes/:id` | manager | Draws a route, or draws it again |
+| `GET /routes`, `GET /routes/:id` | anyone | Lists routes, or shows one |
+| `GET /routes/:id/rates` | anyone | Each step's rates, and where they come from |
+| `GET /routes/:id/estimate?quantity=N` | anyone | The estimate for a new order |
+| `POST /orders` | manager | Takes an order |
+| `POST /orders/:id/blanks` | manager | Starts blanks |
+| `GET /orders`, `GET /orders/:id` | anyone | Lists orders, or shows where one's pieces are |
+| `POST /orders/:id/inspections` | anyone | Records where some of a step's pieces went |
+| `GET /orders/:id/inspections` | anyone | Lists those records |
+| `POST /inspections/:id/void` | its inspector, or a manager | Takes back a mistaken one |
+| `GET /orders/:id/estimate` | anyone | The estimate for what's left of an order |
+| `GET /benches` | anyone | Visits to come from all pieces in progress, busiest bench first |
+
+A list has up to 100 `items`, and a `next` to pass as `?after=`. Send an `Idempotency-Key` header
+with a write so that a retry counts once. A refusal has an `error` in words, and usually a `code`.
+
+An estimate whose `status` is `estimated` has:
+
+- `expected_finished` and `is_enough`, for the pieces that have been started already
+- `blanks_to_start`, beyond those, and the `yield_per_blank`
+- `benches` and `steps`, each with the pieces `waiting` there and the `visits` still to come, which
+  include those of the blanks to start. A step also has the pieces `inspected` in its history.
+
+One whose `status` is `withheld` is still a 200, and has a `reason`:
+
+| Reason | Meaning |
+|-|-|
+| `no_rate` | The `steps` can be reached, and have no history or stated rate |
+| `endless_loop` | By the present rates, pieces that get to the `steps` never come out |
+| `nothing_finishes` | More pieces are needed, and by the present rates every blank becomes scrap |
+| `too_large` | A figure would be over a trillion |
+
+## What's proved, checked and tested
+
+**Proved**
+
+- An order's pieces started equal those in progress, finished and scrapped, and no place holds fewer
+  than none. Starting blanks, an inspection and a voiding each move exactly the pieces that they
+  name, or fail and move none. Passing a request's numbers on and saving the counts are only tested,
+  but Postgres also refuses any commit in which they don't add up.
+- A route is accepted only if every step can lead to completion or scrap, and it's refused on that
+  ground only if some step can't.
+- An order's or a route's estimate is withheld as `no_rate` exactly when a reachable step has no
+  history or stated rate, and each such step is named. Keeping and loading the history, and the same
+  rule for `GET /benches`, are only tested.
+- Given the expected finished pieces and the yield, the blanks are enough, and one fewer wouldn't be.
+  Working out those two figures isn't proved.
+
+**Checked on every call.** The loops' equations are solved in exact fractions. An answer is only used
+if each step's visits equal its arrivals, and every piece ends up finished or scrapped.
+
+**Only tested**
+
+- The figures themselves, against worked examples, a model that moves pieces a round at a time, and
+  a second solver in test/built.py.
+- Roles, retries, redrawing, and inspectors who act at once, on one server and on two.
+- Size. An estimate takes about a second for 100 steps with every arrow in use. `GET /benches` takes
+  about as long for 300 routes of 40 steps, and 11 seconds for 3,000. It's stopped after 30.
