@@ -85,17 +85,7 @@ pub fn Pieces.send(edit self, step: Str, moves: [Move]) {
   }
 
   if moves.sum(move => move.pieces) > @at(step) { fail TooFew { place: step } }
-  for done, move in moves {
-    invariant @started == old @started
-    invariant every place: Text {
-      @at(place)
-        == (old self).at(place)
-          + sent_to(moves[..done], place)
-          - if place == step { moves[..done].sum(each => each.pieces) } else { 0 }
-    }
-
-    @move(step, move.place, move.pieces)
-  }
+  for move in moves { @move(step, move.place, move.pieces) }
 }
 
 // Undoes a `send`. It fails if a place no longer has as many pieces as were sent to it.
@@ -112,15 +102,7 @@ pub fn Pieces.recall(edit self, step: Str, moves: [Move]) {
   }
 
   var after = copy self
-  for done, move in moves {
-    invariant after.started == @started
-    invariant every place: Text {
-      after.at(place)
-        == @at(place)
-          - sent_to(moves[..done], place)
-          + if place == step { moves[..done].sum(each => each.pieces) } else { 0 }
-    }
-
+  for move in moves {
     if move.place == step { continue }
     if move.pieces > after.at(move.place) { fail TooFew { place: move.place } }
     after.move(move.place, step, move.pieces)

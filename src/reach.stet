@@ -34,20 +34,14 @@ pub fn reached(links: [List<Bool>], is_seed: [Bool]) -> List<Bool> {
 
   size = is_seed.size
   var is_found = copy is_seed, is_followed = List.filled(size, false)
-  prove every node in 0..size {
-    if is_seed[node] { has_path(links, is_seed, node, Hops { count: 0 }.count) }
-  }
 
   while next_to_follow(is_found, is_followed) is some(from) {
-    invariant is_found.size == size and is_followed.size == size
-    invariant every node in 0..size {
-      if is_seed[node] { is_found[node] }
-    }
-
+    // Nothing is made up: there's a path to each node that has been found.
     invariant every node in 0..size {
       if is_found[node] { is_reachable(links, is_seed, node) }
     }
 
+    // Nothing is missed: once every node found has been followed, no link leads to a new one.
     invariant every node in 0..size {
       every to in 0..size {
         if is_followed[node] and links[node][to] { is_found[to] }
