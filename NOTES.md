@@ -36,8 +36,9 @@
 - A redrawing applies at once to all of the route's orders, and matches steps by name. It can't drop
   a step where pieces are waiting. A step that's dropped, or whose arrows change, begins its history
   again.
-- An inspection can be voided once, while its step is on the route and each place that it sent to
-  still has that many of the order's pieces. It then leaves the history, and stays in the list.
+- An inspection can be voided once, while its step is on the route and each other place that it sent
+  to still has that many of the order's pieces. Those that it sent back to its own step may have
+  moved on. It then leaves the history, and stays in the list.
 - Benches are matched by name across routes. "Busiest" means the most visits, since a bench's speed
   isn't known.
 - In `GET /benches`, a route whose estimate is withheld is listed in `withheld`, and the `visits` of

@@ -407,6 +407,19 @@ test "an inspection can't be voided once its pieces have moved on, or its step i
   })
 }
 
+test "an inspection that sent pieces back to its own step can be voided after they've moved on" {
+  with_server(() => {
+    route_id = draw("Probe", `[{"name":"grind","bench":"wheels","sends_to":["grind","finished"]}]`)
+    order = add_order("PO-1", route_id, 5, 5)
+    again = inspect(manager(), order, "grind", `{"grind":5}`)
+    _ = inspect(manager(), order, "grind", `{"finished":5}`)
+
+    expect void(manager(), again).status() == 200 and counts(order) == (5, 0, 5, 0)
+    expect manager().get("/routes/{route_id}/rates").json_at("steps.0.rates")
+      == `{"grind":0.0000,"finished":1.0000}`
+  })
+}
+
 test "voiding an inspection from before a redrawing leaves the new history alone" {
   with_server(() => {
     route_id = draw("Scissors", scissors)

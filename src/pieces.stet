@@ -88,8 +88,13 @@ pub fn Pieces.send(edit self, step: Str, moves: [Move]) {
   for move in moves { @move(step, move.place, move.pieces) }
 }
 
-// Undoes a `send`. It fails if a place no longer has as many pieces as were sent to it.
+// Undoes a `send`. It fails if another place no longer has as many pieces as were sent to it. Those
+// that were sent back to their own step never left, so it doesn't matter where they are now.
 pub fn Pieces.recall(edit self, step: Str, moves: [Move]) {
+  claim succeeds == every move in moves {
+    move.place == step or sent_to(moves, move.place) <= (old self).at(move.place)
+  }
+
   claim if fails { identical(self, old self) }
   claim @started == old @started
   claim every place: Text {
@@ -109,6 +114,17 @@ pub fn Pieces.recall(edit self, step: Str, moves: [Move]) {
   }
 
   self = after
+}
+
+// A mistake that's noticed at once can always be taken back, and leaves no trace in the counts.
+// Nothing calls this. It's a function because a claim can't make calls that edit.
+pub fn recall_undoes_send(before: Pieces, step: Str, moves: [Move], place: Str) -> Bool {
+  claim result
+
+  var after = copy before
+  after.send(step, moves) catch _ { return true }
+  after.recall(step, moves) catch _ { return false }
+  after.at(place) == before.at(place)
 }
 
 fn Pieces.move(edit self, from: Str, to: Str, count: Count) {

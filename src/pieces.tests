@@ -37,6 +37,15 @@ test "a recall undoes a send, unless the pieces have moved on" {
     == (10, 0, 0, 0)
 }
 
+test "a recall doesn't need the pieces that were sent back to their own step" {
+  var pieces = ten_at_grinding()
+  sent = moves([("grind", 6), ("scrap", 1)])
+  pieces.send("grind", sent)
+  pieces.send("grind", moves([("polish", 9)]))
+  pieces.recall("grind", sent)
+  expect (pieces.at("grind"), pieces.at("polish"), pieces.scrapped) == (1, 9, 0)
+}
+
 test "an order starts at most a billion blanks" {
   var pieces = ten_at_grinding()
   pieces.start("grind", 999_999_990)
