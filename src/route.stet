@@ -27,7 +27,38 @@ pub fn is_end(place: Str) -> Bool { place == finished or place == scrap }
 // Blanks start at the first step.
 pub type Route { pub readonly steps: List<Step> }
   claim 1 <= @steps.size <= max_steps
+  claim every step in @steps { makes_sense(step, @steps) }
   claim every at in 0..@steps.size { can_end(@steps, at) }
+
+spec fn makes_sense(step: Step, steps: [Step]) -> Bool {
+  opaque
+
+  has_own_name(step, steps)
+    and (every at in 0..step.sends_to.size { is_sound_arrow(step.sends_to, at, steps) })
+    and has_sound_rates(step)
+}
+
+spec fn has_own_name(step: Step, steps: [Step]) -> Bool {
+  step.name != "finished"
+    and step.name != "scrap"
+    and steps.count(other => other.name == step.name) <= 1
+}
+
+// Whether an arrow leads to a real place, which no earlier arrow does.
+spec fn is_sound_arrow(arrows: [Name], at: Int, steps: [Step]) -> Bool {
+  require 0 <= at < arrows.size
+
+  place = arrows[at]
+  (place == "finished" or place == "scrap" or any step in steps { step.name == place })
+    and not arrows[..at].has(place)
+}
+
+// Whether the stated rates, if there are any, share all of a step's pieces among its own arrows.
+spec fn has_sound_rates(step: Step) -> Bool {
+  rates = step.rates else return true
+  rates.values().sum(rate => rate.units) == 10_000
+    and every place, _ in rates { step.sends_to.has(place) }
+}
 
 // Whether the arrows lead from this step to completion or scrap, by way of `hops` other steps.
 spec fn ends_after(steps: [Step], at: Int, hops: Int) -> Bool {
@@ -61,6 +92,9 @@ pub type Flaw =
   | no_way_out(List<Text>)
 
 pub fn Route.new(take steps: List<Step>) -> Route {
+  claim succeeds
+    == (1 <= (old steps).size <= 100
+      and every at, step in old steps { makes_sense(step, old steps) and can_end(old steps, at) })
   claim if succeeds { identical(result.steps, old steps) }
   claim if fails Flaw.no_way_out(_) {
     any at in 0..(old steps).size { not can_end(old steps, at) }
@@ -91,11 +125,19 @@ pub fn Route.steps_changed_in(self, later: Route) -> List<Text> {
 }
 
 fn check_step(step: Step, steps: [Step]) {
+  claim succeeds == makes_sense(step, steps)
+
   if is_end(step.name) { fail Flaw.reserved_name(step.name) }
   if steps.count(other => other.name == step.name) > 1 { fail Flaw.repeated_name(step.name) }
 
   var seen = Set<Text>()
-  for place in step.sends_to {
+  for at, place in step.sends_to {
+    invariant every name: Text {
+      seen.has(name) == any earlier in 0..at { step.sends_to[earlier] == name }
+    }
+
+    invariant every earlier in 0..at { is_sound_arrow(step.sends_to, earlier, steps) }
+
     if not (is_end(place) or steps.any(other => other.name == place)) {
       fail Flaw.unknown_place(step.name, place)
     }
