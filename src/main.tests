@@ -334,6 +334,17 @@ test "a step whose arrows change begins its history again" {
   })
 }
 
+test "a step whose arrows are only reordered keeps its history" {
+  with_server(() => {
+    route_id = draw("Scissors", scissors)
+    _ = inspect(manager(), add_order("PO-1", route_id, 5, 9), "grind", `{"harden":5,"scrap":4}`)
+
+    reordered = scissors.replace(`["harden","scrap"]`, `["scrap","harden"]`)
+    expect redraw(route_id, "Scissors", reordered).text_at("steps.0.sends_to.0") == "scrap"
+    expect manager().get("/routes/{route_id}/rates").int_at("steps.0.inspected") == 9
+  })
+}
+
 test "a redrawing is refused if it would strand pieces, has no way out or takes a name" {
   with_server(() => {
     (route_id, _) = (draw("Scissors", scissors), draw("Forceps", scissors))

@@ -115,13 +115,43 @@ pub fn Route.step_named(self, name: Str) -> read Step? {
   @steps.first_where(step => step.name == name)
 }
 
+// Whether a drawing has a step of this name with the same arrows, in any order.
+pub spec fn has_same_arrows(steps: [Step], step: Step) -> Bool {
+  opaque
+
+  any same in steps {
+    same.name == step.name
+      and (every place in step.sends_to { same.sends_to.has(place) })
+      and every place in same.sends_to { step.sends_to.has(place) }
+  }
+}
+
 // The names of this route's steps that a later drawing drops, or gives other arrows.
 pub fn Route.steps_changed_in(self, later: Route) -> List<Text> {
-  @steps.filter_map(step => {
-    is_kept =
-      later.step_named(step.name) is some(same) and Set.of(same.sends_to) == Set.of(step.sends_to)
-    if is_kept { none } else { Text(step.name) }
-  })
+  claim every name: Text {
+    result.has(name)
+      == any step in @steps { step.name == name and not has_same_arrows(later.steps, step) }
+  }
+
+  names_of(@steps, @steps.map(step => not later.keeps(step)))
+}
+
+fn Route.keeps(self, step: Step) -> Bool {
+  claim result == has_same_arrows(@steps, step)
+
+  proof names_differ(@steps)
+  @step_named(step.name) is some(same) and Set.of(same.sends_to) == Set.of(step.sends_to)
+}
+
+proof fn names_differ(steps: [Step]) {
+  require every step in steps { makes_sense(step, steps) }
+  claim every later in 0..steps.size {
+    every earlier in 0..later { steps[earlier].name != steps[later].name }
+  } by {
+    prove has_own_name(steps[later], steps)
+    prove steps[..later].count(other => other.name == steps[earlier].name) >= 1
+    prove steps[later..].count(other => other.name == steps[later].name) >= 1
+  }
 }
 
 fn check_step(step: Step, steps: [Step]) {

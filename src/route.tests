@@ -56,3 +56,12 @@ test "a route has up to 100 steps" {
   expect Route(line_of(100)).steps.size == 100
   expect Route(line_of(101)) fails Flaw.step_count
 }
+
+test "a step is changed by a new arrow or a lost one, and not by their order or its rates" {
+  earlier = Route([step("a", ["b", "scrap"]), step("b", ["finished"])])
+  last = earlier.steps[1]
+  expect earlier.steps_changed_in(Route([last, step("a", ["scrap", "b"], [("b", 1)])])) == []
+  expect earlier.steps_changed_in(Route([step("a", ["b"]), last])) == ["a"]
+  expect earlier.steps_changed_in(Route([step("a", ["b", "scrap", "a"]), last])) == ["a"]
+  expect earlier.steps_changed_in(Route([last])) == ["a"]
+}
