@@ -32,16 +32,10 @@ pub data Forecast is Json {
 }
 
 pub fn for_order(drawn: Route, history: History, quantity: Quantity, counted: Pieces) -> Forecast {
-  claim every at in 0..drawn.steps.size {
-    if rates.is_gap(drawn.steps, history, starts(drawn.steps, counted), at) {
-      fails Withheld { reason: :no_rate, steps: named } and named.has(drawn.steps[at].name)
-    }
-  }
-
-  claim if fails Withheld { reason: :no_rate, .. } {
-    any at in 0..drawn.steps.size {
-      rates.is_gap(drawn.steps, history, starts(drawn.steps, counted), at)
-    }
+  spec is_start = starts(drawn.steps, counted)
+  claim (fails Withheld { reason: :no_rate, .. }) == rates.has_gap(drawn.steps, history, is_start)
+  claim if fails Withheld { reason: :no_rate, steps: named } {
+    rates.names_the_gaps(named, drawn.steps, history, is_start)
   }
 
   steps = drawn.steps
@@ -82,10 +76,23 @@ fn starts(steps: [Step], counted: Pieces) -> List<Bool> {
   List.filled_by(steps.size, at => at == 0 or counted.at(steps[at].name) > 0)
 }
 
+pub spec fn has_pieces(steps: [Step], piles: Map<Text, Int>) -> [Bool] {
+  claim result.size == steps.size
+
+  steps.map(step => piles.get(step.name) is some(count) and count > 0)
+}
+
 // The visits that pieces in progress have still to make. `piles` has those at each step.
 pub fn for_underway(drawn: Route, history: History, piles: Map<Text, Int>) -> List<BenchLoad> {
+  spec is_start = has_pieces(drawn.steps, piles)
+  claim (fails Withheld { reason: :no_rate, .. }) == rates.has_gap(drawn.steps, history, is_start)
+  claim if fails Withheld { reason: :no_rate, steps: named } {
+    rates.names_the_gaps(named, drawn.steps, history, is_start)
+  }
+
   steps = drawn.steps
   waiting = steps.map(step => piles.get(step.name) else 0)
+  prove waiting.map(count => count > 0) == is_start
   splits = splits_from(steps, history, waiting.map(count => count > 0))
   by_bench(steps, waiting, follow(steps, splits, waiting).visits)
 }

@@ -301,6 +301,29 @@ test "a bench's visits are withheld if one of its routes lacks a rate" {
   })
 }
 
+test "the benches need rates from where the pieces are, and not from the first step" {
+  with_server(() => {
+    grind = `{"name":"grind","bench":"wheels","sends_to":["pack"]}`
+    pack = `{"name":"pack","bench":"table","sends_to":["finished"],"rates":{"finished":1}}`
+    (grind_first, pack_first) = ("[{grind},{pack}]", "[{pack},{grind}]")
+
+    // These pieces are past the step that has no rate.
+    probe = draw("Probe", pack_first)
+    _ = add_order("A", probe, 5, 7)
+    expect redraw(probe, "Probe", grind_first).status() == 200
+    shown = manager().get("/benches")
+    expect shown.json_at("benches.0") == `{"bench":"table","waiting":7,"visits":7.00}`
+    expect shown.json_at("withheld") == "[]"
+
+    // These are at it, though no new blank would get there.
+    hook = draw("Hook", grind_first)
+    _ = add_order("B", hook, 5, 3)
+    expect redraw(hook, "Hook", pack_first).status() == 200
+    expect manager().get("/benches").json_at("withheld")
+      == "[\{\"route_id\":{hook},\"reason\":\"no_rate\",\"steps\":[\"grind\"]}]"
+  })
+}
+
 // ## Redrawing a route
 
 test "stating the missing rates brings the estimate, and keeps the history" {

@@ -50,26 +50,46 @@ pub fn weights(step: Step, history: History) -> Map<Text, Size> {
 // These steps can be reached, and have neither history nor stated rates.
 pub data Missing { steps: List<Text> }
 
-pub spec fn is_gap(steps: [Step], history: History, is_start: [Bool], at: Int) -> Bool {
+spec fn is_gap(steps: [Step], history: History, is_start: [Bool], at: Int) -> Bool {
   require is_start.size == steps.size, 0 <= at < steps.size
 
   route.can_reach(steps, is_start, at) and has_no_rate(steps[at], history)
 }
 
+pub spec fn has_gap(steps: [Step], history: History, is_start: [Bool]) -> Bool {
+  opaque
+
+  require is_start.size == steps.size
+
+  any at in 0..steps.size { is_gap(steps, history, is_start, at) }
+}
+
+// Whether the names are those of all the reachable steps that have no rate, and of no others.
+pub spec fn names_the_gaps(
+  named: [Text],
+  steps: [Step],
+  history: History,
+  is_start: [Bool],
+) -> Bool {
+  opaque
+
+  require is_start.size == steps.size
+
+  (every at in 0..steps.size {
+    if is_gap(steps, history, is_start, at) { named.has(steps[at].name) }
+  })
+    and every name in named {
+      any at in 0..steps.size {
+        steps[at].name == name and is_gap(steps, history, is_start, at)
+      }
+    }
+}
+
 // How each step divides its pieces, for following those that begin at the flagged steps.
 pub fn splits(steps: [Step], history: History, is_start: [Bool]) -> List<Split> {
   require is_start.size == steps.size
-  claim fails == any at in 0..steps.size { is_gap(steps, history, is_start, at) }
-  claim if fails Missing { steps: named } {
-    (every at in 0..steps.size {
-      if is_gap(steps, history, is_start, at) { named.has(steps[at].name) }
-    })
-      and every name in named {
-        any at in 0..steps.size {
-          steps[at].name == name and is_gap(steps, history, is_start, at)
-        }
-      }
-  }
+  claim fails == has_gap(steps, history, is_start)
+  claim if fails Missing { steps: named } { names_the_gaps(named, steps, history, is_start) }
 
   is_reachable = route.reachable(steps, is_start)
   is_missing =

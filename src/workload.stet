@@ -1,6 +1,6 @@
 // Where the pieces that are in progress will pile up, over all of the workshop's routes.
 import json { Json }
-import ./forecast { Amount, Reason }
+import ./forecast { Amount, BenchLoad, Reason }
 import ./rates { History }
 import ./route { Route }
 
@@ -15,29 +15,118 @@ pub Bench is Json { writes_null = true }
 pub data WithheldRoute is Json { route_id: Int, reason: Reason, steps: List<Text> }
 pub data Workload is Json { benches: List<Bench>, withheld: List<WithheldRoute> }
 
+// Whether a piece in progress can reach a step that has no history or stated rate.
+spec fn Underway.has_gap(self) -> Bool {
+  rates.has_gap(@drawn.steps, @history, forecast.has_pieces(@drawn.steps, @waiting))
+}
+
+spec fn Underway.has_gaps_named_in(self, listed: WithheldRoute) -> Bool {
+  listed.route_id == @route_id
+    and listed.reason == :no_rate
+    and rates.names_the_gaps(
+      listed.steps,
+      @drawn.steps,
+      @history,
+      forecast.has_pieces(@drawn.steps, @waiting),
+    )
+}
+
+spec fn Underway.uses_bench(self, bench: Str) -> Bool {
+  any step in @drawn.steps { step.bench == bench }
+}
+
 pub fn of(work: [Underway]) -> Workload {
+  claim every part in work {
+    if part.has_gap() {
+      any listed in result.withheld { part.has_gaps_named_in(listed) }
+    }
+  }
+
+  claim every listed in result.withheld {
+    if listed.reason == :no_rate {
+      any part in work { part.has_gap() and part.has_gaps_named_in(listed) }
+    }
+  }
+
+  // No bench is shown a figure that leaves out work which couldn't be estimated for lack of a rate.
+  claim every part in work {
+    every shown in result.benches {
+      if part.has_gap() and part.uses_bench(shown.bench) { shown.visits is none }
+    }
+  }
+
   var benches = Map<Text, Bench>(), withheld = List<WithheldRoute>()
-  for part in work {
+  for done, part in work {
+    invariant is_by_name(benches)
+    invariant every at in 0..done {
+      if work[at].has_gap() {
+        any listed in withheld { work[at].has_gaps_named_in(listed) }
+      }
+    }
+
+    invariant every listed in withheld {
+      if listed.reason == :no_rate {
+        any other in work { other.has_gap() and other.has_gaps_named_in(listed) }
+      }
+    }
+
+    invariant every at in 0..done {
+      every bench: Text {
+        if work[at].has_gap() and work[at].uses_bench(bench) { is_unknown(benches, bench) }
+      }
+    }
+
     loads = some(forecast.for_underway(part.drawn, part.history, part.waiting)) catch why {
       withheld.push(WithheldRoute { route_id: part.route_id, reason: why.reason, steps: why.steps })
       none
     }
 
-    for step in part.drawn.steps {
-      edit total = benches.get_or_insert(step.bench, Bench { bench: step.bench, visits: some(0) })
-      total.waiting += part.waiting.get(step.name) else 0
-      if loads is none { total.visits = none }
-    }
-
-    for load in loads else [] {
-      edit total = benches.get(load.bench) else panic("each of the route's benches was added")
-      total.visits = total.visits.map(so_far => so_far + load.visits)
-    }
+    add_route(edit benches, part, loads)
   }
 
   Workload {
     benches: benches.values().sorted_by(bench => (-bench.least_visits().units, bench.bench[..])),
     withheld,
+  }
+}
+
+spec fn is_by_name(benches: Map<Text, Bench>) -> Bool {
+  every name, total in benches { total.bench == name }
+}
+
+spec fn is_unknown(benches: Map<Text, Bench>, bench: Str) -> Bool {
+  benches.get(bench) is some(total) and total.visits is none
+}
+
+// `loads` is none if the route's estimate is withheld.
+fn add_route(edit benches: Map<Text, Bench>, part: Underway, loads: List<BenchLoad>?) {
+  proved require is_by_name(benches)
+  claim is_by_name(benches)
+  claim every bench: Text {
+    is_unknown(benches, bench)
+      == (is_unknown(old benches, bench) or (loads is none and part.uses_bench(bench)))
+  }
+
+  for done, step in part.drawn.steps {
+    invariant is_by_name(benches)
+    invariant every bench: Text {
+      is_unknown(benches, bench)
+        == (is_unknown(old benches, bench)
+          or (loads is none and any at in 0..done { part.drawn.steps[at].bench == bench }))
+    }
+
+    edit total = benches.get_or_insert(step.bench, Bench { bench: step.bench, visits: some(0) })
+    total.waiting += part.waiting.get(step.name) else 0
+    if loads is none { total.visits = none }
+  }
+
+  spec before = benches
+  for load in loads else [] {
+    invariant is_by_name(benches)
+    invariant every bench: Text { is_unknown(benches, bench) == is_unknown(before, bench) }
+
+    edit total = benches.get(load.bench) else panic("each of the route's benches was added")
+    total.visits = total.visits.map(so_far => so_far + load.visits)
   }
 }
 
