@@ -3,6 +3,8 @@
 // A step's visits are the pieces that begin there, plus its share of the visits to each step that
 // sends to it. That's one linear equation for each step, and solving them together accounts for any
 // number of trips round a loop. It's all done in whole numbers, so nothing is rounded.
+part proofs/flow
+
 import big { Integer }
 import ./fraction { Fraction }
 import ./reach
@@ -12,15 +14,51 @@ pub data Split { to_steps: List<Size>, finished: Size, scrapped: Size }
 
 fn Split.total(self) -> Int { @to_steps.sum() + @finished + @scrapped }
 
+// The same total for claims, in which it can't overflow.
+spec fn Split.whole(self) -> Int { @to_steps.sum() + @finished + @scrapped }
+
 // `visits` has a figure for each step.
 pub data Flow { visits: List<Fraction>, finished: Fraction, scrapped: Fraction }
 
 // Pieces get to the steps that are flagged, and by these weights never come to an end from there.
 pub data Trapped { is_trap: List<Bool> }
 
+// The chance that a piece at each step will finish in the end, as fractions that share a bottom.
+// The code never works these out, so they describe its answer without repeating its method.
+pub spec data Chances { tops: List<Int>, bottom: Int }
+
+// Whether each step's chance is the average of those of the places that it sends to, by weight. A
+// finished piece's is 1, and a scrapped one's is 0.
+pub spec fn Chances.fit(self, splits: [Split]) -> Bool {
+  opaque
+
+  @bottom > 0 and @tops.size == splits.size and every at, split in splits {
+    split.to_steps.size == splits.size
+      and @tops[at] * split.whole() == @onward(split) + split.finished * @bottom
+  }
+}
+
+spec fn Chances.onward(self, split: Split) -> Int {
+  require split.to_steps.size == @tops.size
+
+  range_list(0, @tops.size).sum(to => split.to_steps[to] * @tops[to])
+}
+
+// How many will finish on average, out of so many pieces at each step. It's over the same bottom.
+pub spec fn Chances.of(self, counts: [Int]) -> Int {
+  require counts.size == @tops.size
+
+  range_list(0, @tops.size).sum(at => counts[at] * @tops[at])
+}
+
 // `waiting` has the pieces that begin at each step.
 pub fn follow(splits: [Split], waiting: [Int]) -> Flow {
   require splits.size == waiting.size
+  claim every chances: Chances {
+    if succeeds and chances.fit(splits) {
+      result.finished.equals(chances.of(waiting), chances.bottom)
+    }
+  }
 
   visited = visited_steps(splits, waiting)
   solved = solve(visited.map(at => equation(splits, waiting, visited, at)))
@@ -39,6 +77,25 @@ pub fn follow(splits: [Split], waiting: [Int]) -> Flow {
   }
 
   if not is_balanced(flow, per_weight, splits, waiting) { panic("the solver's answer is wrong") }
+  spec unknowns = per_weight.map(number => number.value())
+  prove flow.finished.top.value()
+    == range_list(0, splits.size).sum(at => unknowns[at] * splits[at].finished)
+  prove every at in 0..splits.size {
+    unknowns[at] * splits[at].whole()
+      == sent_to(at, splits, unknowns) + flow.finished.bottom.value() * waiting[at]
+  } by {
+    prove flow.visits[at].top.value() == unknowns[at] * splits[at].whole()
+  }
+
+  prove every chances: Chances {
+    if chances.fit(splits) { flow.finished.equals(chances.of(waiting), chances.bottom) }
+  } by {
+    prove chances.fit(splits)
+    prove waiting.size == splits.size
+    prove unknowns.size == splits.size
+    balance_gives_chances(splits, waiting, unknowns, flow.finished.bottom.value(), chances)
+  }
+
   flow
 }
 
@@ -66,16 +123,49 @@ fn equation(splits: [Split], waiting: [Int], visited: [Int], at: Int) -> List<In
 }
 
 fn weighted(per_weight: [Integer], splits: [Split], weight: fn(Split) -> Int) -> Integer {
+  require per_weight.size == splits.size
+  claim result.value()
+    == range_list(0, splits.size).sum(at => per_weight[at].value() * weight(splits[at]))
+
   var sum = Integer.from_int(0)
-  for at, split in splits { sum = sum.add(per_weight[at].mul_int(weight(split))) }
+  for at, split in splits {
+    invariant sum.value()
+      == range_list(0, at).sum(from => per_weight[from].value() * weight(splits[from]))
+
+    sum = sum.add(per_weight[at].mul_int(weight(split)))
+  }
+
   sum
+}
+
+spec fn sent_to(at: Int, splits: [Split], per_weight: [Int]) -> Int {
+  require per_weight.size == splits.size
+
+  range_list(0, splits.size).sum(from => per_weight[from] * (splits[from].to_steps.get(at) else 0))
 }
 
 // Whether each step's visits equal its arrivals, and every piece ends up finished or scrapped.
 fn is_balanced(flow: Flow, per_weight: [Integer], splits: [Split], waiting: [Int]) -> Bool {
+  require per_weight.size == splits.size,
+    waiting.size == splits.size,
+    flow.visits.size == splits.size
+  spec unknowns = per_weight.map(number => number.value())
+  claim every at in 0..splits.size {
+    if result {
+      flow.visits[at].top.value()
+        == sent_to(at, splits, unknowns) + flow.finished.bottom.value() * waiting[at]
+    }
+  }
+
   bottom = flow.finished.bottom
   for at, visits in flow.visits {
+    invariant every earlier in 0..at {
+      flow.visits[earlier].top.value()
+        == sent_to(earlier, splits, unknowns) + bottom.value() * waiting[earlier]
+    }
+
     sent_here = weighted(per_weight, splits, split => split.to_steps[at])
+    prove sent_here.value() == sent_to(at, splits, unknowns)
     if visits.top != sent_here.add(bottom.mul_int(waiting[at])) { return false }
   }
 

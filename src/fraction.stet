@@ -16,6 +16,10 @@ pub fn whole(number: Int) -> Fraction {
   Fraction { top: Integer.from_int(number), bottom: Integer.from_int(1) }
 }
 
+pub spec fn Fraction.equals(self, top: Int, bottom: Int) -> Bool {
+  @top.value() * bottom == top * @bottom.value()
+}
+
 pub fn Fraction.is_positive(self) -> Bool { @top.sign() > 0 }
 
 pub fn Fraction.plus(self, other: Fraction) -> Fraction {

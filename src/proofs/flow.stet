@@ -1,0 +1,102 @@
+part of flow
+
+// Multiply each step's balance by its chance, and add them up. The pieces that go from step to step
+// are then on both sides, so what's left says that the flow finishes as many as the chances do.
+proof fn balance_gives_chances(
+  splits: [Split],
+  waiting: [Int],
+  per_weight: [Int],
+  bottom: Int,
+  chances: Chances,
+) {
+  require waiting.size == splits.size, per_weight.size == splits.size, chances.fit(splits)
+  require every at in 0..splits.size {
+    per_weight[at] * splits[at].whole() == sent_to(at, splits, per_weight) + bottom * waiting[at]
+  }
+
+  claim range_list(0, splits.size).sum(at => per_weight[at] * splits[at].finished) * chances.bottom
+    == chances.of(waiting) * bottom
+
+  spec all = range_list(0, splits.size)
+  spec tops = chances.tops
+  prove tops.size == splits.size and every split in splits { split.to_steps.size == splits.size }
+  moves_add_up_either_way(splits, per_weight, chances)
+  prove every at in all {
+    per_weight[at] * chances.onward(splits[at])
+        + chances.bottom * (per_weight[at] * splits[at].finished)
+      == tops[at] * sent_to(at, splits, per_weight) + bottom * (waiting[at] * tops[at])
+  } by {
+    prove tops[at] * splits[at].whole()
+      == chances.onward(splits[at]) + splits[at].finished * chances.bottom
+    prove per_weight[at] * splits[at].whole()
+      == sent_to(at, splits, per_weight) + bottom * waiting[at]
+  }
+
+  equations_add_up(
+    all.map(at => per_weight[at] * chances.onward(splits[at])),
+    chances.bottom,
+    all.map(at => per_weight[at] * splits[at].finished),
+    all.map(at => tops[at] * sent_to(at, splits, per_weight)),
+    bottom,
+    all.map(at => waiting[at] * tops[at]),
+  )
+}
+
+// The pieces that go along one arrow, times their chance once they've arrived.
+spec fn moved(splits: [Split], per_weight: [Int], tops: [Int], from: Int, to: Int) -> Int {
+  split = splits.get(from) else return 0
+  (per_weight.get(from) else 0) * (split.to_steps.get(to) else 0) * (tops.get(to) else 0)
+}
+
+// The moves between steps come to the same, by where they're from or by where they go.
+proof fn moves_add_up_either_way(splits: [Split], per_weight: [Int], chances: Chances) {
+  require per_weight.size == splits.size, chances.tops.size == splits.size
+  require every split in splits { split.to_steps.size == splits.size }
+
+  spec all = range_list(0, splits.size)
+  spec tops = chances.tops
+  claim all.sum(from => per_weight[from] * chances.onward(splits[from]))
+    == all.sum(to => tops[to] * sent_to(to, splits, per_weight))
+
+  prove every from in all {
+    per_weight[from] * chances.onward(splits[from])
+      == all.sum(to => moved(splits, per_weight, tops, from, to))
+  } by {
+    spec weights = splits[from].to_steps
+    sum_scaled(
+      all,
+      per_weight[from],
+      to => (weights.get(to) else 0) * (tops.get(to) else 0),
+      to => moved(splits, per_weight, tops, from, to),
+    )
+  }
+
+  prove every to in all {
+    tops[to] * sent_to(to, splits, per_weight)
+      == all.sum(from => moved(splits, per_weight, tops, from, to))
+  } by {
+    sum_scaled(
+      all,
+      tops[to],
+      from => (per_weight.get(from) else 0) * (splits.get(from)?.to_steps.get(to) else 0),
+      from => moved(splits, per_weight, tops, from, to),
+    )
+  }
+
+  sum_by_rows_or_columns(
+    all,
+    all,
+    (from, to) => moved(splits, per_weight, tops, from, to),
+    from => all.sum(to => moved(splits, per_weight, tops, from, to)),
+    to => all.sum(from => moved(splits, per_weight, tops, from, to)),
+  )
+}
+
+// If a + m * b == c + n * d at each position, then that's true of the sums too.
+proof fn equations_add_up(a: [Int], m: Int, b: [Int], c: [Int], n: Int, d: [Int]) {
+  require b.size == a.size, c.size == a.size, d.size == a.size
+  require every at in 0..a.size { a[at] + m * b[at] == c[at] + n * d[at] }
+  claim a.sum() + m * b.sum() == c.sum() + n * d.sum()
+
+  if a.size > 0 { equations_add_up(a[1..], m, b[1..], c[1..], n, d[1..]) }
+}
