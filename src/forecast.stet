@@ -1,6 +1,8 @@
 // Estimates the blanks that an order needs, and the visits that its pieces will make.
+part proofs/forecast
+
 import json { Json }
-import ./flow { Flow, Split }
+import ./flow { Chances, Flow, Split }
 import ./fraction { Fraction }
 import ./pieces { Pieces, Quantity }
 import ./rates { History }
@@ -31,6 +33,36 @@ pub data Forecast is Json {
   steps: List<StepLoad>,
 }
 
+// How many of an order's pieces will be finished in the end, on average, if so many more blanks are
+// started. It's over `chances.bottom`.
+spec fn finished_in_the_end(steps: [Step], counted: Pieces, chances: Chances, blanks: Int) -> Int {
+  require chances.tops.size == steps.size, steps.size > 0
+
+  counted.finished * chances.bottom
+    + chances.of(steps.map(step => counted.at(step.name)))
+    + blanks * chances.tops[0]
+}
+
+// Whether an estimate says what these chances do about meeting the order.
+spec fn Forecast.agrees_with(
+  self,
+  chances: Chances,
+  steps: [Step],
+  quantity: Int,
+  counted: Pieces,
+) -> Bool {
+  require chances.tops.size == steps.size, steps.size > 0
+
+  (blanks, wanted) = (@blanks_to_start, quantity * chances.bottom)
+  expected = finished_in_the_end(steps, counted, chances, 0)
+  blanks >= 0
+    and finished_in_the_end(steps, counted, chances, blanks) >= wanted
+    and (blanks == 0 or finished_in_the_end(steps, counted, chances, blanks - 1) < wanted)
+    and @is_enough == (expected >= wanted)
+    and fraction.is_floor(@expected_finished.units, expected * 100, chances.bottom)
+    and fraction.is_nearest(@yield_per_blank.units, chances.tops[0] * 1_000_000, chances.bottom)
+}
+
 pub fn for_order(drawn: Route, history: History, quantity: Quantity, counted: Pieces) -> Forecast {
   spec is_start = starts(drawn.steps, counted)
   claim (fails Withheld { reason: :no_rate, .. }) == rates.has_gap(drawn.steps, history, is_start)
@@ -38,17 +70,31 @@ pub fn for_order(drawn: Route, history: History, quantity: Quantity, counted: Pi
     rates.names_the_gaps(named, drawn.steps, history, is_start)
   }
 
+  spec in_force = rates.splits_in_force(drawn.steps, history)
+  claim every chances: Chances {
+    if succeeds and chances.fit(in_force) {
+      result.agrees_with(chances, drawn.steps, quantity, counted)
+    }
+  }
+
+  // An order is never called enough beside a figure that falls short, or short beside one that
+  // doesn't.
+  claim if succeeds {
+    result.is_enough == (result.expected_finished.units >= quantity * 100)
+  }
+
   steps = drawn.steps
   splits = splits_from(steps, history, starts(steps, counted))
   waiting = steps.map(step => counted.at(step.name))
-  one_blank = follow(steps, splits, List.filled_by(steps.size, at => if at == 0 { 1 } else { 0 }))
+  at_first_step = List.filled_by(steps.size, at => if at == 0 { 1 } else { 0 })
+  one_blank = follow(steps, splits, at_first_step)
   underway = follow(steps, splits, waiting)
   expected = underway.finished.plus(fraction.whole(counted.finished))
   blanks = blanks_needed(quantity, expected, one_blank.finished)
   visits =
     List.filled_by(steps.size, at => underway.visits[at].plus(one_blank.visits[at].times(blanks)))
 
-  Forecast {
+  made = Forecast {
     blanks_to_start: blanks,
     is_enough: blanks == 0,
 
@@ -66,6 +112,30 @@ pub fn for_order(drawn: Route, history: History, quantity: Quantity, counted: Pi
       visits: amount(visits[at], :half_even),
     }),
   }
+
+  prove made.has_figures_for(quantity, expected, one_blank.finished)
+  proof enough_shows_in_hundredths(made, quantity, expected, one_blank.finished)
+  prove splits == in_force
+  prove every chances: Chances {
+    if chances.fit(in_force) { made.agrees_with(chances, steps, quantity, counted) }
+  } by {
+    prove chances.fit(splits)
+    prove chances.bottom > 0 and chances.tops.size == steps.size
+    one_blank_has_the_first_chance(chances, at_first_step)
+    prove one_blank.finished.equals(chances.tops[0], chances.bottom)
+    prove underway.finished.equals(chances.of(waiting), chances.bottom)
+    adding_a_whole(
+      expected,
+      underway.finished,
+      counted.finished,
+      chances.of(waiting),
+      chances.bottom,
+    )
+    prove expected.equals(finished_in_the_end(steps, counted, chances, 0), chances.bottom)
+    figures_agree(made, expected, one_blank.finished, chances, steps, quantity, counted)
+  }
+
+  made
 }
 
 // An order's pieces set out from the first step, and from wherever some are waiting.

@@ -23,6 +23,11 @@ pub spec fn Fraction.equals(self, top: Int, bottom: Int) -> Bool {
 pub fn Fraction.is_positive(self) -> Bool { @top.sign() > 0 }
 
 pub fn Fraction.plus(self, other: Fraction) -> Fraction {
+  claim result.equals(
+    @top.value() * other.bottom.value() + other.top.value() * @bottom.value(),
+    @bottom.value() * other.bottom.value(),
+  )
+
   // A flow's figures share one bottom, which this keeps from growing as they're added up.
   if @bottom == other.bottom {
     return Fraction { top: @top.add(other.top), bottom: @bottom }
@@ -38,8 +43,24 @@ pub fn Fraction.times(self, number: Int) -> Fraction {
   Fraction { top: @top.mul_int(number), bottom: @bottom }
 }
 
+// Whether a number is top / bottom, rounded down.
+pub spec fn is_floor(number: Int, top: Int, bottom: Int) -> Bool {
+  number * bottom <= top < (number + 1) * bottom
+}
+
+// Whether a number is within a half of top / bottom.
+pub spec fn is_nearest(number: Int, top: Int, bottom: Int) -> Bool {
+  (2 * number - 1) * bottom <= 2 * top <= (2 * number + 1) * bottom
+}
+
 // The fraction as a count of parts, such as hundredths, or none if that doesn't fit an Int.
 pub fn Fraction.in_parts(self, parts: Int, rounding: Round) -> Int? {
+  spec scaled = @top.value() * parts
+  claim if result is some(count) and rounding == :floor { is_floor(count, scaled, @bottom.value()) }
+  claim if result is some(count) and rounding == :half_even {
+    is_nearest(count, scaled, @bottom.value())
+  }
+
   rounded = @top.mul_int(parts).div_rounded(@bottom, rounding) else panic("the bottom is positive")
   rounded.to_int()
 }

@@ -30,9 +30,37 @@ pub fn source(step: Step, history: History) -> Source {
   if step.rates is none { :missing } else { :stated }
 }
 
+// What an arrow weighs: the pieces that have gone along it, if any has left its step, or else its
+// stated rate in ten-thousandths.
+spec fn weight(step: Step, place: Str, history: History) -> Size {
+  opaque
+
+  arrow = step.sends_to.first_where(drawn => drawn == place) else return 0
+  if any other in step.sends_to { seen(step, other, history) > 0 } {
+    return seen(step, place, history)
+  }
+
+  if step.rates is some(stated) and stated.get(arrow) is some(rate) { rate.units } else { 0 }
+}
+
+// How each step divides its pieces, by those weights.
+pub spec fn splits_in_force(steps: [Step], history: History) -> [Split] {
+  opaque
+
+  require steps.size <= route.max_steps
+
+  steps.map(step => Split {
+    to_steps: steps.map(to => weight(step, to.name, history)),
+    finished: weight(step, "finished", history),
+    scrapped: weight(step, "scrap", history),
+  })
+}
+
 // A whole number for each place that the step sends to. Its rate is its share of their total, which
 // is 0 only if the step has no rates.
 pub fn weights(step: Step, history: History) -> Map<Text, Size> {
+  claim every place: Text { (result.get(place) else 0) == weight(step, place, history) }
+
   basis = source(step, history)
   Map.of(
     step.sends_to,
@@ -87,7 +115,8 @@ pub spec fn names_the_gaps(
 
 // How each step divides its pieces, for following those that begin at the flagged steps.
 pub fn splits(steps: [Step], history: History, is_start: [Bool]) -> List<Split> {
-  require is_start.size == steps.size
+  require is_start.size == steps.size, steps.size <= route.max_steps
+  claim if succeeds { result == splits_in_force(steps, history) }
   claim fails == has_gap(steps, history, is_start)
   claim if fails Missing { steps: named } { names_the_gaps(named, steps, history, is_start) }
 

@@ -100,3 +100,14 @@ proof fn equations_add_up(a: [Int], m: Int, b: [Int], c: [Int], n: Int, d: [Int]
 
   if a.size > 0 { equations_add_up(a[1..], m, b[1..], c[1..], n, d[1..]) }
 }
+
+// Claims about the chances that fit would say nothing if none did. Here a step returns half of its
+// pieces to itself and passes a quarter on, and the next finishes half of those.
+pub proof fn chances_fit_a_loop() {
+  spec splits = [
+    Split { to_steps: [2, 1], finished: 0, scrapped: 1 },
+    Split { to_steps: [0, 0], finished: 1, scrapped: 1 },
+  ]
+
+  claim Chances { tops: [1, 2], bottom: 4 }.fit(splits)
+}

@@ -1,0 +1,135 @@
+part of forecast
+
+// What `agrees_with` says, but in terms of the fractions that the code worked out.
+spec fn Forecast.has_figures_for(
+  self,
+  quantity: Int,
+  expected: Fraction,
+  per_blank: Fraction,
+) -> Bool {
+  opaque
+
+  blanks = @blanks_to_start
+  blanks >= 0
+    and is_met(quantity, expected, per_blank, blanks)
+    and (blanks == 0 or not is_met(quantity, expected, per_blank, blanks - 1))
+    and @is_enough == is_met(quantity, expected, per_blank, 0)
+    and fraction.is_floor(
+      @expected_finished.units,
+      expected.top.value() * 100,
+      expected.bottom.value(),
+    )
+    and fraction.is_nearest(
+      @yield_per_blank.units,
+      per_blank.top.value() * 1_000_000,
+      per_blank.bottom.value(),
+    )
+}
+
+proof fn enough_shows_in_hundredths(
+  made: Forecast,
+  quantity: Int,
+  expected: Fraction,
+  per_blank: Fraction,
+) {
+  require made.has_figures_for(quantity, expected, per_blank)
+  claim made.is_enough == (made.expected_finished.units >= quantity * 100)
+
+  prove made.is_enough == (expected.top.value() >= quantity * expected.bottom.value())
+}
+
+// The code's fractions equal the chances', though their bottoms differ.
+proof fn figures_agree(
+  made: Forecast,
+  expected: Fraction,
+  per_blank: Fraction,
+  chances: Chances,
+  steps: [Step],
+  quantity: Int,
+  counted: Pieces,
+) {
+  require made.has_figures_for(quantity, expected, per_blank)
+  require chances.bottom > 0, chances.tops.size == steps.size, steps.size > 0
+
+  spec so_far = finished_in_the_end(steps, counted, chances, 0)
+  spec first = chances.tops[0]
+  spec bottom = chances.bottom
+
+  require expected.equals(so_far, bottom), per_blank.equals(first, bottom)
+
+  claim made.agrees_with(chances, steps, quantity, counted)
+
+  met_alike(quantity, expected, per_blank, so_far, first, bottom, 0)
+  met_alike(quantity, expected, per_blank, so_far, first, bottom, made.blanks_to_start)
+  met_alike(quantity, expected, per_blank, so_far, first, bottom, made.blanks_to_start - 1)
+  rounds_alike(expected, so_far, bottom, 100, made.expected_finished.units)
+  rounds_alike(per_blank, first, bottom, 1_000_000, made.yield_per_blank.units)
+}
+
+proof fn met_alike(
+  quantity: Int,
+  expected: Fraction,
+  per_blank: Fraction,
+  so_far: Int,
+  first: Int,
+  bottom: Int,
+  blanks: Int,
+) {
+  require bottom > 0, expected.equals(so_far, bottom), per_blank.equals(first, bottom)
+  claim is_met(quantity, expected, per_blank, blanks)
+    == (so_far + blanks * first >= quantity * bottom)
+
+  compares_alike(
+    expected.top.value() * per_blank.bottom.value()
+      + blanks * per_blank.top.value() * expected.bottom.value(),
+    expected.bottom.value() * per_blank.bottom.value(),
+    so_far + blanks * first,
+    bottom,
+    quantity,
+  )
+}
+
+proof fn rounds_alike(figure: Fraction, top: Int, bottom: Int, parts: Int, count: Int) {
+  require bottom > 0, figure.equals(top, bottom)
+
+  spec own_top = figure.top.value() * parts
+  spec own_bottom = figure.bottom.value()
+  claim fraction.is_floor(count, own_top, own_bottom)
+    == fraction.is_floor(count, top * parts, bottom)
+  claim fraction.is_nearest(count, own_top, own_bottom)
+    == fraction.is_nearest(count, top * parts, bottom)
+
+  compares_alike(own_top, own_bottom, top * parts, bottom, count)
+  compares_alike(own_top, own_bottom, top * parts, bottom, count + 1)
+  compares_alike(2 * own_top, own_bottom, 2 * top * parts, bottom, 2 * count - 1)
+  compares_alike(2 * own_top, own_bottom, 2 * top * parts, bottom, 2 * count + 1)
+}
+
+// If a / b == c / d, then they're on the same side of any number.
+proof fn compares_alike(a: Int, b: Int, c: Int, d: Int, number: Int) {
+  require b > 0, d > 0, a * d == c * b
+  claim (a >= number * b) == (c >= number * d) and (a <= number * b) == (c <= number * d)
+
+  prove (a - number * b) * d == (c - number * d) * b
+}
+
+proof fn adding_a_whole(sum: Fraction, figure: Fraction, number: Int, top: Int, bottom: Int) {
+  require sum.equals(figure.top.value() + number * figure.bottom.value(), figure.bottom.value())
+  require figure.equals(top, bottom)
+  claim sum.equals(number * bottom + top, bottom)
+
+  prove (sum.top.value() * bottom - (number * bottom + top) * sum.bottom.value())
+      * figure.bottom.value()
+    == 0
+}
+
+proof fn one_blank_has_the_first_chance(chances: Chances, counts: [Int]) {
+  require counts.size == chances.tops.size, counts.size > 0
+  require every at, count in counts {
+    count == if at == 0 { 1 } else { 0 }
+  }
+
+  claim chances.of(counts) == chances.tops[0]
+
+  prove range_list(1, counts.size).sum(at => counts[at] * chances.tops[at]) == 0
+}
