@@ -1,3 +1,5 @@
+import ./rounds { Drawn, by_rounds }
+
 fn split(to_steps: [Size], finished: Size = 0, scrapped: Size = 0) -> Split {
   Split { to_steps, finished, scrapped }
 }
@@ -26,35 +28,6 @@ test "a loop with no way out only matters if a piece gets to it" {
   expect is_exactly(follow(splits, [3, 0, 0]).finished, 3)
   expect follow(splits, [3, 1, 0]) fails Trapped { is_trap: [false, true, true] }
   expect is_exactly(follow(splits, [0, 0, 0]).finished, 0)
-}
-
-type Weight = Int where 0 <= it <= 3
-data Drawn { to_steps: [Weight; 4], finished: Weight, scrapped: Weight, waiting: Weight }
-
-data Rounds { visits: List<F64>, finished: F64, left: F64 }
-
-// The plain way: move all the pieces on by one step, again and again, until next to none is left.
-fn by_rounds(steps: [Drawn]) -> Rounds {
-  var here = steps.map(step => F64(step.waiting)), visits = List.filled(4, 0.0), finished = 0.0
-  for _ in 0..200_000 {
-    if here.sum() < 1e-9 { break }
-    var next = List.filled(4, 0.0)
-    for at, step in steps {
-      visits[at] += here[at]
-      total = F64(step.to_steps.sum() + step.finished + step.scrapped)
-      if total == 0.0 {
-        next[at] += here[at]
-        continue
-      }
-
-      for to, weight in step.to_steps { next[to] += here[at] * F64(weight) / total }
-      finished += here[at] * F64(step.finished) / total
-    }
-
-    here = next
-  }
-
-  Rounds { visits, finished, left: here.sum() }
 }
 
 fn is_near(figure: Fraction, wanted: F64) -> Bool {

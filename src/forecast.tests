@@ -1,5 +1,6 @@
 import ./names { Name }
 import ./pieces { Move }
+import ./rounds { Drawn, by_rounds, distance }
 import ./route { Rate }
 
 fn step(name: Str, bench: Str, stated: [(Str, Rate)]) -> Step {
@@ -104,4 +105,45 @@ test "starting the estimated blanks is enough, and one fewer isn't" (
   expect blanks >= quantity
   expect for_order(scissors(), history, quantity, placed(blanks, "grind")).is_enough
   expect for_order(scissors(), history, quantity, placed(blanks - 1, "grind")).blanks_to_start == 1
+}
+
+fn waiting_at(steps: [Drawn]) -> Pieces {
+  var counted = Pieces()
+  for at, drawn in steps { counted.start("{at}", drawn.waiting) }
+  counted
+}
+
+test "an order's visits, or its reason for having none, agree with moving its pieces" (
+  steps: [Drawn; 4],
+  quantity: Few,
+) {
+  underway = by_rounds(steps)
+  one_blank =
+    by_rounds(List.filled_by(4, at => Drawn { ..steps[at], waiting: if at == 0 { 1 } else { 0 } }))
+  is_endless = underway.left + one_blank.left > 1e-4
+
+  drawn = rounds.route_on(["wheels", "furnace", "wheels", "table"])
+  counted = waiting_at(steps)
+  made = for_order(drawn, rounds.history_of(steps), quantity, counted) catch why {
+    expect why.reason == if is_endless { :endless_loop } else { :nothing_finishes }
+    expect is_endless or (one_blank.finished == 0.0 and underway.finished < F64(quantity) - 1e-6)
+    return
+  }
+
+  expect not is_endless
+
+  // A figure is rounded to a hundredth, and the model's own error grows with the blanks.
+  blanks = F64(made.blanks_to_start)
+  tolerance = 0.005 + 1e-5 * (blanks + 1.0)
+  visits = List.filled_by(4, at => underway.visits[at] + blanks * one_blank.visits[at])
+  expect made.steps.map(load => load.waiting) == steps.map(each_step => Int(each_step.waiting))
+  for at, load in made.steps { expect distance(load.visits, visits[at]) < tolerance }
+
+  expect made.benches.map(load => load.bench).sorted() == ["furnace", "table", "wheels"]
+  expect made.benches.map(load => -load.visits.units).is_sorted()
+  for load in made.benches {
+    here = [0, 1, 2, 3].filter(at => drawn.steps[at].bench == load.bench)
+    expect load.waiting == here.sum(at => Int(steps[at].waiting))
+    expect distance(load.visits, here.sum(at => visits[at])) < tolerance
+  }
 }

@@ -1,0 +1,45 @@
+import ./rounds { Drawn, by_rounds, distance }
+
+// Two routes share the wheels, and each has a bench of its own.
+const benches_of: [[Str; 4]; 2] = [
+  ["wheels", "furnace", "wheels", "furnace"],
+  ["table", "table", "table", "wheels"],
+]
+
+fn underway(route_id: Int, steps: [Drawn]) -> Underway {
+  Underway {
+    route_id,
+    drawn: rounds.route_on(benches_of[route_id]),
+    history: rounds.history_of(steps),
+    waiting: Map.of([0, 1, 2, 3], at => ("{at}", Int(steps[at].waiting))),
+  }
+}
+
+test "the benches agree with moving each route's pieces a round at a time" (
+  routes: [[Drawn; 4]; 2],
+) {
+  made = of([0, 1].map(id => underway(id, routes[id])))
+  plain = routes.map(steps => by_rounds(steps))
+  endless = [0, 1].filter(id => plain[id].left > 1e-4)
+  expect made.withheld.map(listed => (listed.route_id, listed.reason))
+    == endless.map(id => (id, Reason.endless_loop))
+
+  expect made.benches.map(shown => shown.bench).sorted() == ["furnace", "table", "wheels"]
+  expect made.benches.map(shown => -(shown.visits?.units else (shown.waiting * 100))).is_sorted()
+  for shown in made.benches {
+    var waiting = 0, visits = 0.0
+    for id, steps in routes {
+      for at, step in steps {
+        if benches_of[id][at] != shown.bench { continue }
+        waiting += step.waiting
+        visits += plain[id].visits[at]
+      }
+    }
+
+    expect shown.waiting == waiting
+    expect (shown.visits is none) == endless.any(id => benches_of[id].has(shown.bench))
+
+    // Each route's figure is rounded to a hundredth before they're added up.
+    if shown.visits is some(figure) { expect distance(figure, visits) < 0.0101 }
+  }
+}
