@@ -81,21 +81,11 @@ pub fn follow(splits: [Split], waiting: [Int]) -> Flow {
   prove flow.finished.top.value()
     == range_list(0, splits.size).sum(at => unknowns[at] * splits[at].finished)
   prove every at in 0..splits.size {
-    unknowns[at] * splits[at].whole()
-      == sent_to(at, splits, unknowns) + flow.finished.bottom.value() * waiting[at]
-  } by {
-    prove flow.visits[at].top.value() == unknowns[at] * splits[at].whole()
+    flow.visits[at].top.value() == unknowns[at] * splits[at].whole()
   }
 
-  prove every chances: Chances {
-    if chances.fit(splits) { flow.finished.equals(chances.of(waiting), chances.bottom) }
-  } by {
-    prove chances.fit(splits)
-    prove waiting.size == splits.size
-    prove unknowns.size == splits.size
-    balance_gives_chances(splits, waiting, unknowns, flow.finished.bottom.value(), chances)
-  }
-
+  prove balances(splits, waiting, unknowns, flow.finished.bottom.value())
+  proof finishes_as_chances_say(flow.finished, splits, waiting, unknowns)
   flow
 }
 

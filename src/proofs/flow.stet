@@ -1,5 +1,33 @@
 part of flow
 
+// Whether what leaves each step is what's sent to it, plus what began there.
+spec fn balances(splits: [Split], waiting: [Int], per_weight: [Int], bottom: Int) -> Bool {
+  opaque
+
+  require waiting.size == splits.size, per_weight.size == splits.size
+
+  every at in 0..splits.size {
+    per_weight[at] * splits[at].whole() == sent_to(at, splits, per_weight) + bottom * waiting[at]
+  }
+}
+
+proof fn finishes_as_chances_say(
+  finished: Fraction,
+  splits: [Split],
+  waiting: [Int],
+  per_weight: [Int],
+) {
+  require waiting.size == splits.size, per_weight.size == splits.size
+  require balances(splits, waiting, per_weight, finished.bottom.value())
+  require finished.top.value()
+    == range_list(0, splits.size).sum(at => per_weight[at] * splits[at].finished)
+  claim every chances: Chances {
+    if chances.fit(splits) { finished.equals(chances.of(waiting), chances.bottom) }
+  } by {
+    balance_gives_chances(splits, waiting, per_weight, finished.bottom.value(), chances)
+  }
+}
+
 // Multiply each step's balance by its chance, and add them up. The pieces that go from step to step
 // are then on both sides, so what's left says that the flow finishes as many as the chances do.
 proof fn balance_gives_chances(
@@ -9,11 +37,8 @@ proof fn balance_gives_chances(
   bottom: Int,
   chances: Chances,
 ) {
-  require waiting.size == splits.size, per_weight.size == splits.size, chances.fit(splits)
-  require every at in 0..splits.size {
-    per_weight[at] * splits[at].whole() == sent_to(at, splits, per_weight) + bottom * waiting[at]
-  }
-
+  require waiting.size == splits.size, per_weight.size == splits.size
+  require balances(splits, waiting, per_weight, bottom), chances.fit(splits)
   claim range_list(0, splits.size).sum(at => per_weight[at] * splits[at].finished) * chances.bottom
     == chances.of(waiting) * bottom
 
@@ -42,10 +67,15 @@ proof fn balance_gives_chances(
   )
 }
 
+// A lemma's closure has to work for any index, and `get` only takes numbers that code can hold.
+spec fn item(numbers: [Int], at: Int) -> Int {
+  if 0 <= at < numbers.size { numbers[at] } else { 0 }
+}
+
 // The pieces that go along one arrow, times their chance once they've arrived.
 spec fn moved(splits: [Split], per_weight: [Int], tops: [Int], from: Int, to: Int) -> Int {
   split = splits.get(from) else return 0
-  (per_weight.get(from) else 0) * (split.to_steps.get(to) else 0) * (tops.get(to) else 0)
+  item(per_weight, from) * (split.to_steps.get(to) else 0) * item(tops, to)
 }
 
 // The moves between steps come to the same, by where they're from or by where they go.
@@ -66,7 +96,7 @@ proof fn moves_add_up_either_way(splits: [Split], per_weight: [Int], chances: Ch
     sum_scaled(
       all,
       per_weight[from],
-      to => (weights.get(to) else 0) * (tops.get(to) else 0),
+      to => (weights.get(to) else 0) * item(tops, to),
       to => moved(splits, per_weight, tops, from, to),
     )
   }
@@ -78,7 +108,7 @@ proof fn moves_add_up_either_way(splits: [Split], per_weight: [Int], chances: Ch
     sum_scaled(
       all,
       tops[to],
-      from => (per_weight.get(from) else 0) * (splits.get(from)?.to_steps.get(to) else 0),
+      from => item(per_weight, from) * (splits.get(from)?.to_steps.get(to) else 0),
       from => moved(splits, per_weight, tops, from, to),
     )
   }
