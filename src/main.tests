@@ -7,6 +7,7 @@ import server/db { Schema }
 import server/request_search
 import server/scenarios { anonymous }
 import server/test_db
+import ./ledger { Action, Ledger }
 import ./workshop {
   add_account, add_order, counts, start_blanks, draw, drawing, inspect, manager, redraw, scissors,
   try_to_draw, void,
@@ -464,6 +465,22 @@ test "voiding an inspection from before a redrawing leaves the new history alone
 
     expect void(manager(), earlier).status() == 200 and counts(order) == (20, 18, 0, 2)
     expect manager().get("/routes/{route_id}/rates").int_at("steps.0.inspected") == 2
+  })
+}
+
+// ## Recording, voiding and redrawing together
+
+test "the tallies equal the inspections that still count, after any mix of changes" (
+  actions: [Action; 40],
+) {
+  set_time_limit(5m)
+  with_server(() => {
+    var model = Ledger.open()
+    for done, action in actions {
+      model.act(action)
+      model.check_tallies()
+      if done % 10 == 9 { model.check_estimates() }
+    }
   })
 }
 

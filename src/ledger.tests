@@ -1,0 +1,249 @@
+// A plain model of the workshop, to run beside the server. It keeps no totals: it lists what was
+// started and inspected, and works out the pieces and the history from those lists each time.
+import json
+import server/scenarios { Reply }
+import server/test_db
+import ./forecast
+import ./names { Name }
+import ./pieces { Pieces }
+import ./rates { History }
+import ./route { Route, Step }
+import ./workload { Underway }
+import ./workshop { manager }
+
+// ## Actions
+
+// The ways that a route is drawn. Each differs from the plain one as its name says.
+pub type Sketch = plain | reordered | arrow_added | arrow_dropped | step_dropped
+
+fn Sketch.steps(self) -> List<Step> {
+  grind = step("grind", ["polish", "scrap", "grind"])
+  polish = step("polish", ["finished", "grind", "scrap"])
+  match self {
+    :plain => [grind, polish]
+    :reordered => [polish, grind].map(same => Step { ..same, sends_to: same.sends_to.reversed() })
+    :arrow_added => [step("grind", ["polish", "scrap", "grind", "finished"]), polish]
+    :arrow_dropped => [grind, Step { ..step("polish", ["finished", "scrap"]), rates: none }]
+    :step_dropped => [step("grind", ["finished", "scrap"])]
+  }
+}
+
+fn step(name: Name, sends_to: List<Name>) -> Step {
+  Step { name, bench: "{name} bench", sends_to, rates: Map.of_pairs([(copy sends_to[0], 1)]) }
+}
+
+pub type RouteId = Int where 1 <= it <= 2
+pub type OrderId = Int where 1 <= it <= 3
+pub type Few = Int where 0 <= it <= 2
+pub type Station = grind | polish
+
+// `inspect` has a count for each of its step's arrows. `void` counts back from the last inspection.
+pub type Action =
+  | start(OrderId)
+  | inspect(OrderId, Station, [Few; 4])
+  | void(u8)
+  | redraw(RouteId, Sketch)
+
+// ## The model
+
+const quantity = 20
+const batch = 3
+
+// The first two orders share a route.
+fn route_of(order: Int) -> Int {
+  if order <= 2 { 1 } else { 2 }
+}
+
+data Entry {
+  id: Int,
+  order: Int,
+  step: Text,
+  sent: Map<Text, Int>,
+  is_void: Bool = false,
+  is_forgotten: Bool = false,
+}
+
+pub type Ledger {
+  drawings: Map<Int, List<Step>> = Map(),
+  starts: List<(Int, Text)> = [],  // each batch's order, and the step where it began
+  entries: List<Entry> = [],
+}
+
+// This sets up the scene's server to match.
+pub fn Ledger.open() -> Ledger {
+  var ledger = Ledger {}
+  for id in 1..=2 {
+    expect workshop.draw("Route {id}", json.encode(Sketch.plain.steps())) == id
+    ledger.drawings[id] = Sketch.plain.steps()
+  }
+
+  for id in 1..=3 {
+    expect workshop.add_order("PO-{id}", route_of(id), quantity, blanks: batch) == id
+    ledger.starts.push((id, "grind"))
+  }
+
+  ledger
+}
+
+fn Ledger.held(self, order: Int, place: Str) -> Int {
+  var count = batch * @starts.count(((id, first)) => id == order and first == place)
+  for entry in @entries {
+    if entry.order != order or entry.is_void { continue }
+    count += entry.sent.get(place) else 0
+    if entry.step == place { count -= entry.sent.values().sum() }
+  }
+
+  count
+}
+
+fn Ledger.held_on_route(self, route_id: Int, place: Str) -> Int {
+  [1, 2, 3].sum(order => if route_of(order) == route_id { @held(order, place) } else { 0 })
+}
+
+fn Ledger.history(self, route_id: Int) -> History {
+  var history = History()
+  for entry in @entries {
+    if route_of(entry.order) != route_id or entry.is_void or entry.is_forgotten { continue }
+    for place, count in entry.sent {
+      if count > 0 {
+        history.get_or_insert((copy entry.step, copy place), 0) += count
+      }
+    }
+  }
+
+  history
+}
+
+// A step's arrows in alphabetical order, or none if it isn't drawn.
+fn arrows(steps: [Step], name: Str) -> List<Text>? {
+  found = try steps.first_where(drawn => drawn.name == name)
+  found.sends_to.map(place => Text(place)).sorted()
+}
+
+// ## Acting on both
+
+pub fn Ledger.act(edit self, action: Action) {
+  match action {
+    :start(order) => {
+      expect workshop.start_blanks(order, batch).status() == 200
+      @starts.push((order, Text(@drawings[route_of(order)][0].name)))
+    }
+    :inspect(order, station, counts) => @inspect(order, station.name, counts)
+    :void(back) => if not @entries.is_empty() {
+      @void(@entries.size - 1 - Int(back) % @entries.size)
+    }
+    :redraw(route_id, sketch) => @redraw(route_id, sketch.steps())
+  }
+}
+
+fn outcome(reply: Reply) -> Text {
+  if reply.status() < 300 { "ok" } else { reply.text_at("code") }
+}
+
+fn Ledger.inspect(edit self, order: Int, name: Str, counts: [Few]) {
+  places = arrows(@drawings[route_of(order)], name)
+  var sent = Map<Text, Int>()
+  for at, place in places else [] { sent[place] = counts[at] }
+
+  total = sent.values().sum()
+  wanted = if places is none {
+    "unknown_step"
+  } else if total == 0 {
+    "no_pieces"
+  } else if total > @held(order, name) {
+    "too_few"
+  } else {
+    "ok"
+  }
+
+  reply = workshop.inspect(manager(), order, name, json.encode(sent))
+  expect outcome(reply) == wanted
+  if wanted == "ok" {
+    @entries.push(Entry { id: reply.int_at("inspection.id"), order, step: name, sent })
+  }
+}
+
+fn Ledger.void(edit self, at: Int) {
+  entry = copy @entries[at]
+  wanted = if entry.is_void {
+    "already_void"
+  } else if arrows(@drawings[route_of(entry.order)], entry.step) is none {
+    "step_gone"
+  } else if entry.sent.any(
+    (place, count) => place != entry.step and count > @held(entry.order, place)
+  ) {
+    "too_few"
+  } else {
+    "ok"
+  }
+
+  expect outcome(manager().post("/inspections/{entry.id}/void", "")) == wanted
+  if wanted == "ok" { @entries[at].is_void = true }
+}
+
+fn Ledger.redraw(edit self, route_id: Int, take later: List<Step>) {
+  earlier = copy @drawings[route_id]
+  strands = earlier.any(
+    drawn => arrows(later, drawn.name) is none and @held_on_route(route_id, drawn.name) > 0
+  )
+  reply = workshop.redraw(route_id, "Route {route_id}", json.encode(later))
+  expect outcome(reply) == if strands { "step_in_use" } else { "ok" }
+  if strands { return }
+
+  for edit entry in @entries {
+    if route_of(entry.order) == route_id
+        and arrows(earlier, entry.step) != arrows(later, entry.step) {
+      entry.is_forgotten = true
+    }
+  }
+
+  @drawings[route_id] = later
+}
+
+// ## Comparing them
+
+pub fn Ledger.check_tallies(self) {
+  wanted =
+    [1, 2].flat_map(id => @history(id).map((arrow, count) => "{id} {arrow.0} {arrow.1} {count}"))
+  stored =
+    test_db.rows("select concat_ws(' ', route_id, step, place, pieces) from tally where pieces > 0")
+  expect stored.filter_map(row => copy row[0]).sorted() == wanted.sorted()
+}
+
+// The arithmetic is proved and tested elsewhere. This is about what the server gives it to work on.
+pub fn Ledger.check_estimates(self) {
+  for order in 1..=3 {
+    counted = @pieces(order)
+    expect workshop.counts(order)
+      == (counted.started, counted.in_progress(), counted.finished, counted.scrapped)
+    expect manager().get("/orders/{order}/estimate").body == @estimate(route_of(order), counted)
+  }
+
+  var work = List<Underway>()
+  for route_id, steps in @drawings {
+    expect manager().get("/routes/{route_id}/estimate?quantity={quantity}").body
+      == @estimate(route_id, Pieces())
+    waiting = Map.of(Station.all, at => (Text(at.name), @held_on_route(route_id, at.name)))
+    if waiting.values().sum() > 0 {
+      work.push(Underway { route_id, drawn: Route(steps), history: @history(route_id), waiting })
+    }
+  }
+
+  expect manager().get("/benches").body == json.encode(workload.of(work))
+}
+
+fn Ledger.pieces(self, order: Int) -> Pieces {
+  started = batch * @starts.count(((id, _)) => id == order)
+  waiting = Map.of(Station.all, at => (Text(at.name), @held(order, at.name)))
+  Pieces.restore(started, waiting, @held(order, "finished"), @held(order, "scrap"))
+    else panic("the model's pieces add up")
+}
+
+fn Ledger.estimate(self, route_id: Int, counted: Pieces) -> Text {
+  drawn = Route(@drawings[route_id])
+  made = forecast.for_order(drawn, @history(route_id), quantity, counted) catch why {
+    return `{"status":"withheld",` + json.encode(why)[1..]
+  }
+
+  `{"status":"estimated",` + json.encode(made)[1..]
+}
