@@ -484,6 +484,35 @@ test "the tallies equal the inspections that still count, after any mix of chang
   })
 }
 
+fn inspected_at_grinding(route_id: Int) -> Int {
+  manager().get("/routes/{route_id}/rates").int_at("steps.0.inspected")
+}
+
+test "the tallies stay right when recording, voiding and redrawing overlap" {
+  set_time_limit(5m)
+  with_server(() => {
+    route_id = draw("Scissors", scissors)
+    ids = ["A", "B", "C"].map(reference => add_order(reference, route_id, 9, 9))
+    mistake = inspect(manager(), ids[2], "grind", `{"scrap":4}`)
+    replies = simulate(only: [], () => tasks.map_index(4, i => match i {
+      0 => inspect(manager(), ids[0], "grind", `{"scrap":1}`)
+      1 => inspect(manager(), ids[1], "grind", `{"scrap":2}`)
+      2 => void(manager(), mistake)
+      else => redraw(route_id, "Scissors", tempered())
+    }))
+
+    expect replies.map(reply => reply.status()) == [201, 201, 200, 200]
+
+    // Each of the two counts if it came after the redrawing. Voiding it takes out just what it put
+    // in.
+    counted = inspected_at_grinding(route_id)
+    expect counted <= 3
+    expect void(manager(), replies[1]).status() == 200
+      and inspected_at_grinding(route_id) == counted % 2
+    expect void(manager(), replies[0]).status() == 200 and inspected_at_grinding(route_id) == 0
+  })
+}
+
 // ## Every route at once
 
 fn set_up_workshop(name: Str) -> Customer {

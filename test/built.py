@@ -115,6 +115,47 @@ def busy_shift():
         assert estimate["blanks_to_start"] == math.ceil((5000 - expected) / chances["forge"])
 
 
+def redrawn_shift():
+    """Inspectors record and void while the manager redraws. The history has to be just what still counts."""
+    def drawing(places):
+        step = {"name": "grind", "bench": "grind", "sends_to": places, "rates": {"scrap": 1}}
+        return {"name": "Probe", "steps": [step]}
+
+    def inspected():
+        return call("GET", f"/routes/{route}/rates")["steps"][0]["inspected"]
+
+    route = call("POST", "/routes", drawing(ENDS))["id"]
+    orders = [add_order(f"Probe {n}", route, 10, 10_000) for n in range(4)]
+
+    def act(turn):
+        if turn % 40 == 20:
+            status, reply = send("PUT", f"/routes/{route}", drawing(ENDS if turn // 40 % 2 else ["scrap"]))
+            assert status == 200, (status, reply)
+            return None
+
+        report = {"step": "grind", "sent": {"scrap": turn + 1}}
+        status, reply = send("POST", f"/orders/{orders[turn % 4]}/inspections", report, turn % 2)
+        assert status == 201, (status, reply)
+        if turn % 3:
+            return reply["inspection"]["id"], turn + 1
+
+        status, reply = send("POST", f"/inspections/{reply['inspection']['id']}/void", copy=1 - turn % 2)
+        assert status == 200, (status, reply)
+        return None
+
+    with ThreadPoolExecutor(8) as people:
+        kept = sorted(filter(None, people.map(act, range(200))))
+
+    # Those that count are the latest few, so voiding from the end takes out each whole, and then nothing.
+    left = inspected()
+    assert left < sum(count for _, count in kept)
+    for inspection, count in reversed(kept):
+        call("POST", f"/inspections/{inspection}/void")
+        left -= count if left else 0
+        assert inspected() == left
+    assert left == 0
+
+
 def many_routes():
     """A large catalog, with 300 routes of 40 steps that all have pieces in progress."""
     names = [f"step {n}" for n in range(40)] + ["finished"]
@@ -164,6 +205,7 @@ try:
     wait_until_up(0)
     wait_until_up(1)
     busy_shift()
+    redrawn_shift()
     many_routes()
     largest_route()
 finally:
