@@ -9,4 +9,7 @@ limits src/main.stet
   only src/access may use server/tables
   only src/orders may use src/access.order_totals, src/access.piles
   only src/history may use src/access.tallies
+  only src/routes may use src/access.routes_for_manager, src/history.forget
+  only src/inspections may use src/access.own_inspections, src/access.voidable_inspections
+  only src/inspections may use src/history.add, src/history.take_back
   nobody may use db.unchecked

@@ -19,6 +19,14 @@ import ./refusals
 import ./routes
 
 fn add_routes(edit router: http.Router<Text>) {
+  // Only a manager changes anything, apart from recording an inspection or voiding one.
+  claim before http.Router.adds(_, added, _) {
+    added.entry is :staff
+      or not added.writes
+      or added.text == "POST /orders/:id/inspections"
+      or added.text == "POST /inspections/:id/void"
+  }
+
   accounts.add_routes(edit router)
   routes.add_routes(edit router)
   orders.add_routes(edit router)
