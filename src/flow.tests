@@ -30,6 +30,18 @@ test "a loop with no way out only matters if a piece gets to it" {
   expect is_exactly(follow(splits, [0, 0, 0]).finished, 0)
 }
 
+test "the check refuses visits that aren't the arrivals, and a piece that goes missing" {
+  // Ten pieces make twenty visits, which is five for each unit of the step's weight.
+  (per_weight, finished, is_right) = each((5, 5, true), (4, 5, false), (5, 4, false))
+  flow = Flow {
+    visits: [fraction.whole(4 * per_weight)],
+    finished: fraction.whole(finished),
+    scrapped: fraction.whole(5),
+  }
+
+  expect is_balanced(flow, [Integer.from_int(per_weight)], [split([2], 1, 1)], [10]) == is_right
+}
+
 fn is_near(figure: Fraction, wanted: F64) -> Bool {
   figure.top.divide_to_float(figure.bottom) is some(value) and (value - wanted).abs() < 1e-4
 }

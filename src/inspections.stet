@@ -89,6 +89,11 @@ fn check_report(drawn: Route, report: Report) {
     }
   }
 
+  claim succeeds
+    == (drawn.step_named(report.step) is some(named)
+      and (every place, _ in report.sent { named.sends_to.has(place) })
+      and any _, count in report.sent { count > 0 })
+
   step = drawn.step_named(report.step) else fail refusals.about_step(
     error.new(422, code: "unknown_step"),
     `The route has no step called {step}.`,

@@ -23,6 +23,13 @@ pub fn Pieces.restore(
   finished: Count,
   scrapped: Count,
 ) -> Pieces? {
+  claim (result is not none)
+    == (started == (old waiting).values().sum() + finished + scrapped
+      and every _, count in old waiting { count >= 0 })
+  claim if result is some(kept) {
+    identical(kept.waiting, old waiting) and kept.finished == finished and kept.scrapped == scrapped
+  }
+
   if waiting.any((_, count) => count < 0) { return none }
   if started != waiting.values().sum() + finished + scrapped { return none }
   Pieces { started, waiting, finished, scrapped }
