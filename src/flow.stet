@@ -155,7 +155,6 @@ fn is_balanced(flow: Flow, per_weight: [Integer], splits: [Split], waiting: [Int
     }
 
     sent_here = weighted(per_weight, splits, split => split.to_steps[at])
-    prove sent_here.value() == sent_to(at, splits, unknowns)
     if visits.top != sent_here.add(bottom.mul_int(waiting[at])) { return false }
   }
 

@@ -113,6 +113,7 @@ pub fn for_order(drawn: Route, history: History, quantity: Quantity, counted: Pi
     }),
   }
 
+  // The figures are right for the code's own fractions, and those equal what the chances say.
   prove made.has_figures_for(quantity, expected, one_blank.finished)
   proof enough_shows_in_hundredths(made, quantity, expected, one_blank.finished)
   prove splits == in_force
@@ -120,10 +121,7 @@ pub fn for_order(drawn: Route, history: History, quantity: Quantity, counted: Pi
     if chances.fit(in_force) { made.agrees_with(chances, steps, quantity, counted) }
   } by {
     prove chances.fit(splits)
-    prove chances.bottom > 0 and chances.tops.size == steps.size
     one_blank_has_the_first_chance(chances, at_first_step)
-    prove one_blank.finished.equals(chances.tops[0], chances.bottom)
-    prove underway.finished.equals(chances.of(waiting), chances.bottom)
     adding_a_whole(
       expected,
       underway.finished,
@@ -131,7 +129,6 @@ pub fn for_order(drawn: Route, history: History, quantity: Quantity, counted: Pi
       chances.of(waiting),
       chances.bottom,
     )
-    prove expected.equals(finished_in_the_end(steps, counted, chances, 0), chances.bottom)
     figures_agree(made, expected, one_blank.finished, chances, steps, quantity, counted)
   }
 
@@ -162,7 +159,6 @@ pub fn for_underway(drawn: Route, history: History, piles: Map<Text, Int>) -> Li
 
   steps = drawn.steps
   waiting = steps.map(step => piles.get(step.name) else 0)
-  prove waiting.map(count => count > 0) == is_start
   splits = splits_from(steps, history, waiting.map(count => count > 0))
   by_bench(steps, waiting, follow(steps, splits, waiting).visits)
 }

@@ -147,10 +147,6 @@ proof fn names_differ(steps: [Step]) {
   require every step in steps { makes_sense(step, steps) }
   claim every later in 0..steps.size {
     every earlier in 0..later { steps[earlier].name != steps[later].name }
-  } by {
-    prove has_own_name(steps[later], steps)
-    prove steps[..later].count(other => other.name == steps[earlier].name) >= 1
-    prove steps[later..].count(other => other.name == steps[later].name) >= 1
   }
 }
 

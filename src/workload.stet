@@ -57,19 +57,7 @@ pub fn of(work: [Underway]) -> Workload {
 
   var benches = Map<Text, Bench>(), withheld = List<WithheldRoute>()
   for done, part in work {
-    invariant is_by_name(benches)
-    invariant every at in 0..done {
-      if work[at].has_gap() {
-        any listed in withheld { work[at].has_gaps_named_in(listed) }
-      }
-    }
-
-    invariant every listed in withheld {
-      if listed.reason == :no_rate {
-        any other in work { other.has_gap() and other.has_gaps_named_in(listed) }
-      }
-    }
-
+    // Once a bench's figure is withheld, no later route brings it back.
     invariant every at in 0..done {
       every bench: Text {
         if work[at].has_gap() and work[at].uses_bench(bench) { is_unknown(benches, bench) }

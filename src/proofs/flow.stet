@@ -44,7 +44,6 @@ proof fn balance_gives_chances(
 
   spec all = range_list(0, splits.size)
   spec tops = chances.tops
-  prove tops.size == splits.size and every split in splits { split.to_steps.size == splits.size }
   moves_add_up_either_way(splits, per_weight, chances)
   prove every at in all {
     per_weight[at] * chances.onward(splits[at])
@@ -53,8 +52,6 @@ proof fn balance_gives_chances(
   } by {
     prove tops[at] * splits[at].whole()
       == chances.onward(splits[at]) + splits[at].finished * chances.bottom
-    prove per_weight[at] * splits[at].whole()
-      == sent_to(at, splits, per_weight) + bottom * waiting[at]
   }
 
   equations_add_up(

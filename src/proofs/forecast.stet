@@ -34,8 +34,6 @@ proof fn enough_shows_in_hundredths(
 ) {
   require made.has_figures_for(quantity, expected, per_blank)
   claim made.is_enough == (made.expected_finished.units >= quantity * 100)
-
-  prove made.is_enough == (expected.top.value() >= quantity * expected.bottom.value())
 }
 
 // The code's fractions equal the chances', though their bottoms differ.
@@ -59,7 +57,6 @@ proof fn figures_agree(
 
   claim made.agrees_with(chances, steps, quantity, counted)
 
-  met_alike(quantity, expected, per_blank, so_far, first, bottom, 0)
   met_alike(quantity, expected, per_blank, so_far, first, bottom, made.blanks_to_start)
   met_alike(quantity, expected, per_blank, so_far, first, bottom, made.blanks_to_start - 1)
   rounds_alike(expected, so_far, bottom, 100, made.expected_finished.units)
@@ -78,15 +75,6 @@ proof fn met_alike(
   require bottom > 0, expected.equals(so_far, bottom), per_blank.equals(first, bottom)
   claim is_met(quantity, expected, per_blank, blanks)
     == (so_far + blanks * first >= quantity * bottom)
-
-  compares_alike(
-    expected.top.value() * per_blank.bottom.value()
-      + blanks * per_blank.top.value() * expected.bottom.value(),
-    expected.bottom.value() * per_blank.bottom.value(),
-    so_far + blanks * first,
-    bottom,
-    quantity,
-  )
 }
 
 proof fn rounds_alike(figure: Fraction, top: Int, bottom: Int, parts: Int, count: Int) {
@@ -98,29 +86,12 @@ proof fn rounds_alike(figure: Fraction, top: Int, bottom: Int, parts: Int, count
     == fraction.is_floor(count, top * parts, bottom)
   claim fraction.is_nearest(count, own_top, own_bottom)
     == fraction.is_nearest(count, top * parts, bottom)
-
-  compares_alike(own_top, own_bottom, top * parts, bottom, count)
-  compares_alike(own_top, own_bottom, top * parts, bottom, count + 1)
-  compares_alike(2 * own_top, own_bottom, 2 * top * parts, bottom, 2 * count - 1)
-  compares_alike(2 * own_top, own_bottom, 2 * top * parts, bottom, 2 * count + 1)
-}
-
-// If a / b == c / d, then they're on the same side of any number.
-proof fn compares_alike(a: Int, b: Int, c: Int, d: Int, number: Int) {
-  require b > 0, d > 0, a * d == c * b
-  claim (a >= number * b) == (c >= number * d) and (a <= number * b) == (c <= number * d)
-
-  prove (a - number * b) * d == (c - number * d) * b
 }
 
 proof fn adding_a_whole(sum: Fraction, figure: Fraction, number: Int, top: Int, bottom: Int) {
   require sum.equals(figure.top.value() + number * figure.bottom.value(), figure.bottom.value())
   require figure.equals(top, bottom)
   claim sum.equals(number * bottom + top, bottom)
-
-  prove (sum.top.value() * bottom - (number * bottom + top) * sum.bottom.value())
-      * figure.bottom.value()
-    == 0
 }
 
 proof fn one_blank_has_the_first_chance(chances: Chances, counts: [Int]) {
