@@ -79,27 +79,48 @@ One whose `status` is `withheld` is still a 200, and has a `reason`:
 
 ## What's proved, checked and tested
 
-**Proved**
+**Proved.** The proofs stop at the database and the network. Reading requests, loading and saving
+rows, and writing replies are only tested.
 
 - An order's pieces started equal those in progress, finished and scrapped, and no place holds fewer
   than none. Starting blanks, an inspection and a voiding each move exactly the pieces that they
-  name, or fail and move none. Passing a request's numbers on and saving the counts are only tested,
-  but Postgres also refuses any commit in which they don't add up.
-- A route is accepted only if every step can lead to completion or scrap, and it's refused on that
-  ground only if some step can't.
+  name, or fail and move none.
+- An inspection is refused for lack of pieces exactly when its step has too few, and a voiding
+  exactly when another place that it sent to has. So the pieces of an order's last inspection can
+  always be brought back, if none has moved since.
+- A drawing is accepted as a route exactly when every step can lead to completion or scrap, and it's
+  well formed: 1 to 100 steps with names of their own, single arrows to real places, and stated
+  rates that are for those arrows and add up to 1.
+- The steps that a redrawing picks to begin their history again are exactly those that it drops or
+  gives other arrows. The arrows' order doesn't matter.
 - An order's or a route's estimate is withheld as `no_rate` exactly when a reachable step has no
-  history or stated rate, and each such step is named. Keeping and loading the history, and the same
-  rule for `GET /benches`, are only tested.
-- Given the expected finished pieces and the yield, the blanks are enough, and one fewer wouldn't be.
-  Working out those two figures isn't proved.
+  history or stated rate, and just those steps are named. So is each route in `GET /benches`, from
+  the steps that have pieces, and none of its benches then shows any `visits`.
+- In an estimate that's given, `blanks_to_start` is enough on average, and one fewer wouldn't be.
+  `is_enough` says exactly whether the pieces already started will do, and `expected_finished` and
+  `yield_per_blank` are right to their last place. All four are judged by each step's chance of
+  leading to a finished piece, through every branch and loop, at the rates in force. The proof takes
+  for granted that such chances exist, as they do for any rates.
+- Every request that writes needs a manager, apart from recording an inspection or voiding one.
+  Finding a token's role is only tested.
 
-**Checked on every call.** The loops' equations are solved in exact fractions. An answer is only used
-if each step's visits equal its arrivals, and every piece ends up finished or scrapped.
+**Checked as it runs**
+
+- The solver of the loops' equations isn't proved. It works in exact fractions, and its answer is
+  only used if each step's visits equal its arrivals, and every piece ends up finished or scrapped.
+  Otherwise the request gets a 500. The proof of an estimate's figures rests on that check.
+- Postgres refuses any commit in which an order's pieces don't add up.
 
 **Only tested**
 
-- The figures themselves, against worked examples, a model that moves pieces a round at a time, and
-  a second solver in test/built.py.
-- Roles, retries, redrawing, and inspectors who act at once, on one server and on two.
+- That the solver's answer passes its check, the visits to each step and bench, their order, and the
+  other three reasons for withholding. The tests use worked examples, a model that moves pieces a
+  round at a time (src/rounds.tests), and a second solver in test/built.py.
+- That the history equals the inspections that still count, and that estimates are made from it and
+  from the right pieces. The server runs beside a plain ledger (src/ledger.tests), through generated
+  mixes of starting, recording, voiding and redrawing. Postgres doesn't check this, since each
+  inspection would then have to read all the earlier ones.
+- Sign-in, who may void, retries, and people who record, void and redraw at once. The last is tried
+  on one server and on two.
 - Size. An estimate takes about a second for 100 steps with every arrow in use. `GET /benches` takes
   about as long for 300 routes of 40 steps, and 11 seconds for 3,000. It's stopped after 30.

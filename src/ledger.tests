@@ -13,7 +13,8 @@ import ./workshop { manager }
 
 // ## Actions
 
-// The ways that a route is drawn. Each differs from the plain one as its name says.
+// The ways that a route is drawn. Each differs from the plain one as its name says. Reordering
+// also changes the first step, and the step that loses an arrow loses its stated rates too.
 pub type Sketch = plain | reordered | arrow_added | arrow_dropped | step_dropped
 
 fn Sketch.steps(self) -> List<Step> {
