@@ -86,8 +86,8 @@ rows, and writing replies are only tested.
   than none. Starting blanks, an inspection and a voiding each move exactly the pieces that they
   name, or fail and move none.
 - An inspection is refused for lack of pieces exactly when its step has too few, and a voiding
-  exactly when another place that it sent to has. So the pieces of an order's last inspection can
-  always be brought back, if none has moved since.
+  exactly when another place that it sent to has. So a voiding that comes straight after its
+  inspection never lacks pieces, and leaves the counts as they were.
 - A drawing is accepted as a route exactly when every step can lead to completion or scrap, and it's
   well formed: 1 to 100 steps with names of their own, single arrows to real places, and stated
   rates that are for those arrows and add up to 1.
