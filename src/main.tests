@@ -43,6 +43,15 @@ test "a new token ends the account's last one" {
   })
 }
 
+test "the admin isn't given a new token, since that couldn't end ADMIN_TOKEN" {
+  with_server(() => {
+    for boss in [manager(), add_account("Farah", "manager")] {
+      refused = boss.post("/accounts/1/token", "")
+      expect refused.status() == 409 and refused.text_at("code") == "token_is_a_setting"
+    }
+  })
+}
+
 // ## Routes
 
 test "a manager draws a route, and an inspector can only read it" {
