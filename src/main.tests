@@ -5,7 +5,7 @@ import tasks
 import server/access_test { Customer }
 import server/db { Schema }
 import server/request_search
-import server/scenarios { anonymous }
+import server/scenarios { TestClient, anonymous }
 import server/test_db
 import ./ledger { Action, Ledger }
 import ./workshop {
@@ -48,6 +48,33 @@ test "the admin isn't given a new token, since that couldn't end ADMIN_TOKEN" {
     for boss in [manager(), add_account("Farah", "manager")] {
       refused = boss.post("/accounts/1/token", "")
       expect refused.status() == 409 and refused.text_at("code") == "token_is_a_setting"
+    }
+  })
+}
+
+type Person = Int where 0 <= it <= 2
+
+test "an account is only ever signed in by the last token that it was given" (
+  replacements: [(Person, Person); 4],
+) {
+  set_time_limit(2m)
+  with_server(() => {
+    var given: List<List<TestClient>> = [
+      [manager()],
+      [add_account("Farah", "manager")],
+      [add_account("Asma")],
+    ]
+    for (by, whose) in replacements {
+      reply = given[by][0].post("/accounts/{whose + 1}/token", "")
+      if reply.status() == 201 {
+        given[whose].insert(0, workshop.with_token("person {whose}", reply.text_at("token")))
+      }
+    }
+
+    for tokens in given {
+      for age, token in tokens {
+        expect token.get("/routes").status() == if age == 0 { 200 } else { 401 }
+      }
     }
   })
 }
