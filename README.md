@@ -14,7 +14,8 @@ Postgres 14 or later has to be installed.
 
 `stet release` builds it into out/, to run on the Postgres that DATABASE_URL names. HOST and PORT
 say where it listens, and HOSTS lists the names that it answers to. ADMIN_TOKEN signs in the first
-manager. With the same ADMIN_TOKEN in another shell:
+manager, who is called admin. To replace it, change the setting and restart every copy of the
+service. With the same ADMIN_TOKEN in another shell:
 
     api() { path=$1; shift; curl -s "127.0.0.1:8080$path" -H "Authorization: Bearer $ADMIN_TOKEN" "$@"; echo; }
 
@@ -44,7 +45,7 @@ Each needs a bearer token, apart from `GET /healthz`.
 | Request | Who | What it does |
 |-|-|-|
 | `POST /accounts`, `GET /accounts` | manager | Adds a `manager` or an `inspector`, or lists them |
-| `POST /accounts/:id/token` | manager | Gives a new token, and ends the last |
+| `POST /accounts/:id/token` | manager | Gives anyone but the admin a new token, and ends their last |
 | `POST /routes`, `PUT /routes/:id` | manager | Draws a route, or draws it again |
 | `GET /routes`, `GET /routes/:id` | anyone | Lists routes, or shows one |
 | `GET /routes/:id/rates` | anyone | Each step's rates, and where they come from |

@@ -40,6 +40,13 @@ fn list_accounts(manager: Staff<Text>, paging: owned.Wanted<100>) -> Page<Accoun
 
 // This is also how to shut someone out, since their last token stops working.
 fn replace_token(manager: Staff<Text>, edit tx: Tx, id: Int) -> http.Response {
+  if id == access.admin_id {
+    fail error.conflict(
+      "To replace the admin's token, change ADMIN_TOKEN and restart the service.",
+      code: "token_is_a_setting",
+    )
+  }
+
   token = auth.new_token()
   tx.must_change(
     "update {access.accounts_for_manager(manager)} set token_hash = {token.hash} where id = {id}"

@@ -90,5 +90,13 @@ pub Migrations is db.Schema {
         alter table tally add column first_inspection_id bigint not null default 0
         """,
     ),
+    // ADMIN_TOKEN is the admin's only token, so that changing it ends every way in as them.
+    db.step(
+      "no_stored_admin_token",
+      """
+        update account set token_hash = null where id = 1;
+        alter table account add constraint no_stored_admin_token check (id <> 1 or token_hash is null)
+        """,
+    ),
   ]
 }

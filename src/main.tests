@@ -1,6 +1,7 @@
 // These tests run the real server beside an empty database, on a simulated network and clock.
 import error
 import json
+import sql
 import tasks
 import server/access_test { Customer }
 import server/db { Schema }
@@ -49,6 +50,19 @@ test "the admin isn't given a new token, since that couldn't end ADMIN_TOKEN" {
       refused = boss.post("/accounts/1/token", "")
       expect refused.status() == 409 and refused.text_at("code") == "token_is_a_setting"
     }
+  })
+}
+
+test "an upgrade ends a token that was stored for the admin, and no other" {
+  earlier = database.Migrations.steps[..9]
+  tokens: Sql = """
+    update account set token_hash = sha256('the second way in');
+    insert into account (name, role, token_hash) values ('Asma', 'inspector', sha256('her only way in'))
+    """
+  test_db.run(main, earlier, inserts: [tokens], () => {
+    expect workshop.with_token("admin", "the second way in").get("/routes").status() == 401
+    expect workshop.with_token("Asma", "her only way in").get("/routes").status() == 200
+    expect manager().get("/routes").status() == 200
   })
 }
 
