@@ -6,7 +6,7 @@ import tasks
 import server/access_test { Customer }
 import server/db { Schema }
 import server/request_search
-import server/scenarios { TestClient, anonymous }
+import server/scenarios { TestClient, anonymous, wait }
 import server/test_db
 import ./ledger { Action, Ledger }
 import ./workshop {
@@ -90,6 +90,21 @@ test "an account is only ever signed in by the last token that it was given" (
         expect token.get("/routes").status() == if age == 0 { 200 } else { 401 }
       }
     }
+  })
+}
+
+test "a manager who's shut out while sending a request can't add an account by it" {
+  with_server(() => {
+    farah = add_account("Farah", "manager").with_slow_body(1s)
+    (late, _) = tasks.all(
+      () => farah.post("/accounts", `{"name":"Farah again","role":"manager"}`),
+      () => {
+        wait(500ms)
+        expect manager().post("/accounts/2/token", "").status() == 201
+      },
+    )
+
+    expect late.status() == 401 and manager().get("/accounts").int_at("items.size") == 2
   })
 }
 
