@@ -108,6 +108,55 @@ test "a manager who's shut out while sending a request can't add an account by i
   })
 }
 
+test "no write is saved once its token has been replaced, though it began before" {
+  with_server(() => {
+    _ = add_account("Farah", "manager")
+    new_token = "/accounts/2/token"
+    _ = inspect(
+      manager(),
+      add_order("PO-1", draw("Scissors", scissors), 5, 5),
+      "grind",
+      `{"scrap":1}`,
+    )
+    writes: List<(Text, Text, Text)> = [
+      ("POST", "/accounts", `{"name":"Asma","role":"inspector"}`),
+      ("POST", new_token, `{}`),
+      ("POST", "/routes", drawing("Forceps", scissors)),
+      ("PUT", "/routes/1", drawing("Shears", scissors)),
+      ("POST", "/orders", `{"reference":"PO-2","route_id":1,"quantity":5}`),
+      ("POST", "/orders/1/blanks", `{"count":5}`),
+      ("POST", "/orders/1/inspections", `{"step":"grind","sent":{"scrap":1}}`),
+      ("POST", "/inspections/1/void", `{}`),
+    ]
+
+    for (method, path, body) in writes {
+      ended = workshop.with_token("Farah", manager().post(new_token, "").text_at("token"))
+      (late, (current, rows)) = tasks.all(
+        () => ended.with_slow_body(1s).call(method, path, body),
+        () => {
+          wait(200ms)
+          (manager().post(new_token, "").text_at("token"), test_db.read_rows())
+        },
+      )
+
+      expect late.status() == 401 and test_db.read_rows() == rows
+      expect workshop.with_token("Farah", current).call(method, path, body).status() < 300
+    }
+  })
+}
+
+test "when two managers shut each other out at once, just one of them does" {
+  set_time_limit(2m)
+  with_server(() => {
+    bosses = ["Farah", "Imran"].map(name => add_account(name, "manager"))
+    statuses = simulate(
+      only: [],
+      () => tasks.map_index(2, i => bosses[i].post("/accounts/{3 - i}/token", "").status()),
+    )
+    expect statuses.sorted() == [201, 401]
+  })
+}
+
 // ## Routes
 
 test "a manager draws a route, and an inspector can only read it" {
