@@ -22,6 +22,7 @@
 4. An estimate counts every branch and every trip round a loop.
 5. The blanks that I'm told to forge are enough on average, and one fewer wouldn't be.
 6. Only a manager draws routes, takes orders and starts blanks.
+7. Once I'm told that a token has been replaced, it signs nobody in, and nothing more is saved by it.
 
 ## Other rules
 

@@ -104,6 +104,8 @@ rows, and writing replies are only tested.
   for granted that such chances exist, as they do for any rates.
 - Every request that writes needs a manager, apart from recording an inspection or voiding one.
   Finding a token's role is only tested.
+- Each handler has its token checked again, in the same transaction, before it writes. That the
+  check refuses a replaced token is only tested.
 
 **Checked as it runs**
 

@@ -7,10 +7,10 @@ import server/db { Page, Tx }
 import server/http { Staff }
 import server/owned
 import server/verbs { Verbs }
-import ./access { Role }
+import ./access { Bearer, Role }
 import ./names { Name }
 
-pub fn add_routes(edit router: http.Router<Text>) {
+pub fn add_routes(edit router: http.Router<Bearer>) {
   router.change("POST /accounts", add_account)
   router.read("GET /accounts", list_accounts)
 
@@ -20,7 +20,8 @@ pub fn add_routes(edit router: http.Router<Text>) {
 
 data NewAccount is Json { name: Name, role: Role }
 
-fn add_account(manager: Staff<Text>, edit tx: Tx, new: NewAccount) -> http.Response {
+fn add_account(manager: Staff<Bearer>, edit tx: Tx, new: NewAccount) -> http.Response {
+  access.hold_token(edit tx, http.caller_of_staff(manager))
   token = auth.new_token()
   id = tx.execute_one<Int>("""
     insert into {access.accounts_for_manager(manager)} (name, role, token_hash)
@@ -34,12 +35,13 @@ fn add_account(manager: Staff<Text>, edit tx: Tx, new: NewAccount) -> http.Respo
 
 data Account is Json, Row { id: Int, name: Text, role: Role }
 
-fn list_accounts(manager: Staff<Text>, paging: owned.Wanted<100>) -> Page<Account> {
+fn list_accounts(manager: Staff<Bearer>, paging: owned.Wanted<100>) -> Page<Account> {
   db.page<Account>(access.accounts_for_manager(manager), "id", paging.page())
 }
 
 // This is also how to shut someone out, since their last token stops working.
-fn replace_token(manager: Staff<Text>, edit tx: Tx, id: Int) -> http.Response {
+fn replace_token(manager: Staff<Bearer>, edit tx: Tx, id: Int) -> http.Response {
+  access.hold_token(edit tx, http.caller_of_staff(manager))
   if id == access.admin_id {
     fail error.conflict(
       "To replace the admin's token, change ADMIN_TOKEN and restart the service.",

@@ -4,6 +4,7 @@ import json { Json }
 import server/db
 import server/http { SignedIn }
 import server/verbs { Verbs }
+import ./access { Bearer }
 import ./forecast { Forecast, Withheld }
 import ./history
 import ./orders
@@ -13,7 +14,7 @@ import ./route { Route }
 import ./routes
 import ./workload { Underway, Workload }
 
-pub fn add_routes(edit router: http.Router<Text>) {
+pub fn add_routes(edit router: http.Router<Bearer>) {
   // The largest route takes a second, and the benches take a few milliseconds for each route that's
   // in use. That's done on a helper thread, so other requests don't wait for it.
   router.with(http.Options { cpu: 30s }, group => {
@@ -36,12 +37,12 @@ fn estimate(drawn: Route, recorded: History, quantity: Quantity, counted: Pieces
 data Wanted is http.Query { quantity: Quantity }
 
 // For an order that hasn't been taken yet.
-fn for_route(_: SignedIn<Text>, request: http.Request, id: Int, wanted: Wanted) -> Estimate {
+fn for_route(_: SignedIn<Bearer>, request: http.Request, id: Int, wanted: Wanted) -> Estimate {
   (drawn, recorded) = db.snapshot(tx => (routes.load(edit tx, id), history.load(edit tx, id)))
   request.compute(() => estimate(drawn, recorded, wanted.quantity, Pieces()))
 }
 
-fn for_order(_: SignedIn<Text>, request: http.Request, id: Int) -> Estimate {
+fn for_order(_: SignedIn<Bearer>, request: http.Request, id: Int) -> Estimate {
   (order, drawn, recorded) = db.snapshot(tx => {
     found = orders.load(edit tx, id)
     (found, routes.load(edit tx, found.route_id), history.load(edit tx, found.route_id))
@@ -50,7 +51,7 @@ fn for_order(_: SignedIn<Text>, request: http.Request, id: Int) -> Estimate {
   request.compute(() => estimate(drawn, recorded, order.quantity, order.pieces))
 }
 
-fn for_workshop(_: SignedIn<Text>, request: http.Request) -> Workload {
+fn for_workshop(_: SignedIn<Bearer>, request: http.Request) -> Workload {
   work = db.snapshot(tx => {
     var found = List<Underway>()
     for route_id, waiting in orders.waiting_by_route(edit tx) {

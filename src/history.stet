@@ -5,13 +5,13 @@ import sql { Row }
 import server/db { Tx }
 import server/http { SignedIn }
 import server/verbs { Verbs }
-import ./access
+import ./access { Bearer }
 import ./pieces { Move }
 import ./rates { History, Source }
 import ./route { Share, Step }
 import ./routes
 
-pub fn add_routes(edit router: http.Router<Text>) {
+pub fn add_routes(edit router: http.Router<Bearer>) {
   router.query("GET /routes/:id/rates", show_rates)
 }
 
@@ -50,7 +50,7 @@ pub fn load(edit tx: Tx, route_id: Int) -> History {
 data StepRates is Json { step: Text, source: Source, inspected: Int, rates: Map<Text, Share> }
 data RouteRates is Json { steps: List<StepRates> }
 
-fn show_rates(_: SignedIn<Text>, edit tx: Tx, id: Int) -> RouteRates {
+fn show_rates(_: SignedIn<Bearer>, edit tx: Tx, id: Int) -> RouteRates {
   (drawn, recorded) = (routes.load(edit tx, id), load(edit tx, id))
   RouteRates { steps: drawn.steps.map(step => rates_at(step, recorded)) }
 }

@@ -8,7 +8,7 @@ import server/owned
 import server/row
 import server/row_ids { Id }
 import server/verbs { Verbs }
-import ./access { Inspections }
+import ./access { Bearer, Inspections }
 import ./history
 import ./names { Name }
 import ./orders
@@ -17,7 +17,7 @@ import ./refusals
 import ./route { Route }
 import ./routes
 
-pub fn add_routes(edit router: http.Router<Text>) {
+pub fn add_routes(edit router: http.Router<Bearer>) {
   router.change("POST /orders/:id/inspections", record)
   router.query("GET /orders/:id/inspections", list)
   router.change("POST /inspections/:id/void", void)
@@ -65,7 +65,8 @@ fn Stored.shown(self) -> Shown {
 
 data Outcome is Json { inspection: Shown, order: orders.Shown }
 
-fn record(caller: SignedIn<Text>, edit tx: Tx, id: Int, report: Report) -> Created<Outcome> {
+fn record(caller: SignedIn<Bearer>, edit tx: Tx, id: Int, report: Report) -> Created<Outcome> {
+  access.hold_token(edit tx, caller)
   var order = orders.load(edit tx, id)
   sent = Sent { counts: report.sent }
   check_report(routes.load(edit tx, order.route_id), report)
@@ -117,7 +118,8 @@ fn check_report(drawn: Route, report: Report) {
 }
 
 // Takes back an inspection that was recorded by mistake. It stays in the list, marked as void.
-fn void(user: MaybeStaff<Text>, edit tx: Tx, id: Int) -> Outcome {
+fn void(user: MaybeStaff<Bearer>, edit tx: Tx, id: Int) -> Outcome {
+  access.hold_token(edit tx, user.caller)
   stored = error.found(tx.find<Stored>(access.inspections(), id))
   voidable = access.voidable_inspections(user)
   if tx.find<Stored>(voidable, id) is none {
@@ -157,7 +159,7 @@ fn too_few(short: pieces.TooFew) -> error.Error {
   )
 }
 
-fn list(_: SignedIn<Text>, edit tx: Tx, id: Int, paging: owned.Wanted<100>) -> Page<Shown> {
+fn list(_: SignedIn<Bearer>, edit tx: Tx, id: Int, paging: owned.Wanted<100>) -> Page<Shown> {
   _ = orders.load(edit tx, id)
   page = tx.page<Stored>(access.inspections().where("order_id = {id}"), "id", paging.page())
   Page { items: page.items.map(stored => stored.shown()), next: page.next }

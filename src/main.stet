@@ -8,7 +8,7 @@ import system
 import server/config
 import server/db { Db, Tx }
 import server/http
-import ./access { Role }
+import ./access { Bearer, Role }
 import ./accounts
 import ./database
 import ./estimates
@@ -18,7 +18,14 @@ import ./orders
 import ./refusals
 import ./routes
 
-fn add_routes(edit router: http.Router<Text>) {
+// A handler only writes after its token has been checked in the same transaction. These are all the
+// ways that the handlers write, so add a line for any other.
+claim before db.Tx.insert_all(_, _, _, _) inside db.change { access.hold_token returned _ }
+claim before db.Tx.execute_one(_, _) inside db.change { access.hold_token returned _ }
+claim before db.Tx.must_change(_, _) inside db.change { access.hold_token returned _ }
+claim before db.Tx.execute(_, _) inside db.change { access.hold_token returned _ }
+
+fn add_routes(edit router: http.Router<Bearer>) {
   // Only a manager changes anything, apart from recording an inspection or voiding one.
   claim before http.Router.adds(_, added, _) {
     added.entry is :staff

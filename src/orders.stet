@@ -7,12 +7,12 @@ import server/http { Created, SignedIn, Staff }
 import server/owned
 import server/row_ids { Id }
 import server/verbs { Verbs }
-import ./access { Orders }
+import ./access { Bearer, Orders }
 import ./names { Name }
 import ./pieces { Count, Pieces, Quantity }
 import ./routes
 
-pub fn add_routes(edit router: http.Router<Text>) {
+pub fn add_routes(edit router: http.Router<Bearer>) {
   router.change("POST /orders", add)
   router.read("GET /orders", list)
   router.query("GET /orders/:id", show)
@@ -135,7 +135,8 @@ pub fn Order.shown(self) -> Shown {
 
 data NewOrder is Json { reference: Name, route_id: Int, quantity: Quantity }
 
-fn add(manager: Staff<Text>, edit tx: Tx, new: NewOrder) -> Created<Shown> {
+fn add(manager: Staff<Bearer>, edit tx: Tx, new: NewOrder) -> Created<Shown> {
+  access.hold_token(edit tx, http.caller_of_staff(manager))
   _ = routes.load(edit tx, new.route_id)
   id = tx.execute_one<Int>("""
     insert into {access.orders_for_manager(manager)} (reference, route_id, quantity)
@@ -149,15 +150,16 @@ fn add(manager: Staff<Text>, edit tx: Tx, new: NewOrder) -> Created<Shown> {
 
 data Listed is Json, Row { id: Int, reference: Text, route_id: Int, quantity: Int, finished: Int }
 
-fn list(_: SignedIn<Text>, paging: owned.Wanted<100>) -> Page<Listed> {
+fn list(_: SignedIn<Bearer>, paging: owned.Wanted<100>) -> Page<Listed> {
   db.page<Listed>(access.orders(), "id", paging.page())
 }
 
-fn show(_: SignedIn<Text>, edit tx: Tx, id: Int) -> Shown { load(edit tx, id).shown() }
+fn show(_: SignedIn<Bearer>, edit tx: Tx, id: Int) -> Shown { load(edit tx, id).shown() }
 
 data Blanks is Json { count: Quantity }
 
-fn start_blanks(_: Staff<Text>, edit tx: Tx, id: Int, blanks: Blanks) -> Shown {
+fn start_blanks(manager: Staff<Bearer>, edit tx: Tx, id: Int, blanks: Blanks) -> Shown {
+  access.hold_token(edit tx, http.caller_of_staff(manager))
   var order = load(edit tx, id)
   first_step = routes.load(edit tx, order.route_id).steps[0].name
   order.pieces.start(first_step, blanks.count) catch _ {

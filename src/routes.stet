@@ -7,14 +7,14 @@ import server/http { Created, SignedIn, Staff }
 import server/owned
 import server/row_ids { Id }
 import server/verbs { Verbs }
-import ./access { Routes }
+import ./access { Bearer, Routes }
 import ./history
 import ./names { Name }
 import ./orders
 import ./refusals
 import ./route { Flaw, Route, Step }
 
-pub fn add_routes(edit router: http.Router<Text>) {
+pub fn add_routes(edit router: http.Router<Bearer>) {
   // This fits the most steps, with every arrow drawn between them and names of a usual length.
   router.with(http.Options { max_body: 1 << 20, cpu: 2s }, group => {
     group.change("POST /routes", draw)
@@ -41,7 +41,8 @@ pub fn load(edit tx: Tx, id: Int) -> Route {
   Route(stored.drawing.value.steps) catch _ { panic("only a route that was accepted is saved") }
 }
 
-fn draw(manager: Staff<Text>, edit tx: Tx, new: Drawing) -> Created<Drawn> {
+fn draw(manager: Staff<Bearer>, edit tx: Tx, new: Drawing) -> Created<Drawn> {
+  access.hold_token(edit tx, http.caller_of_staff(manager))
   accepted = accept(new.steps)
   id = tx.execute_one<Id<Routes>>("""
     insert into {access.routes_for_manager(manager)} (name, drawing)
@@ -54,7 +55,8 @@ fn draw(manager: Staff<Text>, edit tx: Tx, new: Drawing) -> Created<Drawn> {
 }
 
 // The new drawing applies at once to all of the route's orders. Steps are matched by name.
-fn redraw(manager: Staff<Text>, edit tx: Tx, id: Id<Routes>, new: Drawing) -> Drawn {
+fn redraw(manager: Staff<Bearer>, edit tx: Tx, id: Id<Routes>, new: Drawing) -> Drawn {
+  access.hold_token(edit tx, http.caller_of_staff(manager))
   (earlier, accepted) = (load(edit tx, id.value), accept(new.steps))
   if tx.one<Int>("select id from {access.routes()} where name = {new.name} and id <> {id}")
       is not none {
@@ -92,11 +94,11 @@ fn name_taken() -> error.Error {
 
 data Listed is Json, Row { id: Int, name: Text }
 
-fn list(_: SignedIn<Text>, paging: owned.Wanted<100>) -> Page<Listed> {
+fn list(_: SignedIn<Bearer>, paging: owned.Wanted<100>) -> Page<Listed> {
   db.page<Listed>(access.routes(), "id", paging.page())
 }
 
-fn show(_: SignedIn<Text>, edit tx: Tx, id: Int) -> Drawn {
+fn show(_: SignedIn<Bearer>, edit tx: Tx, id: Int) -> Drawn {
   stored = error.found(tx.find<Stored>(access.routes(), id))
   Drawn { id: stored.id, name: stored.name, steps: stored.drawing.value.steps }
 }
