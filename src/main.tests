@@ -416,6 +416,19 @@ test "a bench's visits are withheld if one of its routes lacks a rate" {
   })
 }
 
+test "the busiest bench stays first when a route that lacks a rate shares it" {
+  with_server(() => {
+    order = add_order("A", draw("Scissors", scissors), 5, 100)
+    _ = inspect(manager(), order, "grind", `{"harden":100}`)
+    expect manager().get("/benches").json_at("benches.0")
+      == `{"bench":"wheels","waiting":0,"visits":150.00}`
+
+    _ = add_order("B", draw("Probe", unrated), 5, 1)
+    expect manager().get("/benches").json_at("benches.0")
+      == `{"bench":"wheels","waiting":1,"visits":null}`
+  })
+}
+
 test "the benches need rates from where the pieces are, and not from the first step" {
   with_server(() => {
     grind = `{"name":"grind","bench":"wheels","sends_to":["pack"]}`
