@@ -43,7 +43,8 @@
 - Benches are matched by name across routes. "Busiest" means the most visits, since a bench's speed
   isn't known.
 - In `GET /benches`, a route whose estimate is withheld is listed in `withheld`, and the `visits` of
-  all its benches are null. Those benches are ranked by the pieces waiting.
+  all its benches are null. Those benches are ranked by the visits that are known: those from
+  other routes, and one for each of that route's pieces that's waiting there.
 - Blanks are rounded up and `expected_finished` down. Visits are rounded to the nearest hundredth,
   and `GET /benches` adds up each route's rounded figures.
 - Names have 1 to 100 characters and are compared exactly. Those of accounts and routes, and orders'

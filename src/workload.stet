@@ -8,9 +8,14 @@ import ./route { Route }
 pub data Underway { route_id: Int, drawn: Route, history: History, waiting: Map<Text, Int> }
 
 // `visits` is none if the bench is on a route whose estimate is withheld, since a total that left
-// that route out would look too light.
-pub data Bench { bench: Text, waiting: Int = 0, visits: Amount? }
-pub Bench is Json { writes_null = true }
+// that route out would look too light. So benches are ranked by `least_visits`, in which each piece
+// that's waiting on such a route counts for the one visit that it's sure to make.
+pub data Bench { bench: Text, waiting: Int = 0, visits: Amount?, least_visits: Amount = 0 }
+
+pub Bench is Json {
+  writes_null = true
+  skip least_visits
+}
 
 pub data WithheldRoute is Json { route_id: Int, reason: Reason, steps: List<Text> }
 pub data Workload is Json { benches: List<Bench>, withheld: List<WithheldRoute> }
@@ -73,7 +78,7 @@ pub fn of(work: [Underway]) -> Workload {
   }
 
   Workload {
-    benches: benches.values().sorted_by(bench => (-bench.least_visits().units, bench.bench[..])),
+    benches: benches.values().sorted_by(bench => (-bench.least_visits.units, bench.bench[..])),
     withheld,
   }
 }
@@ -104,8 +109,12 @@ fn add_route(edit benches: Map<Text, Bench>, part: Underway, loads: List<BenchLo
     }
 
     edit total = benches.get_or_insert(step.bench, Bench { bench: step.bench, visits: some(0) })
-    total.waiting += part.waiting.get(step.name) else 0
-    if loads is none { total.visits = none }
+    waiting = part.waiting.get(step.name) else 0
+    total.waiting += waiting
+    if loads is none {
+      total.visits = none
+      total.least_visits += Amount.units(waiting * 100)
+    }
   }
 
   spec before = benches
@@ -115,8 +124,6 @@ fn add_route(edit benches: Map<Text, Bench>, part: Underway, loads: List<BenchLo
 
     edit total = benches.get(load.bench) else panic("each of the route's benches was added")
     total.visits = total.visits.map(so_far => so_far + load.visits)
+    total.least_visits += load.visits
   }
 }
-
-// Each piece that's waiting will make one visit, whatever else is unknown.
-fn Bench.least_visits(self) -> Amount { @visits else Amount.units(@waiting * 100) }
