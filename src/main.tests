@@ -6,7 +6,7 @@ import tasks
 import server/access_test { Customer }
 import server/db { Schema }
 import server/request_search
-import server/scenarios { TestClient, anonymous, wait }
+import server/scenarios { TestClient, anonymous, set_peer, wait }
 import server/test_db
 import ./ledger { Action, Ledger }
 import ./workshop {
@@ -449,6 +449,43 @@ test "the benches need rates from where the pieces are, and not from the first s
     expect redraw(hook, "Hook", pack_first).status() == 200
     expect manager().get("/benches").json_at("withheld")
       == "[\{\"route_id\":{hook},\"reason\":\"no_rate\",\"steps\":[\"grind\"]}]"
+  })
+}
+
+// ## Many estimates at once
+
+// Computing takes no time in a scene, so a slow database stands in for a large catalog.
+fn slow_down_estimates() {
+  for n in 1..=30 { _ = add_order("PO-{n}", draw("Pattern {n}", scissors), 5, 5) }
+  set_peer("sql", :slow(20ms))
+}
+
+fn time_to_inspect() -> Duration {
+  began = Clock.monotonic()
+  expect inspect(manager(), 1, "grind", `{"scrap":1}`).status() == 201
+  Clock.monotonic() - began
+}
+
+// The askers send more requests than the server has connections, and each has to be answered.
+fn time_to_inspect_behind(askers: [TestClient], path: Str) -> Duration {
+  (statuses, took) = tasks.all(
+    () => tasks.map_index(20, max_tasks: 20, i => askers[i % askers.size].get(path).status()),
+    () => {
+      wait(200ms)
+      time_to_inspect()
+    },
+  )
+
+  expect statuses.all(status => status == 200)
+  took
+}
+
+test "an inspection doesn't wait behind someone who keeps asking for the benches" {
+  set_time_limit(2m)
+  with_server(() => {
+    slow_down_estimates()
+    alone = time_to_inspect()
+    expect time_to_inspect_behind([add_account("Asma")], "/benches") < alone * 2
   })
 }
 
