@@ -456,7 +456,10 @@ test "the benches need rates from where the pieces are, and not from the first s
 
 // Computing takes no time in a scene, so a slow database stands in for a large catalog.
 fn slow_down_estimates() {
-  for n in 1..=30 { _ = add_order("PO-{n}", draw("Pattern {n}", scissors), 5, 5) }
+  for n in 1..=30 {
+    _ = add_order("PO-{n}", draw("Pattern {n}", scissors), 5, 50)
+  }
+
   set_peer("sql", :slow(20ms))
 }
 
@@ -486,6 +489,20 @@ test "an inspection doesn't wait behind someone who keeps asking for the benches
     slow_down_estimates()
     alone = time_to_inspect()
     expect time_to_inspect_behind([add_account("Asma")], "/benches") < alone * 2
+  })
+}
+
+test "no kind of estimate holds up an inspection, whether one person asks for it or many" {
+  set_time_limit(5m)
+  with_server(() => {
+    everyone = List.filled_by(20, n => add_account("Inspector {n}"))
+    slow_down_estimates()
+    alone = time_to_inspect()
+    for path in ["/routes/1/estimate?quantity=5", "/orders/1/estimate", "/benches"] {
+      for askers in [20, 1] {
+        expect time_to_inspect_behind(everyone[..askers], path) < alone * 2
+      }
+    }
   })
 }
 
