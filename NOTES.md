@@ -45,6 +45,8 @@
 - In `GET /benches`, a route whose estimate is withheld is listed in `withheld`, and the `visits` of
   all its benches are null. Those benches are ranked by the visits that are known: those from
   other routes, and one for each of that route's pieces that's waiting there.
+- Each copy of the service works on four `GET /benches` at once, and on three for one account. Others
+  wait their turn, and get a 429 after 20 seconds.
 - Blanks are rounded up and `expected_finished` down. Visits are rounded to the nearest hundredth,
   and `GET /benches` adds up each route's rounded figures.
 - Names have 1 to 100 characters and are compared exactly. Those of accounts and routes, and orders'

@@ -1,8 +1,10 @@
 // The routes that give estimates. Each reads one snapshot, and lets go of the database before it
 // computes, since a large route's equations can take a while.
+import error
 import json { Json }
 import server/db
 import server/http { SignedIn }
+import server/slots
 import server/verbs { Verbs }
 import ./access { Bearer }
 import ./forecast { Forecast, Withheld }
@@ -51,7 +53,14 @@ fn for_order(_: SignedIn<Bearer>, request: http.Request, id: Int) -> Estimate {
   request.compute(() => estimate(drawn, recorded, order.quantity, order.pieces))
 }
 
+// This can hold a connection for seconds, so only a few run at once. That leaves the rest for the
+// inspectors, and one person can't have every turn.
 fn for_workshop(_: SignedIn<Bearer>, request: http.Request) -> Workload {
+  slots.run_when_free("benches", () => 4, 20s, max_per_tenant: 3, () => estimate_benches(request))
+    else fail error.new(429, "Too many are asking for the benches. Try again soon.", code: "busy")
+}
+
+fn estimate_benches(request: http.Request) -> Workload {
   work = db.snapshot(tx => {
     var found = List<Underway>()
     for route_id, waiting in orders.waiting_by_route(edit tx) {

@@ -506,6 +506,24 @@ test "no kind of estimate holds up an inspection, whether one person asks for it
   })
 }
 
+test "someone who asks for the benches too often is told so, and others still get them" {
+  set_time_limit(5m)
+  with_server(() => {
+    asma = add_account("Asma")
+    slow_down_estimates()
+    (statuses, others) = tasks.all(
+      () => tasks.map_index(60, max_tasks: 60, _ => asma.get("/benches").status()),
+      () => {
+        wait(1s)
+        manager().with_timeout(2s).get("/benches")
+      },
+    )
+
+    expect Set.of(statuses) == Set.of([200, 429]) and others.status() == 200
+    expect asma.get("/benches").status() == 200
+  })
+}
+
 // ## Redrawing a route
 
 test "stating the missing rates brings the estimate, and keeps the history" {
