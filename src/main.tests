@@ -304,6 +304,22 @@ test "a retried inspection counts once, even if its reply was lost" {
   })
 }
 
+test "while the database is down, nobody is told that their token or their order is unknown" {
+  with_server(() => {
+    (asma, order) = (add_account("Asma"), add_order("PO-1", draw("Scissors", scissors), 100, 60))
+    set_peer("sql", :down)
+    for person in [asma, manager()] {
+      expect inspect(person, order, "grind", `{"scrap":5}`).status() == 503
+      expect person.get("/orders/{order}/estimate").status() == 503
+    }
+
+    set_peer("sql", :ok)
+    wait(10s)
+    expect inspect(asma, order, "grind", `{"scrap":5}`).status() == 201
+    expect counts(order) == (60, 55, 0, 5)
+  })
+}
+
 // ## Rates
 
 test "a step's rates come from all of its route's orders, and from no other route's" {
