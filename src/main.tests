@@ -145,6 +145,25 @@ test "no write is saved once its token has been replaced, though it began before
   })
 }
 
+test "a replacement isn't answered until a write that's being saved by the old token has ended" {
+  head_start = each(20ms, 40ms, 80ms, 160ms)
+  with_server(() => {
+    farah = add_account("Farah", "manager")
+    order = add_order("PO-1", draw("Scissors", scissors), 5)
+    set_peer("sql", :slow(20ms))
+    (_, when_answered) = tasks.all(
+      () => start_blanks(order, 5, by: farah),
+      () => {
+        wait(head_start)
+        expect manager().post("/accounts/2/token", "").status() == 201
+        counts(order)
+      },
+    )
+
+    expect counts(order) == when_answered
+  })
+}
+
 test "when two managers shut each other out at once, just one of them does" {
   set_time_limit(2m)
   with_server(() => {
