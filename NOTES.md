@@ -11,6 +11,14 @@
   step that no piece has visited withholds the estimate until the manager states its rates.
 - **What if the rates, unlike the drawing, leave no way out of a loop, or finish nothing?** The
   estimate is withheld, with its own reason.
+- **Should a step keep its history when it only gains an arrow?** It doesn't. If a step has passed
+  10,000 pieces, and gets an arrow to `scrap` so that one can be recorded, it then scraps everything
+  and the estimate is withheld. Keeping the history would make a real change slow to show instead.
+- **Should names that look alike be the same?** They aren't. A capital, an invisible character or
+  another way of typing an Urdu letter makes a second bench, and splits its work in `GET /benches`.
+  They could be matched loosely instead.
+- **Should `GET /healthz` fail while the database is down?** It doesn't, though other requests get a
+  503. If it did, an outage would have a load balancer drop every copy at once.
 
 ## Rules that must always hold
 
@@ -48,7 +56,8 @@
 - Each copy of the service works on four `GET /benches` at once, and on three for one account. Others
   wait their turn, and get a 429 after 20 seconds.
 - Blanks are rounded up and `expected_finished` down. Visits are rounded to the nearest hundredth,
-  and `GET /benches` adds up each route's rounded figures.
+  and `GET /benches` adds up each route's rounded figures. So its totals can be off by half a
+  hundredth for each route, and the limit of a trillion applies to each route's, not to their sum.
 - Names have 1 to 100 characters and are compared exactly. Those of accounts and routes, and orders'
   references, are unique.
 - A route has up to 100 steps, in a request of up to 1 MiB, and a stated rate has up to four decimal

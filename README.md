@@ -60,7 +60,9 @@ Each needs a bearer token, apart from `GET /healthz`.
 | `GET /benches` | anyone | Visits to come from all pieces in progress, busiest bench first |
 
 A list has up to 100 `items`, and a `next` to pass as `?after=`. Send an `Idempotency-Key` header
-with a write so that a retry counts once. A refusal has an `error` in words, and usually a `code`.
+with a write so that a retry within a day counts once. A token is never shown twice, so a retried
+`POST /accounts` gets a 409, and a retried replacement makes another token. A refusal has an `error`
+in words, and usually a `code`.
 
 An estimate whose `status` is `estimated` has:
 
@@ -101,9 +103,10 @@ rows, and writing replies are only tested.
   `is_enough` says exactly whether the pieces already started will do, and `expected_finished` and
   `yield_per_blank` are right to their last place. All four are judged by each step's chance of
   leading to a finished piece, through every branch and loop, at the rates in force. The proof takes
-  for granted that such chances exist, as they do for any rates.
+  for granted that such chances exist, as they do for any rates. That an estimate is given
+  whenever it can be is only tested.
 - Every request that writes needs a manager, apart from recording an inspection or voiding one.
-  Finding a token's role is only tested.
+  Finding a token's role, and which role counts as a manager, are only tested.
 - Each handler has its token checked again, in the same transaction, before it writes. That the
   check refuses a replaced token is only tested.
 
@@ -123,7 +126,9 @@ rows, and writing replies are only tested.
   from the right pieces. The server runs beside a plain ledger (src/ledger.tests), through generated
   mixes of starting, recording, voiding and redrawing. Postgres doesn't check this, since each
   inspection would then have to read all the earlier ones.
+- That a redrawing strands no pieces. The proved estimate only counts those at steps that are drawn.
 - Sign-in, who may void, retries, and people who record, void and redraw at once. The last is tried
   on one server and on two.
 - Size. An estimate takes about a second for 100 steps with every arrow in use. `GET /benches` takes
   about as long for 300 routes of 40 steps, and 11 seconds for 3,000. It's stopped after 30.
+- That many estimates at once don't hold up an inspection.
