@@ -1,25 +1,5 @@
 # Notes
 
-## Open questions about the spec
-
-- **Which wins, history or a stated rate?** History does, from the first piece inspected at that
-  step. So a small first batch can swing an estimate, and each estimate says how many pieces every
-  step's rates rest on.
-- **How sure is "enough"?** Estimates are averages, with no safety margin. An order that starts
-  exactly the estimated blanks falls a little short about half the time.
-- **Is a step reachable if its arrow has never been used?** Yes. Any drawn arrow counts, so a rework
-  step that no piece has visited withholds the estimate until the manager states its rates.
-- **What if the rates, unlike the drawing, leave no way out of a loop, or finish nothing?** The
-  estimate is withheld, with its own reason.
-- **Should a step keep its history when it only gains an arrow?** It doesn't. If a step has passed
-  10,000 pieces, and gets an arrow to `scrap` so that one can be recorded, it then scraps everything
-  and the estimate is withheld. Keeping the history would make a real change slow to show instead.
-- **Should names that look alike be the same?** They aren't. A capital, an invisible character or
-  another way of typing an Urdu letter makes a second bench, and splits its work in `GET /benches`.
-  They could be matched loosely instead.
-- **Should `GET /healthz` fail while the database is down?** It doesn't, though other requests get a
-  503. If it did, an outage would have a load balancer drop every copy at once.
-
 ## Rules that must always hold
 
 1. No piece is lost or invented: an order's pieces started equal those in progress, finished and
@@ -28,12 +8,27 @@
 3. I'm never given a guess: if a reachable step has no history or stated rate, the estimate is
    withheld and that step is named.
 4. An estimate counts every branch and every trip round a loop.
-5. The blanks that I'm told to forge are enough on average, and one fewer wouldn't be.
+5. The blanks that I'm told to forge are enough on average, at the rates in force, and one fewer
+   wouldn't be.
 6. Only a manager draws routes, takes orders and starts blanks.
 7. Once I'm told that a token has been replaced, it signs nobody in, and nothing more is saved by it.
+8. At a step with stated rates, n inspected pieces move no rate by more than n hundredths from what
+   I stated, and from 100 pieces on only the history counts.
+9. Adding an arrow, with no stated rate above 0 for it, never costs a step its history.
 
 ## Other rules
 
+- While a step has stated rates and n pieces in its history, with n under 100, an arrow's rate is
+  exactly (the pieces that went along it + (100 - n) × its stated rate) / 100. That takes the rates
+  stated now and the history that counts now. A step with no stated rates goes by its history from
+  the first piece. `inspected` counts only real pieces.
+- `GET /routes/:id/rates` rounds each rate to four decimal places. Estimates use the exact ones.
+- "Enough" means enough on average, with no safety margin. An order that starts exactly the
+  estimated blanks falls a little short about half the time.
+- An estimate is withheld, with its own reason, when the rates in force leave no way out of a loop,
+  or finish nothing.
+- Any drawn arrow makes a step reachable, used or not. So a rework step that no piece has visited
+  withholds the estimate until the manager states its rates.
 - A step with one arrow still needs history or a stated rate of 1.
 - A step is reachable from the route's first step, or from one where the order has pieces. For
   `GET /benches`, only from those that have pieces. A route may have steps that aren't reachable.
@@ -43,8 +38,10 @@
   move between orders, and an order may finish more than its quantity.
 - An order can't be changed, closed or deleted. Nor can a route be deleted.
 - A redrawing applies at once to all of the route's orders, and matches steps by name. It can't drop
-  a step where pieces are waiting. A step that's dropped, or whose arrows change, begins its history
-  again.
+  a step where pieces are waiting.
+- A redrawing keeps a step's history when the step keeps all of its arrows, and none that it gains
+  has a stated rate above 0 in that redrawing. A new arrow starts with no pieces. Any other step,
+  and one that's dropped, begins its history again. History that was forgotten stays forgotten.
 - An inspection can be voided once, while its step is on the route and each other place that it sent
   to still has that many of the order's pieces. Those that it sent back to its own step may have
   moved on. It then leaves the history, and stays in the list.
@@ -58,7 +55,8 @@
 - Blanks are rounded up and `expected_finished` down. Visits are rounded to the nearest hundredth,
   and `GET /benches` adds up each route's rounded figures. So its totals can be off by half a
   hundredth for each route, and the limit of a trillion applies to each route's, not to their sum.
-- Names have 1 to 100 characters and are compared exactly. Those of accounts and routes, and orders'
-  references, are unique.
+- Names have 1 to 100 characters and are compared exactly, so a capital or an invisible character
+  makes a second bench. Those of accounts and routes, and orders' references, are unique.
+- `GET /healthz` stays 200 while the database is down, though other requests get a 503.
 - A route has up to 100 steps, in a request of up to 1 MiB, and a stated rate has up to four decimal
   places. An order is for up to a billion pieces, and may start a billion blanks.
