@@ -122,7 +122,7 @@ test "an order's visits, or its reason for having none, agree with moving its pi
     by_rounds(List.filled_by(4, at => Drawn { ..steps[at], waiting: if at == 0 { 1 } else { 0 } }))
   is_endless = underway.left + one_blank.left > 1e-4
 
-  drawn = rounds.route_on(["wheels", "furnace", "wheels", "table"])
+  drawn = rounds.route_of(steps, ["wheels", "furnace", "wheels", "table"])
   counted = waiting_at(steps)
   made = for_order(drawn, rounds.history_of(steps), quantity, counted) catch why {
     expect why.reason == if is_endless { :endless_loop } else { :nothing_finishes }

@@ -1,12 +1,16 @@
-// Which rates apply at each step: the inspectors' history if there is any, or else the manager's.
+// Which rates apply at each step. The manager's give way to the inspectors' history as it grows.
 import json { Json }
 import ./flow { Split }
+import ./names { Name }
 import ./route { Step }
 
 // How many pieces have gone from a step to a place, over all of a route's orders.
 pub type History = Map<(Text, Text), Size>
 
-pub type Source = history | stated | missing
+// Until a step's history has this many pieces, its stated rates stand in for those that it lacks.
+const full_history = 100
+
+pub type Source = history | blended | stated | missing
 pub Source is Json
 
 // The pieces that history has on one arrow.
@@ -26,21 +30,33 @@ pub spec fn has_no_rate(step: Step, history: History) -> Bool {
 pub fn source(step: Step, history: History) -> Source {
   claim (result == :missing) == has_no_rate(step, history)
 
-  if step.sends_to.any(place => seen(step, place, history) > 0) { return :history }
-  if step.rates is none { :missing } else { :stated }
+  pieces = inspected(step, history)
+  if step.rates is none {
+    return if pieces == 0 { :missing } else { :history }
+  }
+
+  if pieces == 0 { :stated } else if pieces < full_history { :blended } else { :history }
 }
 
-// What an arrow weighs: the pieces that have gone along it, if any has left its step, or else its
-// stated rate in ten-thousandths.
+spec fn history_size(step: Step, history: History) -> Int {
+  step.sends_to.sum(place => seen(step, place, history))
+}
+
+// The rate that's stated for an arrow, in ten-thousandths.
+spec fn stated_rate(step: Step, arrow: Name) -> Int {
+  if step.rates is some(stated) and stated.get(arrow) is some(rate) { rate.units } else { 0 }
+}
+
+// What an arrow weighs: the pieces that have gone along it, its stated rate in ten-thousandths, or
+// a blend of the two in millionths.
 spec fn weight(step: Step, place: Str, history: History) -> Size {
   opaque
 
   arrow = step.sends_to.first_where(drawn => drawn == place) else return 0
-  if any other in step.sends_to { seen(step, other, history) > 0 } {
-    return seen(step, place, history)
-  }
-
-  if step.rates is some(stated) and stated.get(arrow) is some(rate) { rate.units } else { 0 }
+  pieces = history_size(step, history)
+  if step.rates is none or pieces >= 100 { return seen(step, place, history) }
+  if pieces == 0 { return stated_rate(step, arrow) }
+  seen(step, place, history) * 10_000 + (100 - pieces) * stated_rate(step, arrow)
 }
 
 // How each step divides its pieces, by those weights.
@@ -62,13 +78,15 @@ pub fn weights(step: Step, history: History) -> Map<Text, Size> {
   claim every place: Text { (result.get(place) else 0) == weight(step, place, history) }
 
   basis = source(step, history)
+  lacking = full_history - inspected(step, history)
   Map.of(
     step.sends_to,
     place => (
       Text(place),
       match basis {
         :history => seen(step, place, history)
-        :stated => Size(step.rates?.get(place)?.units else 0)
+        :blended => Size(seen(step, place, history) * 10_000 + lacking * step.stated(place).units)
+        :stated => Size(step.stated(place).units)
         :missing => 0
       },
     ),
@@ -135,17 +153,36 @@ fn split_of(by_place: Map<Text, Size>, steps: [Step]) -> Split {
   }
 }
 
-test "history replaces the stated rates from the first piece, if its arrow is drawn" {
-  stated = Step {
+fn nine_in_ten() -> Step {
+  Step {
     name: "a",
     bench: "b",
-    sends_to: ["finished", "scrap"],
-    rates: Map.of_pairs([("finished", 1)]),
+    sends_to: ["finished", "scrap", "a"],
+    rates: Map.of_pairs([("finished", 0.9), ("scrap", 0.1)]),
   }
+}
 
-  expect weights(stated, Map()).values() == [10_000, 0]
-  expect weights(stated, Map.of_pairs([(("a", "scrap"), 1)])).values() == [0, 1]
+fn after_sending(step: Step, place: Str, pieces: Size) -> (Source, List<Size>) {
+  history: History = Map.of_pairs([((copy step.name, copy place), pieces)])
+  (source(step, history), weights(step, history).values())
+}
 
+test "stated rates give way to history over 100 pieces" {
+  step = nine_in_ten()
+  expect after_sending(step, "scrap", 0) == (:stated, [9000, 1000, 0])
+  expect after_sending(step, "scrap", 1) == (:blended, [891_000, 109_000, 0])
+  expect after_sending(step, "a", 1) == (:blended, [891_000, 99_000, 10_000])
+  expect after_sending(step, "scrap", 99) == (:blended, [9000, 991_000, 0])
+  expect after_sending(step, "scrap", 100) == (:history, [0, 100, 0])
+  expect after_sending(step, "scrap", 101) == (:history, [0, 101, 0])
+}
+
+test "a step with no stated rates goes by its history from the first piece" {
+  expect after_sending(Step { ..nine_in_ten(), rates: none }, "scrap", 1) == (:history, [0, 1, 0])
+}
+
+test "history only counts on a step's own arrows" {
+  stated = nine_in_ten()
   elsewhere: History =
     Map.of_pairs([(("a", "erased"), 5), (("z", "scrap"), 5), (("a", "scrap"), 0)])
   expect source(stated, elsewhere) == :stated

@@ -7,6 +7,8 @@ import ./route { Route, Step }
 pub type Weight = Int where 0 <= it <= 3
 pub data Drawn { to_steps: [Weight; 4], finished: Weight, scrapped: Weight, waiting: Weight }
 
+fn Drawn.inspected(self) -> Int { @to_steps.sum() + @finished + @scrapped }
+
 pub data Rounds { visits: List<F64>, finished: F64, left: F64 }
 
 // The plain way: move all the pieces on by one step, again and again, until next to none is left.
@@ -17,7 +19,7 @@ pub fn by_rounds(steps: [Drawn]) -> Rounds {
     var next = List.filled(4, 0.0)
     for at, step in steps {
       visits[at] += here[at]
-      total = F64(step.to_steps.sum() + step.finished + step.scrapped)
+      total = F64(step.inspected())
       if total == 0.0 {
         next[at] += here[at]
         continue
@@ -34,12 +36,12 @@ pub fn by_rounds(steps: [Drawn]) -> Rounds {
 }
 
 // Every arrow is drawn. A step with no history keeps its pieces, as it does in `by_rounds`.
-pub fn route_on(benches: [Str]) -> Route {
+pub fn route_of(steps: [Drawn], benches: [Str]) -> Route {
   Route(List.filled_by(4, at => Step {
     name: "{at}",
     bench: benches[at],
     sends_to: ["0", "1", "2", "3", "finished", "scrap"],
-    rates: Map.of_pairs([(Name("{at}"), 1)]),
+    rates: if steps[at].inspected() == 0 { Map.of_pairs([(Name("{at}"), 1)]) } else { none },
   }))
 }
 

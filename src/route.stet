@@ -22,6 +22,8 @@ pub data Step is Json {
   rates: Map<Name, Rate>? = none,
 }
 
+pub fn Step.stated(self, place: Name) -> Rate { @rates?.get(place) else 0 }
+
 pub fn is_end(place: Str) -> Bool { place == finished or place == scrap }
 
 // Blanks start at the first step.

@@ -9,7 +9,7 @@ const benches_of: [[Str; 4]; 2] = [
 fn underway(route_id: Int, steps: [Drawn]) -> Underway {
   Underway {
     route_id,
-    drawn: rounds.route_on(benches_of[route_id]),
+    drawn: rounds.route_of(steps, benches_of[route_id]),
     history: rounds.history_of(steps),
     waiting: Map.of([0, 1, 2, 3], at => ("{at}", Int(steps[at].waiting))),
   }
