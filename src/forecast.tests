@@ -1,6 +1,6 @@
 import ./names { Name }
 import ./pieces { Move }
-import ./rounds { Drawn, by_rounds, distance }
+import ./rounds { Drawn, Setup, by_rounds, distance }
 import ./route { Rate }
 
 fn step(name: Str, bench: Str, stated: [(Str, Rate)]) -> Step {
@@ -117,14 +117,17 @@ test "an order's visits, or its reason for having none, agree with moving its pi
   steps: [Drawn; 4],
   quantity: Few,
 ) {
-  underway = by_rounds(steps)
-  one_blank =
-    by_rounds(List.filled_by(4, at => Drawn { ..steps[at], waiting: if at == 0 { 1 } else { 0 } }))
+  setup = each(Setup.all)
+  underway = by_rounds(steps, setup)
+  one_blank = by_rounds(
+    List.filled_by(4, at => Drawn { ..steps[at], waiting: if at == 0 { 1 } else { 0 } }),
+    setup,
+  )
   is_endless = underway.left + one_blank.left > 1e-4
 
-  drawn = rounds.route_of(steps, ["wheels", "furnace", "wheels", "table"])
+  drawn = rounds.route_of(steps, setup, ["wheels", "furnace", "wheels", "table"])
   counted = waiting_at(steps)
-  made = for_order(drawn, rounds.history_of(steps), quantity, counted) catch why {
+  made = for_order(drawn, rounds.history_of(steps, setup), quantity, counted) catch why {
     expect why.reason == if is_endless { :endless_loop } else { :nothing_finishes }
     expect is_endless or (one_blank.finished == 0.0 and underway.finished < F64(quantity) - 1e-6)
     return

@@ -2,31 +2,55 @@
 import ./forecast { Amount }
 import ./names { Name }
 import ./rates { History }
-import ./route { Route, Step }
+import ./route { Rate, Route, Step }
 
 pub type Weight = Int where 0 <= it <= 3
 pub data Drawn { to_steps: [Weight; 4], finished: Weight, scrapped: Weight, waiting: Weight }
 
-fn Drawn.inspected(self) -> Int { @to_steps.sum() + @finished + @scrapped }
+const places: List<Name> = ["0", "1", "2", "3", "finished", "scrap"]
+const stated_rates: List<Rate> = [0.1001, 0.2, 0.1, 0.1, 0.3999, 0.1]
+
+// How many of a route's steps have those rates stated, and how many pieces each unit of a weight
+// puts in the history. With trays of ten, a step can have more or fewer than 100.
+pub table Setup | stated_steps: Int | tray: Int {
+  unstated      | 0                 | 1
+  early         | 4                 | 1
+  mixed         | 2                 | 10
+}
+
+// The pieces that have gone to each of the places.
+fn Drawn.sent(self, setup: Setup) -> List<Int> {
+  (@to_steps.map(weight => Int(weight)) + [Int(@finished), Int(@scrapped)]).map(
+    weight => weight * setup.tray
+  )
+}
+
+// A step's rate for each of the places. One with nothing to go by keeps its pieces.
+fn rates_in_force(step: Drawn, at: Int, setup: Setup) -> List<F64> {
+  sent = step.sent(setup)
+  n = sent.sum()
+  List.filled_by(places.size, to => {
+    if at < setup.stated_steps and n < 100 {
+      return (F64(sent[to]) + F64(100 - n) * F64(stated_rates[to].units) / 1e4) / 100.0
+    }
+
+    if n > 0 { F64(sent[to]) / F64(n) } else if to == at { 1.0 } else { 0.0 }
+  })
+}
 
 pub data Rounds { visits: List<F64>, finished: F64, left: F64 }
 
 // The plain way: move all the pieces on by one step, again and again, until next to none is left.
-pub fn by_rounds(steps: [Drawn]) -> Rounds {
+pub fn by_rounds(steps: [Drawn], setup: Setup = :unstated) -> Rounds {
+  in_force = List.filled_by(4, at => rates_in_force(steps[at], at, setup))
   var here = steps.map(step => F64(step.waiting)), visits = List.filled(4, 0.0), finished = 0.0
   for _ in 0..200_000 {
     if here.sum() < 1e-9 { break }
     var next = List.filled(4, 0.0)
-    for at, step in steps {
+    for at, shares in in_force {
       visits[at] += here[at]
-      total = F64(step.inspected())
-      if total == 0.0 {
-        next[at] += here[at]
-        continue
-      }
-
-      for to, weight in step.to_steps { next[to] += here[at] * F64(weight) / total }
-      finished += here[at] * F64(step.finished) / total
+      for to in 0..4 { next[to] += here[at] * shares[to] }
+      finished += here[at] * shares[4]
     }
 
     here = next
@@ -35,22 +59,29 @@ pub fn by_rounds(steps: [Drawn]) -> Rounds {
   Rounds { visits, finished, left: here.sum() }
 }
 
-// Every arrow is drawn. A step with no history keeps its pieces, as it does in `by_rounds`.
-pub fn route_of(steps: [Drawn], benches: [Str]) -> Route {
+// Every arrow is drawn.
+pub fn route_of(steps: [Drawn], setup: Setup, benches: [Str]) -> Route {
   Route(List.filled_by(4, at => Step {
-    name: "{at}",
+    name: places[at],
     bench: benches[at],
-    sends_to: ["0", "1", "2", "3", "finished", "scrap"],
-    rates: if steps[at].inspected() == 0 { Map.of_pairs([(Name("{at}"), 1)]) } else { none },
+    sends_to: places,
+    rates: stated_at(steps[at], at, setup),
   }))
 }
 
-pub fn history_of(steps: [Drawn]) -> History {
+// A step with nothing to go by is stated to keep its pieces, as it does in `rates_in_force`.
+fn stated_at(step: Drawn, at: Int, setup: Setup) -> Map<Name, Rate>? {
+  if at < setup.stated_steps {
+    return Map.of_pairs(List.filled_by(places.size, to => (copy places[to], stated_rates[to])))
+  }
+
+  if step.sent(setup).sum() == 0 { Map.of_pairs([(copy places[at], 1)]) } else { none }
+}
+
+pub fn history_of(steps: [Drawn], setup: Setup) -> History {
   var history = History()
   for at, step in steps {
-    for to, weight in step.to_steps { history[("{at}", "{to}")] = weight }
-    history[("{at}", "finished")] = step.finished
-    history[("{at}", "scrap")] = step.scrapped
+    for to, pieces in step.sent(setup) { history[("{at}", Text(places[to]))] = pieces }
   }
 
   history

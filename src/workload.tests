@@ -1,4 +1,4 @@
-import ./rounds { Drawn, by_rounds, distance }
+import ./rounds { Drawn, Setup, by_rounds, distance }
 
 // Two routes share the wheels, and each has a bench of its own.
 const benches_of: [[Str; 4]; 2] = [
@@ -6,11 +6,11 @@ const benches_of: [[Str; 4]; 2] = [
   ["table", "table", "table", "wheels"],
 ]
 
-fn underway(route_id: Int, steps: [Drawn]) -> Underway {
+fn underway(route_id: Int, steps: [Drawn], setup: Setup) -> Underway {
   Underway {
     route_id,
-    drawn: rounds.route_of(steps, benches_of[route_id]),
-    history: rounds.history_of(steps),
+    drawn: rounds.route_of(steps, setup, benches_of[route_id]),
+    history: rounds.history_of(steps, setup),
     waiting: Map.of([0, 1, 2, 3], at => ("{at}", Int(steps[at].waiting))),
   }
 }
@@ -24,8 +24,9 @@ test "the benches agree with moving each route's pieces a round at a time" (
     for edit step in routes[1] { step = Drawn { ..step, finished: 0, scrapped: 0 } }
   }
 
-  made = of([0, 1].map(id => underway(id, routes[id])))
-  plain = routes.map(steps => by_rounds(steps))
+  setup = each(Setup.all)
+  made = of([0, 1].map(id => underway(id, routes[id], setup)))
+  plain = routes.map(steps => by_rounds(steps, setup))
   endless = [0, 1].filter(id => plain[id].left > 1e-4)
   expect made.withheld.map(listed => (listed.route_id, listed.reason))
     == endless.map(id => (id, Reason.endless_loop))
