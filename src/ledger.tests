@@ -15,7 +15,7 @@ import ./workshop { manager }
 
 // The ways that a route is drawn. Each differs from the plain one as its name says. Reordering
 // also changes the first step, and the step that loses an arrow loses its stated rates too.
-pub type Sketch = plain | reordered | arrow_added | arrow_dropped | step_dropped
+pub type Sketch = plain | reordered | arrow_added | rated_arrow_added | arrow_dropped | step_dropped
 
 fn Sketch.steps(self) -> List<Step> {
   grind = step("grind", ["polish", "scrap", "grind"])
@@ -24,11 +24,13 @@ fn Sketch.steps(self) -> List<Step> {
     :plain => [grind, polish]
     :reordered => [polish, grind].map(same => Step { ..same, sends_to: same.sends_to.reversed() })
     :arrow_added => [step("grind", ["polish", "scrap", "grind", "finished"]), polish]
+    :rated_arrow_added => [step("grind", ["finished", "polish", "scrap", "grind"]), polish]
     :arrow_dropped => [grind, Step { ..step("polish", ["finished", "scrap"]), rates: none }]
     :step_dropped => [step("grind", ["finished", "scrap"])]
   }
 }
 
+// Every piece is stated to take the first arrow.
 fn step(name: Name, sends_to: List<Name>) -> Step {
   Step { name, bench: "{name} bench", sends_to, rates: Map.of_pairs([(copy sends_to[0], 1)]) }
 }
@@ -121,6 +123,13 @@ fn arrows(steps: [Step], name: Str) -> List<Text>? {
   found.sends_to.map(place => Text(place)).sorted()
 }
 
+fn begins_again(earlier: [Step], later: [Step], name: Str) -> Bool {
+  had = arrows(earlier, name) else return true
+  now = later.first_where(drawn => drawn.name == name) else return true
+  had.any(place => not now.sends_to.any(kept => kept == place))
+    or (now.rates is some(stated) and stated.any((place, rate) => rate > 0 and not had.has(place)))
+}
+
 // ## Acting on both
 
 pub fn Ledger.act(edit self, action: Action) {
@@ -192,8 +201,7 @@ fn Ledger.redraw(edit self, route_id: Int, take later: List<Step>) {
   if strands { return }
 
   for edit entry in @entries {
-    if route_of(entry.order) == route_id
-        and arrows(earlier, entry.step) != arrows(later, entry.step) {
+    if route_of(entry.order) == route_id and begins_again(earlier, later, entry.step) {
       entry.is_forgotten = true
     }
   }

@@ -686,7 +686,7 @@ test "stating the missing rates brings the estimate, and keeps the history" {
 // The scissors' route, with hardening called something else.
 fn tempered() -> Text { scissors.replace("harden", "temper") }
 
-test "a step whose arrows change begins its history again" {
+test "a step that loses an arrow, or is dropped, begins its history again" {
   with_server(() => {
     route_id = draw("Scissors", scissors)
     order = add_order("PO-1", route_id, 675, blanks: 10)
@@ -741,6 +741,101 @@ test "a step isn't dropped while pieces are being sent to it" {
     })
 
     expect statuses == [201, 409] or statuses == [422, 200]
+  })
+}
+
+// ## Adding an arrow
+
+const harden: Str = `{"name":"harden","bench":"furnace","sends_to":["finished"]}`
+
+// A route of that one step, its order, and the reply to an inspection that passed 10,000 pieces.
+fn start_furnace() -> (Int, Int, Reply) {
+  route_id = draw("Furnace", "[{harden}]")
+  order = add_order("PO-1", route_id, 12_000, blanks: 11_000)
+  (route_id, order, inspect(manager(), order, "harden", `{"finished":10000}`))
+}
+
+fn add_scrap_arrow(route_id: Int, rates: Str = "null") -> Reply {
+  step = harden.replace(`"finished"]`, `"finished","scrap"],"rates":` + rates)
+  redraw(route_id, "Furnace", "[{step}]")
+}
+
+test "a step keeps its history when it gains an arrow, and can still have it voided" {
+  with_server(() => {
+    (route_id, order, passed) = start_furnace()
+    expect add_scrap_arrow(route_id).status() == 200
+    expect rates_at(route_id, 0) == ("history", 10_000, `{"finished":1.0000,"scrap":0.0000}`)
+    expect blanks_for(order) == 1000
+
+    _ = inspect(manager(), order, "harden", `{"scrap":1}`)
+    made = estimate_of(order)
+    expect made.int_at("steps.0.inspected") == 10_001 and made.int_at("blanks_to_start") == 1002
+    expect made.json_at("expected_finished") == "10998.90"
+
+    expect void(manager(), passed).status() == 200
+    expect rates_at(route_id, 0) == ("history", 1, `{"finished":0.0000,"scrap":1.0000}`)
+    expect estimate_of(order).text_at("reason") == "nothing_finishes"
+  })
+}
+
+test "stating a rate above 0 for a new arrow begins its step's history again, for good" {
+  with_server(() => {
+    (route_id, order, passed) = start_furnace()
+    expect add_scrap_arrow(route_id, `{"finished":0.8,"scrap":0.2}`).status() == 200
+    expect rates_at(route_id, 0) == ("stated", 0, `{"finished":0.8000,"scrap":0.2000}`)
+    expect blanks_for(order) == 1500
+
+    expect add_scrap_arrow(route_id).status() == 200
+    expect rates_at(route_id, 0) == ("missing", 0, `{}`)
+    _ = inspect(manager(), order, "harden", `{"finished":3}`)
+    expect void(manager(), passed).status() == 200
+    expect rates_at(route_id, 0) == ("history", 3, `{"finished":1.0000,"scrap":0.0000}`)
+  })
+}
+
+test "a new arrow that's stated as 0 keeps the history, even if it's given a rate later" {
+  with_server(() => {
+    (route_id, order, _) = start_furnace()
+    for stated in [`{"finished":1,"scrap":0}`, `{"finished":0.8,"scrap":0.2}`] {
+      expect add_scrap_arrow(route_id, stated).status() == 200
+      expect rates_at(route_id, 0) == ("history", 10_000, `{"finished":1.0000,"scrap":0.0000}`)
+      expect blanks_for(order) == 1000
+    }
+  })
+}
+
+test "an arrow to a new step keeps the history, and taking it away again doesn't" {
+  with_server(() => {
+    (route_id, order, _) = start_furnace()
+    branching = harden.replace(`"finished"`, `"finished","mend"`)
+    mend = `{"name":"mend","bench":"table","sends_to":["finished"]}`
+    expect redraw(route_id, "Furnace", "[{branching},{mend}]").status() == 200
+    expect rates_at(route_id, 0) == ("history", 10_000, `{"finished":1.0000,"mend":0.0000}`)
+    expect estimate_of(order).body == `{"status":"withheld","reason":"no_rate","steps":["mend"]}`
+
+    expect redraw(route_id, "Furnace", "[{harden}]").status() == 200
+    expect rates_at(route_id, 0) == ("missing", 0, `{}`)
+    expect estimate_of(order).body == `{"status":"withheld","reason":"no_rate","steps":["harden"]}`
+  })
+}
+
+test "no history is lost when an arrow is added while others record and void" {
+  set_time_limit(5m)
+  with_server(() => {
+    (route_id, order, _) = start_furnace()
+    mistake = inspect(manager(), order, "harden", `{"finished":4}`)
+    other = add_order("PO-2", route_id, 9, blanks: 9)
+    statuses = simulate(only: [], () => tasks.map_index(4, i => match i {
+      0 => inspect(manager(), other, "harden", `{"finished":2}`).status()
+      1 => void(manager(), mistake).status()
+      2 => add_scrap_arrow(route_id).status()
+      else => inspect(manager(), other, "harden", `{"scrap":1}`).status()
+    }))
+
+    // The cracked piece can only be recorded after its arrow is drawn.
+    (_, inspected, _) = rates_at(route_id, 0)
+    expect statuses[..3] == [201, 200, 200]
+    expect (statuses[3], inspected) is (201, 10_003) | (422, 10_002)
   })
 }
 

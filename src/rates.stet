@@ -1,8 +1,7 @@
 // Which rates apply at each step. The manager's give way to the inspectors' history as it grows.
 import json { Json }
 import ./flow { Split }
-import ./names { Name }
-import ./route { Step }
+import ./route { Step, stated_rate }
 
 // How many pieces have gone from a step to a place, over all of a route's orders.
 pub type History = Map<(Text, Text), Size>
@@ -40,11 +39,6 @@ pub fn source(step: Step, history: History) -> Source {
 
 spec fn history_size(step: Step, history: History) -> Int {
   step.sends_to.sum(place => seen(step, place, history))
-}
-
-// The rate that's stated for an arrow, in ten-thousandths.
-spec fn stated_rate(step: Step, arrow: Name) -> Int {
-  if step.rates is some(stated) and stated.get(arrow) is some(rate) { rate.units } else { 0 }
 }
 
 // What an arrow weighs: the pieces that have gone along it, its stated rate in ten-thousandths, or

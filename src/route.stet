@@ -24,6 +24,11 @@ pub data Step is Json {
 
 pub fn Step.stated(self, place: Name) -> Rate { @rates?.get(place) else 0 }
 
+// The same rate for claims, in ten-thousandths.
+pub spec fn stated_rate(step: Step, arrow: Name) -> Int {
+  if step.rates is some(stated) and stated.get(arrow) is some(rate) { rate.units } else { 0 }
+}
+
 pub fn is_end(place: Str) -> Bool { place == finished or place == scrap }
 
 // Blanks start at the first step.
@@ -117,32 +122,37 @@ pub fn Route.step_named(self, name: Str) -> read Step? {
   @steps.first_where(step => step.name == name)
 }
 
-// Whether a drawing has a step of this name with the same arrows, in any order.
-pub spec fn has_same_arrows(steps: [Step], step: Step) -> Bool {
+// Whether a drawing has a step of this name with all of these arrows, in any order, and with no
+// stated rate above 0 for any other.
+pub spec fn has_same_work(steps: [Step], step: Step) -> Bool {
   opaque
 
   any same in steps {
     same.name == step.name
       and (every place in step.sends_to { same.sends_to.has(place) })
-      and every place in same.sends_to { step.sends_to.has(place) }
+      and every place in same.sends_to { step.sends_to.has(place) or stated_rate(same, place) == 0 }
   }
 }
 
-// The names of this route's steps that a later drawing drops, or gives other arrows.
+// The names of this route's steps whose work a later drawing changes. It drops them, takes one of
+// their arrows away, or states a rate above 0 for a new one.
 pub fn Route.steps_changed_in(self, later: Route) -> List<Text> {
   claim every name: Text {
     result.has(name)
-      == any step in @steps { step.name == name and not has_same_arrows(later.steps, step) }
+      == any step in @steps { step.name == name and not has_same_work(later.steps, step) }
   }
 
   names_of(@steps, @steps.map(step => not later.keeps(step)))
 }
 
 fn Route.keeps(self, step: Step) -> Bool {
-  claim result == has_same_arrows(@steps, step)
+  claim result == has_same_work(@steps, step)
 
   proof names_differ(@steps)
-  @step_named(step.name) is some(same) and Set.of(same.sends_to) == Set.of(step.sends_to)
+  same = @step_named(step.name) else return false
+  (earlier, later) = (Set.of(step.sends_to), Set.of(same.sends_to))
+  later.has_all(earlier)
+    and same.sends_to.all(place => earlier.has(place) or same.stated(place) == 0)
 }
 
 proof fn names_differ(steps: [Step]) {
