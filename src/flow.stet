@@ -15,7 +15,7 @@ pub data Split { to_steps: List<Size>, finished: Size, scrapped: Size }
 fn Split.total(self) -> Int { @to_steps.sum() + @finished + @scrapped }
 
 // The same total for claims, in which it can't overflow.
-spec fn Split.whole(self) -> Int { @to_steps.sum() + @finished + @scrapped }
+pub spec fn Split.whole(self) -> Int { @to_steps.sum() + @finished + @scrapped }
 
 // `visits` has a figure for each step.
 pub data Flow { visits: List<Fraction>, finished: Fraction, scrapped: Fraction }

@@ -1,7 +1,10 @@
 // Which rates apply at each step. The manager's give way to the inspectors' history as it grows.
+part proofs/rates
+
 import json { Json }
 import ./flow { Split }
-import ./route { Step, stated_rate }
+import ./names { Name }
+import ./route { Route, Step, stated_rate }
 
 // How many pieces have gone from a step to a place, over all of a route's orders.
 pub type History = Map<(Text, Text), Size>
@@ -19,6 +22,8 @@ fn seen(step: Step, place: Str, history: History) -> Size {
 
 // The pieces that history has on the arrows that are drawn from this step.
 pub fn inspected(step: Step, history: History) -> Int {
+  claim result == history_size(step, history)
+
   step.sends_to.sum(place => seen(step, place, history))
 }
 
@@ -64,6 +69,44 @@ pub spec fn splits_in_force(steps: [Step], history: History) -> [Split] {
     finished: weight(step, "finished", history),
     scrapped: weight(step, "scrap", history),
   })
+}
+
+// What those weights come to at a step with stated rates. An arrow's rate is `share` / `whole`.
+pub proof fn stated_rates_give_way(
+  drawn: Route,
+  history: History,
+  at: Int,
+  step: Step,
+  arrow: Name,
+) {
+  require 0 <= at < drawn.steps.size, identical(step, drawn.steps[at])
+  require step.rates is not none, step.sends_to.has(arrow)
+
+  spec n = history_size(step, history)
+  spec went = seen(step, arrow, history)
+  spec stated = stated_rate(step, arrow)
+  spec share = weight(step, arrow, history)
+  spec whole = splits_in_force(drawn.steps, history)[at].whole()
+
+  claim whole > 0
+  claim if n < 100 {
+    share * 1_000_000 == (went * 10_000 + (100 - n) * stated) * whole
+  }
+
+  claim if n >= 100 { share * n == went * whole }
+
+  // A few pieces can't overturn what was stated: n of them move a rate by at most n hundredths.
+  claim (stated - n * 100) * whole <= share * 10_000 <= (stated + n * 100) * whole
+
+  route.stated_rates_add_up(drawn, at, step)
+  weights_add_up(step, history)
+  route.arrows_cover_places(drawn, at, place => weight(step, place, history))
+  split_has_every_weight(drawn.steps, history, at, step)
+  prove whole == if n == 0 { 10_000 } else if n < 100 { 1_000_000 } else { n }
+  prove 0 <= went <= n and 0 <= stated <= 10_000
+  prove share
+    == if n == 0 { stated } else if n < 100 { went * 10_000 + (100 - n) * stated } else { went }
+  moves_little(n, went, stated, share, whole)
 }
 
 // A whole number for each place that the step sends to. Its rate is its share of their total, which

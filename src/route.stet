@@ -1,4 +1,6 @@
 // A route, as the production manager draws it, and the rules for accepting one.
+part proofs/route
+
 import json { Json }
 import ./names { Name }
 import ./reach
@@ -143,6 +145,35 @@ pub fn Route.steps_changed_in(self, later: Route) -> List<Text> {
   }
 
   names_of(@steps, @steps.map(step => not later.keeps(step)))
+}
+
+// Drawing more arrows from a step, with no rate above 0 for them, never costs it its history.
+pub proof fn more_arrows_cost_nothing(
+  earlier: Route,
+  later: Route,
+  was: Int,
+  now: Int,
+  added: [Name],
+) {
+  require 0 <= was < earlier.steps.size, 0 <= now < later.steps.size
+
+  spec before = earlier.steps[was]
+  spec after = later.steps[now]
+
+  require after.name == before.name
+  require every place: Name {
+    after.sends_to.has(place) == (before.sends_to.has(place) or added.has(place))
+  }
+
+  require if after.rates is some(stated) {
+    every place, rate in stated {
+      if added.has(place) { rate.units == 0 }
+    }
+  }
+
+  claim not earlier.steps_changed_in(later).has(before.name)
+
+  names_differ(earlier.steps)
 }
 
 fn Route.keeps(self, step: Step) -> Bool {
