@@ -332,6 +332,8 @@ test "while the database is down, nobody is told that their token or their order
       expect person.get("/orders/{order}/estimate").status() == 503
     }
 
+    expect anonymous().get("/healthz").status() == 200
+
     set_peer("sql", :ok)
     wait(10s)
     expect inspect(asma, order, "grind", `{"scrap":5}`).status() == 201
