@@ -38,6 +38,32 @@ service. With the same ADMIN_TOKEN in another shell:
 Blanks start at a route's first step. A step's `sends_to` lists its arrows: onward for a pass, back
 for a reject, or to `finished` or `scrap`. Its `rates` are optional, and add up to 1.
 
+## Where the rates come from
+
+**Stated rates give way over 100 pieces.** While a step has stated rates and fewer than 100 pieces
+in its history, the stated rates stand in for the pieces that it lacks. With n pieces inspected, an
+arrow's rate is
+
+    (the pieces that went along it + (100 - n) × its stated rate) / 100
+
+So if the first of those 820 blanks is scrapped at grind, its scrap rate goes from 0.1 to 0.109, and
+the order needs 12 more blanks. A void or a redrawing takes effect at once. Every estimate uses
+these rates exactly. `GET /routes/:id/rates` rounds them to four places, and gives each step's
+`source` and the real pieces `inspected`:
+
+| Source | The step has |
+|-|-|
+| `stated` | Stated rates, and no history |
+| `blended` | Stated rates, and 1 to 99 pieces |
+| `history` | 100 pieces or more, or any pieces and no stated rates |
+| `missing` | No stated rates, and no history |
+
+**A step that only gains arrows keeps its history.** To record a first cracked piece, redraw its
+step with an arrow to `scrap`, and leave that arrow's rate out or state it as 0. The new arrow
+starts with no pieces. To say that the work has changed, state a rate above 0 for it in the same
+redrawing, and the step begins its history again. So does a step that loses an arrow or is dropped.
+History that was forgotten stays forgotten.
+
 ## Requests
 
 Each needs a bearer token, apart from `GET /healthz`.
@@ -94,8 +120,12 @@ rows, and writing replies are only tested.
 - A drawing is accepted as a route exactly when every step can lead to completion or scrap, and it's
   well formed: 1 to 100 steps with names of their own, single arrows to real places, and stated
   rates that are for those arrows and add up to 1.
-- The steps that a redrawing picks to begin their history again are exactly those that it drops or
-  gives other arrows. The arrows' order doesn't matter.
+- The steps that a redrawing picks to begin their history again are exactly those that it drops,
+  takes an arrow from, or gives a new arrow with a stated rate above 0. So it never picks one for
+  gaining an arrow with no such rate. The arrows' order doesn't matter.
+- At a step with stated rates, the rates in force are exactly the blend above until it has 100
+  pieces, and its history alone from then on. So n pieces move no rate by more than n hundredths
+  from what was stated. What `GET /routes/:id/rates` shows of them is only tested.
 - An order's or a route's estimate is withheld as `no_rate` exactly when a reachable step has no
   history or stated rate, and just those steps are named. So is each route in `GET /benches`, from
   the steps that have pieces, and none of its benches then shows any `visits`.
@@ -130,5 +160,6 @@ rows, and writing replies are only tested.
 - Sign-in, who may void, retries, and people who record, void and redraw at once. The last is tried
   on one server and on two.
 - Size. An estimate takes about a second for 100 steps with every arrow in use. `GET /benches` takes
-  about as long for 300 routes of 40 steps, and 11 seconds for 3,000. It's stopped after 30.
+  about as long for 300 routes of 40 steps, and 11 seconds for 3,000. It's stopped after 30. It took
+  about a third longer for 300 routes when every step was blended.
 - That many estimates at once don't hold up an inspection.
