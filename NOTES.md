@@ -8,13 +8,17 @@
 3. I'm never given a guess: if a reachable step has no history or stated rate, the estimate is
    withheld and that step is named.
 4. An estimate counts every branch and every trip round a loop.
-5. The blanks that I'm told to forge are enough on average, at the rates in force, and one fewer
-   wouldn't be.
-6. Only a manager draws routes, takes orders and starts blanks.
+5. The blanks that I'm told to forge are enough on average, at the rates in force, and reach any
+   confidence that I named. One fewer would fail at least one of those.
+6. Only a manager draws routes, takes orders, sets their confidence and starts blanks.
 7. Once I'm told that a token has been replaced, it signs nobody in, and nothing more is saved by it.
 8. At a step with stated rates, n inspected pieces move no rate by more than n hundredths from what
    I stated, and from 100 pieces on only the history counts.
 9. Adding an arrow, with no stated rate above 0 for it, never costs a step its history.
+10. No chance is overstated by more than a billionth, and an order that could fall short is never
+    shown as certain.
+11. No order that needs more blanks, or is unfinished and can't be estimated, is missing from the
+    shortfalls.
 
 ## Other rules
 
@@ -23,10 +27,18 @@
   stated now and the history that counts now. A step with no stated rates goes by its history from
   the first piece. `inspected` counts only real pieces.
 - `GET /routes/:id/rates` rounds each rate to four decimal places. Estimates use the exact ones.
-- "Enough" means enough on average, with no safety margin. An order that starts exactly the
-  estimated blanks falls a little short about half the time.
+- With no confidence, "enough" means enough on average, with no safety margin. With one, it also
+  means at least that chance of filling the order.
+- A chance takes each piece to go its own way, from where it is now. It's rounded down to four
+  places, and an exact tie holds: exactly 0.99 shows as 0.99, and reaches 0.99.
+- A confidence is from 0.5 to 0.9999, with up to four places. An empty `?confidence=` gets a 400, as
+  does a null in the `PUT`. In `POST /orders`, a null is the same as leaving it out.
+- An order for over 100,000 has no chances and takes no confidence, however few pieces it still
+  lacks. Clearing a confidence answers 200 even if there was none.
+- The shortfalls are the unfinished orders whose estimate, at their own confidence, is withheld or
+  isn't enough.
 - An estimate is withheld, with its own reason, when the rates in force leave no way out of a loop,
-  or finish nothing.
+  or when more blanks are needed, if only for the confidence, and none can finish.
 - Any drawn arrow makes a step reachable, used or not. So a rework step that no piece has visited
   withholds the estimate until the manager states its rates.
 - A step with one arrow still needs history or a stated rate of 1.
@@ -36,7 +48,8 @@
   been reworked is taken to fare like any other.
 - Pieces only move along drawn arrows, so a step needs an arrow to `scrap` to record any. They never
   move between orders, and an order may finish more than its quantity.
-- An order can't be changed, closed or deleted. Nor can a route be deleted.
+- An order can't be closed or deleted, and only its confidence can be changed. A route can't be
+  deleted.
 - A redrawing applies at once to all of the route's orders, and matches steps by name. It can't drop
   a step where pieces are waiting.
 - A redrawing keeps a step's history when the step keeps all of its arrows, and none that it gains
