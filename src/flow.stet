@@ -24,7 +24,7 @@ pub data Flow { visits: List<Fraction>, finished: Fraction, scrapped: Fraction }
 pub data Trapped { is_trap: List<Bool> }
 
 // The chance that a piece at each step will finish in the end, as fractions that share a bottom.
-// The code never works these out, so they describe its answer without repeating its method.
+// `follow` never works these out, so they describe its answer without repeating its method.
 pub spec data Chances { tops: List<Int>, bottom: Int }
 
 // Whether each step's chance is the average of those of the places that it sends to, by weight. A
@@ -159,6 +159,39 @@ fn is_balanced(flow: Flow, per_weight: [Integer], splits: [Split], waiting: [Int
   }
 
   flow.finished.top.add(flow.scrapped.top) == bottom.mul_int(waiting.sum())
+}
+
+// The chance that a piece at each step will finish in the end. They all have the same bottom.
+pub fn chances_of_finishing(splits: [Split]) -> List<Fraction> {
+  size = splits.size
+  backward = List.filled_by(size, to => splits.map(split => split.to_steps[to] > 0))
+  can_finish = reach.reached(backward, splits.map(split => split.finished > 0))
+
+  // Any other step's chance is 0, and without those the equations have just one solution.
+  hopeful = List.filled_by(size, at => Int(at)).filter(at => can_finish[at])
+  solved = solve(hopeful.map(at => chance_equation(splits[at], hopeful, at)))
+  var tops = List.filled(size, Integer.from_int(0))
+  for position, at in hopeful { tops[at] = solved.tops[position] }
+
+  if not are_averages(tops, solved.bottom, splits) { panic("the solver's chances are wrong") }
+  tops.map(top => Fraction(top, solved.bottom))
+}
+
+// A step's chance is the average of those of the places that it sends to, by weight.
+fn chance_equation(split: Split, hopeful: [Int], at: Int) -> List<Integer> {
+  factors = hopeful.map(to => (if to == at { split.total() } else { 0 }) - split.to_steps[to])
+  (factors + [Int(split.finished)]).map(number => Integer.from_int(number))
+}
+
+// Whether that's true of these chances, at every step.
+fn are_averages(tops: [Integer], bottom: Integer, splits: [Split]) -> Bool {
+  for at, split in splits {
+    var onward = bottom.mul_int(split.finished)
+    for to, weight in split.to_steps { onward = onward.add(tops[to].mul_int(weight)) }
+    if tops[at].mul_int(split.total()) != onward { return false }
+  }
+
+  true
 }
 
 // The unknowns, as fractions that share a bottom.

@@ -59,3 +59,36 @@ test "the equations agree with moving the pieces a round at a time" (steps: [Dra
   expect plain.left < 1e-9 and is_near(flow.finished, plain.finished)
   for at, visits in flow.visits { expect is_near(visits, plain.visits[at]) }
 }
+
+test "each step's chance of finishing counts every trip round a loop" {
+  splits = [split([0, 9, 0], scrapped: 1), split([0, 0, 1]), split([4, 0, 0], 15, 1)]
+  chances = chances_of_finishing(splits)
+  expect is_exactly(chances[0], 135, 164)
+  expect is_exactly(chances[1], 75, 82) and is_exactly(chances[2], 75, 82)
+}
+
+test "nothing finishes from a step that has no rates, only scraps or has no way out" {
+  hopeless = each(split([0, 0]), split([0, 0], scrapped: 1), split([0, 1]))
+  chances = chances_of_finishing([split([0, 3], finished: 1), hopeless])
+  expect is_exactly(chances[0], 1, 4) and is_exactly(chances[1], 0)
+  expect is_exactly(chances_of_finishing([split([0], scrapped: 1)])[0], 0)
+}
+
+test "the check refuses a chance that's too high or too low" {
+  top = each(0..=4)
+  expect are_averages([Integer.from_int(top)], Integer.from_int(4), [split([2], 1, 1)])
+    == (top == 2)
+}
+
+test "a step's chance is what finishes of one piece that's followed from there" (
+  steps: [Drawn; 4],
+) {
+  splits = steps.map(
+    step => split(step.to_steps.map(weight => Size(weight)), step.finished, step.scrapped)
+  )
+  for from, chance in chances_of_finishing(splits) {
+    one_piece = List.filled_by(4, at => if at == from { 1 } else { 0 })
+    flow = follow(splits, one_piece) catch Trapped(_) { continue }
+    expect chance.top.mul(flow.finished.bottom) == flow.finished.top.mul(chance.bottom)
+  }
+}
