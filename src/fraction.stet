@@ -43,6 +43,16 @@ pub fn Fraction.times(self, number: Int) -> Fraction {
   Fraction { top: @top.mul_int(number), bottom: @bottom }
 }
 
+// What's left of 1.
+pub fn Fraction.complement(self) -> Fraction {
+  Fraction { top: @bottom.sub(@top), bottom: @bottom }
+}
+
+// The nearest float.
+pub fn Fraction.to_float(self) -> F64 {
+  @top.divide_to_float(@bottom) else panic("the fraction is too large for a float")
+}
+
 // Whether a number is top / bottom, rounded down.
 pub spec fn is_floor(number: Int, top: Int, bottom: Int) -> Bool {
   number * bottom <= top < (number + 1) * bottom
