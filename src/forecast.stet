@@ -4,9 +4,11 @@ part proofs/forecast
 import json { Json }
 import ./flow { Chances, Flow, Split }
 import ./fraction { Fraction }
+import ./outlook { Chance, Outlook }
 import ./pieces { Pieces, Quantity }
 import ./rates { History }
 import ./route { Route, Step }
+import ./spread { Batch }
 
 pub type Reason = no_rate | endless_loop | nothing_finishes | too_large
 
@@ -22,12 +24,16 @@ pub type Yield = Decimal(6)
 pub data StepLoad is Json { step: Text, bench: Text, inspected: Int, waiting: Int, visits: Amount }
 pub data BenchLoad is Json { bench: Text, waiting: Int, visits: Amount }
 
-// `expected_finished` and `is_enough` are about the pieces that have been started already. The
-// visits are those still to come, from the pieces in progress and from `blanks_to_start`.
+// `expected_finished`, `is_enough` and `chance_now` are about the pieces that have been started
+// already. The surplus counts `blanks_to_start` too, as do the visits, which are those still to
+// come.
 pub data Forecast is Json {
   blanks_to_start: Int,
   is_enough: Bool,
+  chance_now: Chance?,
+  chance_with_blanks: Chance?,
   expected_finished: Amount,
+  expected_surplus: Amount,
   yield_per_blank: Yield,
   benches: List<BenchLoad>,
   steps: List<StepLoad>,
@@ -91,15 +97,20 @@ pub fn for_order(drawn: Route, history: History, quantity: Quantity, counted: Pi
   underway = follow(steps, splits, waiting)
   expected = underway.finished.plus(fraction.whole(counted.finished))
   blanks = blanks_needed(quantity, expected, one_blank.finished)
+  odds = outlook_of(quantity, splits, waiting, counted.finished)
+  surplus = expected.plus(one_blank.finished.times(blanks)).plus(fraction.whole(-quantity))
   visits =
     List.filled_by(steps.size, at => underway.visits[at].plus(one_blank.visits[at].times(blanks)))
 
   made = Forecast {
     blanks_to_start: blanks,
     is_enough: blanks == 0,
+    chance_now: odds?.chance_with(0),
+    chance_with_blanks: odds?.chance_with(blanks),
 
     // Rounded down, so that an order which falls just short doesn't look as if it were met.
     expected_finished: amount(expected, :floor),
+    expected_surplus: amount(surplus, :floor),
     yield_per_blank: Yield.units(
       one_blank.finished.in_parts(1_000_000, :half_even) else panic("a yield is at most 1")
     ),
@@ -133,6 +144,15 @@ pub fn for_order(drawn: Route, history: History, quantity: Quantity, counted: Pi
   }
 
   made
+}
+
+// It's none if the order is too large to have chances.
+fn outlook_of(quantity: Int, splits: [Split], waiting: [Int], finished: Int) -> Outlook? {
+  if quantity > outlook.max_quantity { return none }
+
+  chances = flow.chances_of_finishing(splits)
+  underway = List.filled_by(splits.size, at => Batch { pieces: waiting[at], chance: chances[at] })
+  Outlook(quantity, underway + [Batch { pieces: finished, chance: fraction.whole(1) }], chances[0])
 }
 
 // An order's pieces set out from the first step, and from wherever some are waiting.

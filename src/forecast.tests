@@ -140,6 +140,8 @@ test "an order's visits, or its reason for having none, agree with moving its pi
   tolerance = 0.005 + 1e-5 * (blanks + 1.0)
   visits = List.filled_by(4, at => underway.visits[at] + blanks * one_blank.visits[at])
   expect made.steps.map(load => load.waiting) == steps.map(each_step => Int(each_step.waiting))
+  surplus = underway.finished + blanks * one_blank.finished - F64(quantity)
+  expect distance(made.expected_surplus, surplus - 0.005) < tolerance
   for at, load in made.steps { expect distance(load.visits, visits[at]) < tolerance }
 
   expect made.benches.map(load => load.bench).sorted() == ["furnace", "table", "wheels"]

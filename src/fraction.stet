@@ -22,6 +22,8 @@ pub spec fn Fraction.equals(self, top: Int, bottom: Int) -> Bool {
 
 pub fn Fraction.is_positive(self) -> Bool { @top.sign() > 0 }
 
+pub fn Fraction.is_one(self) -> Bool { @top.compare(@bottom) == 0 }
+
 pub fn Fraction.plus(self, other: Fraction) -> Fraction {
   claim result.equals(
     @top.value() * other.bottom.value() + other.top.value() * @bottom.value(),

@@ -10,8 +10,8 @@ import server/scenarios { Reply, TestClient, anonymous, set_peer, wait }
 import server/test_db
 import ./ledger { Action, Ledger }
 import ./workshop {
-  add_account, add_order, counts, start_blanks, draw, drawing, inspect, manager, redraw, scissors,
-  try_to_draw, void,
+  add_account, add_order, counts, start_blanks, draw, drawing, forge_at, inspect, manager, redraw,
+  scissors, try_to_draw, void,
 }
 
 with scenarios
@@ -521,6 +521,46 @@ test "an estimate uses a blended rate exactly, even one that's too small to show
     expect estimate_of(order).json_at("yield_per_blank") == "0.000001"
     expect blanks_for(order) == 1_000_000
     expect rates_at(route_id, 0) == ("blended", 99, `{"finished":0.0000,"scrap":1.0000}`)
+  })
+}
+
+// ## Chances
+
+// An estimate's blanks, its chance now, and its chance with those blanks.
+fn figures(made: Reply) -> Text {
+  ["blanks_to_start", "chance_now", "chance_with_blanks"].map(name => made.json_at(name)).join(" ")
+}
+
+test "the blanks that are enough on average fill an order about half the time" {
+  with_server(() => {
+    path = "/routes/{draw("Scissors", scissors)}/estimate"
+    made = manager().get("{path}?quantity=675")
+    expect figures(made) == "820 0.0000 0.5221" and made.json_at("expected_surplus") == "0.00"
+    expect not made.contains("confidence")
+    expect figures(manager().get("{path}?quantity=20")) == "25 0.0000 0.7270"
+  })
+}
+
+test "an order is only certain once it can't fall short, however many blanks it has started" {
+  with_server(() => {
+    route_id = draw("Forge", forge_at(0.9))
+    (thirty, billion) =
+      (add_order("A", route_id, 1, 30), add_order("B", route_id, 1, 1_000_000_000))
+    expect figures(estimate_of(thirty)) == "0 0.9999 0.9999"
+    expect figures(estimate_of(billion)) == "0 0.9999 0.9999"
+
+    _ = inspect(manager(), thirty, "forge", `{"finished":1}`)
+    expect figures(estimate_of(thirty)) == "0 1.0000 1.0000"
+  })
+}
+
+test "an order for over 100,000 has a surplus, and no chances" {
+  with_server(() => {
+    path = "/routes/{draw("Scissors", scissors)}/estimate"
+    made = manager().get("{path}?quantity=100001")
+    expect made.int_at("blanks_to_start") == 121_483 and made.json_at("expected_surplus") == "0.25"
+    expect not made.contains("chance")
+    expect manager().get("{path}?quantity=100000").json_at("chance_now") == "0.0000"
   })
 }
 

@@ -2,6 +2,7 @@
 import json
 import keys { FakeKeys }
 import server/scenarios { Reply, TestClient, as_user }
+import ./route { Share }
 
 const admin_token: Str = "the admin's token for tests"
 
@@ -30,6 +31,12 @@ pub const scissors: Str = `
      "rates":{"finished":0.75,"grind":0.2,"scrap":0.05}}
   ]
   `
+
+// One step, which finishes this share of its pieces and scraps the rest.
+pub fn forge_at(finished: Share) -> Text {
+  rates = json.object().put("finished", finished).put("scrap", Share.units(10_000) - finished)
+  `[{"name":"forge","bench":"dies","sends_to":["finished","scrap"],"rates":` + rates.finish() + `}]`
+}
 
 pub fn drawing(name: Str, steps: Str) -> Text { "\{\"name\":{json.quote(name)},\"steps\":{steps}}" }
 
