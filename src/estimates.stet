@@ -10,6 +10,7 @@ import ./access { Bearer }
 import ./forecast { Forecast, Withheld }
 import ./history
 import ./orders
+import ./outlook { Confidence }
 import ./pieces { Pieces, Quantity }
 import ./rates { History }
 import ./route { Route }
@@ -30,27 +31,45 @@ pub fn add_routes(edit router: http.Router<Bearer>) {
 type Estimate = estimated(Forecast) | withheld(Withheld)
 Estimate is Json { tag = :member("status") }
 
-fn estimate(drawn: Route, recorded: History, quantity: Quantity, counted: Pieces) -> Estimate {
-  :estimated(forecast.for_order(drawn, recorded, quantity, counted) catch why {
+fn estimate(
+  drawn: Route,
+  recorded: History,
+  quantity: Quantity,
+  counted: Pieces,
+  confidence: Confidence?,
+) -> Estimate {
+  :estimated(forecast.for_order(drawn, recorded, quantity, counted, confidence) catch why {
     return :withheld(why)
   })
 }
 
 data Wanted is http.Query { quantity: Quantity }
 
+// A confidence to try out. An empty one is refused, or it would quietly get blanks with no margin.
+data Trial { confidence: Confidence? }
+Trial is http.Query { null_is_none = false }
+
 // For an order that hasn't been taken yet.
-fn for_route(_: SignedIn<Bearer>, request: http.Request, id: Int, wanted: Wanted) -> Estimate {
+fn for_route(
+  _: SignedIn<Bearer>,
+  request: http.Request,
+  id: Int,
+  wanted: Wanted,
+  trial: Trial,
+) -> Estimate {
+  orders.check_confidence(trial.confidence, wanted.quantity)
   (drawn, recorded) = db.snapshot(tx => (routes.load(edit tx, id), history.load(edit tx, id)))
-  request.compute(() => estimate(drawn, recorded, wanted.quantity, Pieces()))
+  request.compute(() => estimate(drawn, recorded, wanted.quantity, Pieces(), trial.confidence))
 }
 
-fn for_order(_: SignedIn<Bearer>, request: http.Request, id: Int) -> Estimate {
+fn for_order(_: SignedIn<Bearer>, request: http.Request, id: Int, trial: Trial) -> Estimate {
   (order, drawn, recorded) = db.snapshot(tx => {
     found = orders.load(edit tx, id)
     (found, routes.load(edit tx, found.route_id), history.load(edit tx, found.route_id))
   })
 
-  request.compute(() => estimate(drawn, recorded, order.quantity, order.pieces))
+  orders.check_confidence(trial.confidence, order.quantity)
+  request.compute(() => estimate(drawn, recorded, order.quantity, order.pieces, trial.confidence))
 }
 
 // This can hold a connection for seconds, so only a few run at once. That leaves the rest for the

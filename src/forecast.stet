@@ -4,7 +4,7 @@ part proofs/forecast
 import json { Json }
 import ./flow { Chances, Flow, Split }
 import ./fraction { Fraction }
-import ./outlook { Chance, Outlook }
+import ./outlook { Chance, Confidence, Outlook }
 import ./pieces { Pieces, Quantity }
 import ./rates { History }
 import ./route { Route, Step }
@@ -30,6 +30,7 @@ pub data BenchLoad is Json { bench: Text, waiting: Int, visits: Amount }
 pub data Forecast is Json {
   blanks_to_start: Int,
   is_enough: Bool,
+  confidence: Confidence?,
   chance_now: Chance?,
   chance_with_blanks: Chance?,
   expected_finished: Amount,
@@ -69,7 +70,14 @@ spec fn Forecast.agrees_with(
     and fraction.is_nearest(@yield_per_blank.units, chances.tops[0] * 1_000_000, chances.bottom)
 }
 
-pub fn for_order(drawn: Route, history: History, quantity: Quantity, counted: Pieces) -> Forecast {
+pub fn for_order(
+  drawn: Route,
+  history: History,
+  quantity: Quantity,
+  counted: Pieces,
+  confidence: Confidence? = none,
+) -> Forecast {
+  require confidence is none or quantity <= outlook.max_quantity
   spec is_start = starts(drawn.steps, counted)
   claim (fails Withheld { reason: :no_rate, .. }) == rates.has_gap(drawn.steps, history, is_start)
   claim if fails Withheld { reason: :no_rate, steps: named } {
@@ -96,8 +104,9 @@ pub fn for_order(drawn: Route, history: History, quantity: Quantity, counted: Pi
   one_blank = follow(steps, splits, at_first_step)
   underway = follow(steps, splits, waiting)
   expected = underway.finished.plus(fraction.whole(counted.finished))
-  blanks = blanks_needed(quantity, expected, one_blank.finished)
+  on_average = blanks_needed(quantity, expected, one_blank.finished)
   odds = outlook_of(quantity, splits, waiting, counted.finished)
+  blanks = blanks_to_be_sure(confidence, odds, on_average, one_blank.finished)
   surplus = expected.plus(one_blank.finished.times(blanks)).plus(fraction.whole(-quantity))
   visits =
     List.filled_by(steps.size, at => underway.visits[at].plus(one_blank.visits[at].times(blanks)))
@@ -105,6 +114,7 @@ pub fn for_order(drawn: Route, history: History, quantity: Quantity, counted: Pi
   made = Forecast {
     blanks_to_start: blanks,
     is_enough: blanks == 0,
+    confidence,
     chance_now: odds?.chance_with(0),
     chance_with_blanks: odds?.chance_with(blanks),
 
@@ -222,6 +232,20 @@ fn blanks_needed(quantity: Quantity, expected: Fraction, per_blank: Fraction) ->
     else panic("both factors of the divisor are positive")
   if exact.to_int() is some(blanks) and blanks <= max_figure { return blanks }
   fail Withheld { reason: :too_large }
+}
+
+// The fewest blanks that reach any confidence, and are at least those needed on average.
+fn blanks_to_be_sure(
+  confidence: Confidence?,
+  odds: Outlook?,
+  on_average: Int,
+  per_blank: Fraction,
+) -> Int {
+  wanted = confidence else return on_average
+  known = odds else panic("an order with a confidence is small enough to have chances")
+  known.fewest_blanks(wanted, on_average, max_figure) else fail Withheld {
+    reason: if per_blank.is_positive() { :too_large } else { :nothing_finishes },
+  }
 }
 
 fn amount(figure: Fraction, rounding: Round) -> Amount {

@@ -87,6 +87,31 @@ test "a figure over a trillion is withheld" {
   }
 }
 
+test "a figure is too large if the confidence takes it over a trillion" {
+  // One blank in ten million finishes, so a trillion are enough on average for 100,000.
+  thin = one_step([("finished", 0.5), ("scrap", 0.5)])
+  history: History = Map.of_pairs([(("grind", "finished"), 1), (("grind", "scrap"), 9_999_999)])
+  made = for_order(thin, history, 100_000, Pieces(), 0.5)
+  expect made.blanks_to_start == 1_000_000_000_000 and made.chance_with_blanks == 0.5004
+  expect for_order(thin, history, 100_000, Pieces(), 0.5005) fails Withheld {
+    reason: :too_large,
+    ..,
+  }
+
+  // Each blank makes five million visits, and half of them finish.
+  looping = one_step([("finished", 0.5), ("scrap", 0.5), ("grind", 0)])
+  reworked: History = Map.of_pairs([
+    (("grind", "finished"), 1),
+    (("grind", "scrap"), 1),
+    (("grind", "grind"), 9_999_998),
+  ])
+  expect for_order(looping, reworked, 100_000, Pieces(), 0.5).blanks_to_start == 200_000
+  expect for_order(looping, reworked, 100_000, Pieces(), 0.6) fails Withheld {
+    reason: :too_large,
+    ..,
+  }
+}
+
 type Few = Int where 1 <= it <= 500
 
 test "starting the estimated blanks is enough, and one fewer isn't" (
@@ -105,6 +130,23 @@ test "starting the estimated blanks is enough, and one fewer isn't" (
   expect blanks >= quantity
   expect for_order(scissors(), history, quantity, placed(blanks, "grind")).is_enough
   expect for_order(scissors(), history, quantity, placed(blanks - 1, "grind")).blanks_to_start == 1
+}
+
+test "starting the blanks for a confidence is enough, and one fewer isn't" (
+  quantity: Few,
+  confidence: Confidence,
+) {
+  plan = for_order(scissors(), Map(), quantity, Pieces(), confidence)
+  blanks = plan.blanks_to_start
+  all = for_order(scissors(), Map(), quantity, placed(blanks, "grind"), confidence)
+  expect all.is_enough and all.chance_now == plan.chance_with_blanks
+  expect all.expected_surplus == plan.expected_surplus and all.expected_surplus >= 0
+  expect all.chance_now is some(reached) and reached >= confidence
+
+  fewer = for_order(scissors(), Map(), quantity, placed(blanks - 1, "grind"), confidence)
+  expect fewer.blanks_to_start == 1 and not fewer.is_enough
+  expect fewer.expected_finished.units < quantity * 100
+    or (fewer.chance_now is some(chance) and chance < confidence)
 }
 
 fn waiting_at(steps: [Drawn]) -> Pieces {

@@ -9,6 +9,7 @@ import server/request_search
 import server/scenarios { Reply, TestClient, anonymous, set_peer, wait }
 import server/test_db
 import ./ledger { Action, Ledger }
+import ./route { Share }
 import ./workshop {
   add_account, add_order, counts, start_blanks, draw, drawing, forge_at, inspect, manager, redraw,
   scissors, try_to_draw, void,
@@ -564,6 +565,61 @@ test "an order for over 100,000 has a surplus, and no chances" {
   })
 }
 
+// ## Confidence
+
+test "a confidence adds blanks, and their visits" {
+  with_server(() => {
+    (asma, path) = (add_account("Asma"), "/routes/{draw("Scissors", scissors)}/estimate")
+    made = asma.get("{path}?quantity=675&confidence=0.95")
+    expect figures(made) == "842 0.0000 0.9519" and made.json_at("expected_surplus") == "18.10"
+    expect made.json_at("confidence") == "0.9500"
+    expect made.json_at("benches.0") == `{"bench":"wheels","waiting":0,"visits":1950.98}`
+    expect figures(asma.get("{path}?quantity=20&confidence=0.95")) == "28 0.0000 0.9533"
+    expect figures(asma.get("{path}?quantity=100000&confidence=0.95")) == "121748 0.0000 0.9505"
+  })
+}
+
+test "a small order has true chances, and an exact tie reaches its confidence" {
+  cases: List<(Share, Int, Text, Text)> = [
+    (0.9, 1, "0.9", "2 0.0000 0.9900"),  // One blank reaches 0.9, and isn't enough on average.
+    (0.9, 1, "0.99", "2 0.0000 0.9900"),
+    (0.9, 1, "0.9901", "3 0.0000 0.9990"),
+    (0.9, 1, "0.9999", "4 0.0000 0.9999"),
+    (0.1, 1, "0.5", "10 0.0000 0.6513"),
+    (0.0001, 1, "0.95", "29956 0.0000 0.9500"),
+    (1, 10, "0.9999", "10 0.0000 1.0000"),
+  ]
+
+  with_server(() => {
+    for n, (rate, quantity, confidence, wanted) in cases {
+      path = "/routes/{draw("Forge {n}", forge_at(rate))}/estimate"
+      expect figures(manager().get("{path}?quantity={quantity}&confidence={confidence}")) == wanted
+    }
+  })
+}
+
+fn refused_confidences(quantity: Int) -> List<Text> {
+  if quantity > 100_000 { return ["0.95"] }
+  ["0.4999", "1", "95", "0.95001", "high", `"high"`, "-0.95", ""]
+}
+
+test "an estimate refuses a bad confidence, and any for over 100,000" {
+  with_server(() => {
+    route_id = draw("Scissors", scissors)
+    (usual, large) = (add_order("A", route_id, 675), add_order("B", route_id, 100_001))
+    for (order, quantity) in [(usual, 675), (large, 100_001)] {
+      for confidence in refused_confidences(quantity) {
+        for path in [
+          "/routes/{route_id}/estimate?quantity={quantity}&",
+          "/orders/{order}/estimate?",
+        ] {
+          expect manager().get("{path}confidence={confidence.percent_encode()}").status() == 400
+        }
+      }
+    }
+  })
+}
+
 // ## The workshop's benches
 
 test "a bench's work adds up over orders and routes" {
@@ -1005,6 +1061,8 @@ fn set_up_workshop(name: Str) -> Customer {
   _ = void(inspector, inspect(inspector, order, "grind", `{"scrap":1}`))
   _ = inspect(inspector, order, "grind", `{"harden":2,"scrap":1}`)
   _ = boss.get("/routes/{route_id}/estimate?quantity=3")
+  _ = boss.get("/routes/{route_id}/estimate?quantity=3&confidence=0.95")
+  _ = boss.get("/orders/{order}/estimate?confidence=0.95")
 
   Customer {
     people: [boss, inspector],

@@ -9,6 +9,7 @@ import server/row_ids { Id }
 import server/verbs { Verbs }
 import ./access { Bearer, Orders }
 import ./names { Name }
+import ./outlook { Confidence }
 import ./pieces { Count, Pieces, Quantity }
 import ./routes
 
@@ -132,6 +133,16 @@ pub fn Order.shown(self) -> Shown {
 }
 
 // ## Handlers
+
+pub fn check_confidence(confidence: Confidence?, quantity: Quantity) {
+  if confidence is not none and quantity > outlook.max_quantity {
+    fail error.new(
+      400,
+      "A confidence is for a quantity of up to {outlook.max_quantity}.",
+      code: "too_large_for_confidence",
+    )
+  }
+}
 
 data NewOrder is Json { reference: Name, route_id: Int, quantity: Quantity }
 

@@ -1,4 +1,4 @@
-// The chance that an order is filled.
+// The chance that an order is filled, and the blanks that make it as sure as it has to be.
 import ./fraction { Fraction }
 import ./spread { Batch, Spread }
 
@@ -6,6 +6,7 @@ import ./spread { Batch, Spread }
 pub const max_quantity = 100_000
 
 pub type Chance = Decimal(4)
+pub type Confidence = Chance where 0.5 <= it <= 0.9999, "must be from 0.5 to 0.9999"
 
 // `started` has all of an order's pieces that may count toward it, and `per_blank` is a new blank's
 // chance of finishing.
@@ -36,4 +37,24 @@ pub fn Outlook.chance_with(self, blanks: Int) -> Chance {
   risk = @started.chance_under(@quantity, spread.of(added)) * (1.0 - spread.max_error)
   risk_units = (risk * 10_000.0).ceil().to_int(0, 10_000) else panic("a risk is from 0 to 1")
   Chance.units(10_000 - max(risk_units, 1))
+}
+
+// The fewest blanks from `least` to `most` that reach the confidence, or none if even `most` don't.
+pub fn Outlook.fewest_blanks(self, confidence: Confidence, least: Int, most: Int) -> Int? {
+  require 0 <= least <= most
+
+  // The stride doubles, since a chance takes longer to work out with far too many blanks.
+  var too_few = least - 1, enough = least
+  while @chance_with(enough) < confidence {
+    if enough == most { return none }
+    too_few = enough
+    enough = min(enough + (enough - least) + 1, most)
+  }
+
+  while enough - too_few > 1 {
+    middle = too_few + (enough - too_few) / 2
+    if @chance_with(middle) < confidence { too_few = middle } else { enough = middle }
+  }
+
+  enough
 }

@@ -41,3 +41,20 @@ test "a chance that's just over a billionth short of a figure isn't shown as it"
   just_under = ratio(units * 1_000_000 - 11, 10_000_000_000)
   expect Outlook(1, [], just_under).chance_with(1).units == units - 1
 }
+
+test "the fewest blanks reach the confidence by the exact chances, and one fewer doesn't" (
+  trays: [Tray; 2],
+  blank: Tray,
+  quantity: Few,
+  confidence: Confidence,
+) {
+  (started, chance) = (trays.map(tray => tray.batch()), blank.batch().chance)
+  (least, most) = (Int(blank.pieces), 80)
+  found = Outlook(quantity, started, chance).fewest_blanks(confidence, least, most) else most + 1
+  expect least <= found <= most + 1
+  for pieces in max(found - 1, least)..=min(found, most) {
+    exact = chance_of_filling(quantity, started + [Batch { pieces, chance }])
+    is_reached = exact.top.mul_int(10_000).compare(exact.bottom.mul_int(confidence.units)) >= 0
+    expect is_reached == (pieces == found)
+  }
+}
