@@ -98,5 +98,12 @@ pub Migrations is db.Schema {
         alter table account add constraint no_stored_admin_token check (id <> 1 or token_hash is null)
         """,
     ),
+    db.step(
+      "order_confidence",
+      """
+        alter table work_order add column confidence numeric(4, 4)
+          check (confidence is null or (confidence >= 0.5 and quantity <= 100000))
+        """,
+    ),
   ]
 }

@@ -69,7 +69,8 @@ fn for_order(_: SignedIn<Bearer>, request: http.Request, id: Int, trial: Trial) 
   })
 
   orders.check_confidence(trial.confidence, order.quantity)
-  request.compute(() => estimate(drawn, recorded, order.quantity, order.pieces, trial.confidence))
+  confidence = trial.confidence else order.confidence
+  request.compute(() => estimate(drawn, recorded, order.quantity, order.pieces, confidence))
 }
 
 // This can hold a connection for seconds, so only a few run at once. That leaves the rest for the

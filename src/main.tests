@@ -11,8 +11,8 @@ import server/test_db
 import ./ledger { Action, Ledger }
 import ./route { Share }
 import ./workshop {
-  add_account, add_order, counts, start_blanks, draw, drawing, forge_at, inspect, manager, redraw,
-  scissors, try_to_draw, void,
+  add_account, add_order, clear_confidence, set_confidence, counts, start_blanks, draw, drawing,
+  forge_at, inspect, manager, redraw, scissors, try_to_draw, void,
 }
 
 with scenarios
@@ -126,6 +126,8 @@ test "no write is saved once its token has been replaced, though it began before
       ("PUT", "/routes/1", drawing("Shears", scissors)),
       ("POST", "/orders", `{"reference":"PO-2","route_id":1,"quantity":5}`),
       ("POST", "/orders/1/blanks", `{"count":5}`),
+      ("PUT", "/orders/1/confidence", `{"confidence":0.95}`),
+      ("DELETE", "/orders/1/confidence", `{}`),
       ("POST", "/orders/1/inspections", `{"step":"grind","sent":{"scrap":1}}`),
       ("POST", "/inspections/1/void", `{}`),
     ]
@@ -620,6 +622,143 @@ test "an estimate refuses a bad confidence, and any for over 100,000" {
   })
 }
 
+// The order is on the first route.
+fn order_at(confidence: Str, reference: Str, quantity: Int) -> Reply {
+  fields = json.object().put("reference", reference).put("route_id", 1).put("quantity", quantity)
+  manager().post("/orders", "\{\"confidence\":{confidence},{fields.finish()[1..]}")
+}
+
+// 675 scissors at 0.95.
+fn start_sure_scissors(blanks: Int) -> Int {
+  _ = draw("Scissors", scissors)
+  order = order_at("0.95", "PO-1", 675).int_at("id")
+  expect start_blanks(order, blanks).json_at("confidence") == "0.9500"
+  order
+}
+
+test "an order isn't enough until it reaches its confidence" {
+  with_server(() => {
+    order = start_sure_scissors(820)
+    made = estimate_of(order)
+    expect figures(made) == "22 0.5221 0.9519" and made.json_at("confidence") == "0.9500"
+    expect made.json_at("is_enough") == "false" and made.json_at("expected_finished") == "675.00"
+    expect manager().get("/benches").json_at("benches.0.visits") == "1900.00"
+
+    _ = start_blanks(order, 21)
+    expect figures(estimate_of(order)) == "1 0.9444 0.9519"
+
+    _ = start_blanks(order, 1)
+    expect figures(estimate_of(order)) == "0 0.9519 0.9519"
+    expect estimate_of(order).json_at("is_enough") == "true"
+  })
+}
+
+test "an inspector can try another confidence, and can't save one" {
+  with_server(() => {
+    (order, asma) = (start_sure_scissors(842), add_account("Asma"))
+    tried = asma.get("/orders/{order}/estimate?confidence=0.99")
+    expect figures(tried) == "10 0.9519 0.9910" and tried.json_at("confidence") == "0.9900"
+    expect set_confidence(order, "0.99", by: asma).status() == 403
+    expect clear_confidence(order, by: asma).status() == 403
+    expect asma.get("/orders/{order}").json_at("confidence") == "0.9500"
+    expect asma.get("/orders").json_at("items.0.confidence") == "0.9500"
+
+    // A lower one overrides the order's too.
+    _ = set_confidence(order, "0.9999")
+    expect asma.get("/orders/{order}/estimate?confidence=0.5").json_at("is_enough") == "true"
+  })
+}
+
+// An order for 75 has 100 pieces past grinding, which now scraps every piece.
+fn break_the_wheels() -> Int {
+  route_id = draw("Scissors", scissors)
+  order = add_order("PO-1", route_id, 75, 100)
+  _ = inspect(manager(), order, "grind", `{"harden":100}`)
+  broken = scissors.replace(
+    `["harden","scrap"],"rates":{"harden":0.9,"scrap":0.1}`,
+    `["scrap"],"rates":{"scrap":1}`,
+  )
+  expect redraw(route_id, "Scissors", broken).status() == 200
+  order
+}
+
+test "an estimate is withheld if only more blanks could reach the confidence, and none can finish" {
+  with_server(() => {
+    order = break_the_wheels()
+    before = estimate_of(order)
+    expect figures(before) == "0 0.5534 0.5534" and before.json_at("is_enough") == "true"
+    expect manager().get("/orders/{order}/estimate?confidence=0.5").json_at("is_enough") == "true"
+
+    set = set_confidence(order, "0.95")
+    expect set.status() == 200 and set.body == manager().get("/orders/{order}").body
+    expect estimate_of(order).body == `{"status":"withheld","reason":"nothing_finishes","steps":[]}`
+
+    cleared = clear_confidence(order)
+    expect cleared.status() == 200 and cleared.body == manager().get("/orders/{order}").body
+    expect not cleared.contains("confidence") and estimate_of(order).body == before.body
+  })
+}
+
+test "a bad confidence, or any for over 100,000, isn't saved" {
+  with_server(() => {
+    route_id = draw("Scissors", scissors)
+    (usual, large) = (add_order("A", route_id, 675), add_order("B", route_id, 100_001))
+    rows = test_db.read_rows()
+    for (order, quantity) in [(usual, 675), (large, 100_001)] {
+      for confidence in refused_confidences(quantity) {
+        expect order_at(confidence, "C", quantity).status() == 400
+        expect set_confidence(order, confidence).status() == 400
+      }
+    }
+
+    expect set_confidence(usual, "null").status() == 400
+    expect set_confidence(9, "0.95").status() == 404 and clear_confidence(9).status() == 404
+    expect clear_confidence(large).status() == 200 and test_db.read_rows() == rows
+    expect order_at("0.5", "C", 100_000).status() == 201
+    expect order_at("null", "D", 100_001).status() == 201
+  })
+}
+
+test "a late retry doesn't bring back an earlier confidence" {
+  with_server(() => {
+    order = start_sure_scissors(5)
+    keyed = manager().with_header("idempotency-key", "the first change")
+    first = set_confidence(order, "0.8", by: keyed)
+    _ = set_confidence(order, "0.9")
+    expect set_confidence(order, "0.8", by: keyed).body == first.body
+    expect manager().get("/orders/{order}").json_at("confidence") == "0.9000"
+  })
+}
+
+test "a confidence that's set while pieces are moving loses neither" {
+  set_time_limit(5m)
+  with_server(() => {
+    order = start_sure_scissors(9)
+    statuses = simulate(only: [], () => tasks.map_index(3, i => match i {
+      0 => inspect(manager(), order, "grind", `{"scrap":2}`).status()
+      1 => start_blanks(order, 1).status()
+      else => set_confidence(order, "0.8").status()
+    }))
+
+    expect statuses == [201, 200, 200] and counts(order) == (10, 8, 0, 2)
+    expect manager().get("/orders/{order}").json_at("confidence") == "0.8000"
+  })
+}
+
+test "an order from before the upgrade has no confidence" {
+  saved: Sql = """
+    insert into route (name, drawing) values ('Probe', '\{"steps":[\{"name":"forge","bench":"dies",
+      "sends_to":["finished","scrap"],"rates":\{"finished":0.9,"scrap":0.1}}]}');
+    insert into work_order (reference, route_id, quantity) values ('PO-1', 1, 1), ('PO-2', 1, 200000)
+    """
+  test_db.run(main, database.Migrations.steps[..10], inserts: [saved], () => {
+    listed = manager().get("/orders")
+    expect listed.int_at("items.size") == 2 and not listed.contains("confidence")
+    expect blanks_for(1) == 2
+    expect set_confidence(1, "0.9999").status() == 200 and blanks_for(1) == 4
+  })
+}
+
 // ## The workshop's benches
 
 test "a bench's work adds up over orders and routes" {
@@ -1056,7 +1195,9 @@ fn set_up_workshop(name: Str) -> Customer {
   route_id = boss.post("/routes", drawing("{name} scissors", scissors)).int_at("id")
   _ = boss.put("/routes/{route_id}", drawing("{name} scissors", scissors))
   new_order = json.object().put("reference", name).put("route_id", route_id).put("quantity", 3)
-  order = boss.post("/orders", new_order.finish()).int_at("id")
+  order = boss.post("/orders", new_order.put("confidence", 0.9).finish()).int_at("id")
+  _ = clear_confidence(order, by: boss)
+  _ = set_confidence(order, "0.95", by: boss)
   _ = start_blanks(order, 9, by: boss)
   _ = void(inspector, inspect(inspector, order, "grind", `{"scrap":1}`))
   _ = inspect(inspector, order, "grind", `{"harden":2,"scrap":1}`)
@@ -1071,10 +1212,14 @@ fn set_up_workshop(name: Str) -> Customer {
       (inspector, "POST PUT /routes/*"),
       (inspector, "POST /orders"),
       (inspector, "POST /orders/:id/blanks"),
+      (inspector, "PUT DELETE /orders/:id/confidence"),
     ],
     never_changes: [
       ([inspector], "select * from route"),
-      ([inspector], "select id, reference, route_id, quantity, started from work_order"),
+      (
+        [inspector],
+        "select id, reference, route_id, quantity, confidence, started from work_order",
+      ),
     ],
   }
 }

@@ -1,4 +1,4 @@
-// The manager takes orders, and starts blanks for them.
+// The manager takes orders, says how sure each has to be, and starts blanks for them.
 import error
 import json { Json }
 import sql { Row }
@@ -18,6 +18,8 @@ pub fn add_routes(edit router: http.Router<Bearer>) {
   router.read("GET /orders", list)
   router.query("GET /orders/:id", show)
   router.change("POST /orders/:id/blanks", start_blanks)
+  router.change("PUT /orders/:id/confidence", set_confidence)
+  router.change("DELETE /orders/:id/confidence", clear_confidence)
 }
 
 // ## Loading and saving
@@ -27,6 +29,7 @@ pub data Order {
   reference: Text,
   route_id: Int,
   quantity: Quantity,
+  confidence: Confidence?,
   pieces: Pieces,
 }
 
@@ -35,6 +38,7 @@ data Stored is Row {
   reference: Text,
   route_id: Int,
   quantity: Quantity,
+  confidence: Confidence?,
   started: Count,
   finished: Count,
   scrapped: Count,
@@ -53,6 +57,7 @@ pub fn load(edit tx: Tx, id: Int) -> Order {
     reference: row.reference,
     route_id: row.route_id,
     quantity: row.quantity,
+    confidence: row.confidence,
     pieces: counted,
   }
 }
@@ -107,6 +112,7 @@ pub data Shown is Json {
   reference: Text,
   route_id: Int,
   quantity: Int,
+  confidence: Confidence?,
   started: Int,
   in_progress: Int,
   finished: Int,
@@ -124,6 +130,7 @@ pub fn Order.shown(self) -> Shown {
     reference: @reference,
     route_id: @route_id,
     quantity: @quantity,
+    confidence: @confidence,
     started: @pieces.started,
     in_progress: @pieces.in_progress(),
     finished: @pieces.finished,
@@ -144,14 +151,20 @@ pub fn check_confidence(confidence: Confidence?, quantity: Quantity) {
   }
 }
 
-data NewOrder is Json { reference: Name, route_id: Int, quantity: Quantity }
+data NewOrder is Json {
+  reference: Name,
+  route_id: Int,
+  quantity: Quantity,
+  confidence: Confidence?,
+}
 
 fn add(manager: Staff<Bearer>, edit tx: Tx, new: NewOrder) -> Created<Shown> {
   access.hold_token(edit tx, http.caller_of_staff(manager))
+  check_confidence(new.confidence, new.quantity)
   _ = routes.load(edit tx, new.route_id)
   id = tx.execute_one<Int>("""
-    insert into {access.orders_for_manager(manager)} (reference, route_id, quantity)
-    values ({new.reference}, {new.route_id}, {new.quantity})
+    insert into {access.orders_for_manager(manager)} (reference, route_id, quantity, confidence)
+    values ({new.reference}, {new.route_id}, {new.quantity}, {new.confidence})
     on conflict (reference) do nothing returning id
     """)
     else fail error.conflict("An order has that reference already.", code: "reference_taken")
@@ -159,7 +172,14 @@ fn add(manager: Staff<Bearer>, edit tx: Tx, new: NewOrder) -> Created<Shown> {
   Created(load(edit tx, id).shown())
 }
 
-data Listed is Json, Row { id: Int, reference: Text, route_id: Int, quantity: Int, finished: Int }
+data Listed is Json, Row {
+  id: Int,
+  reference: Text,
+  route_id: Int,
+  quantity: Int,
+  confidence: Confidence?,
+  finished: Int,
+}
 
 fn list(_: SignedIn<Bearer>, paging: owned.Wanted<100>) -> Page<Listed> {
   db.page<Listed>(access.orders(), "id", paging.page())
@@ -178,5 +198,27 @@ fn start_blanks(manager: Staff<Bearer>, edit tx: Tx, id: Int, blanks: Blanks) ->
   }
 
   save_pieces(edit tx, order)
+  order.shown()
+}
+
+data NewConfidence is Json { confidence: Confidence }
+
+fn set_confidence(manager: Staff<Bearer>, edit tx: Tx, id: Int, new: NewConfidence) -> Shown {
+  access.hold_token(edit tx, http.caller_of_staff(manager))
+  save_confidence(manager, edit tx, id, new.confidence)
+}
+
+fn clear_confidence(manager: Staff<Bearer>, edit tx: Tx, id: Int) -> Shown {
+  access.hold_token(edit tx, http.caller_of_staff(manager))
+  save_confidence(manager, edit tx, id, none)
+}
+
+fn save_confidence(manager: Staff<Bearer>, edit tx: Tx, id: Int, confidence: Confidence?) -> Shown {
+  order = Order { ..load(edit tx, id), confidence }
+  check_confidence(confidence, order.quantity)
+  tx.must_change("""
+    update {access.orders_for_manager(manager)} set confidence = {confidence} where id = {id}
+    """)
+
   order.shown()
 }

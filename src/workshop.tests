@@ -62,6 +62,14 @@ pub fn add_order(reference: Str, route_id: Int, quantity: Int, blanks: Int = 0) 
   id
 }
 
+pub fn set_confidence(order: Int, confidence: Str, by: TestClient = manager()) -> Reply {
+  by.put("/orders/{order}/confidence", "\{\"confidence\":{confidence}}")
+}
+
+pub fn clear_confidence(order: Int, by: TestClient = manager()) -> Reply {
+  by.delete("/orders/{order}/confidence")
+}
+
 // An order's pieces that are started, in progress, finished and scrapped.
 pub fn counts(order: Int) -> (Int, Int, Int, Int) {
   shown = manager().get("/orders/{order}")
