@@ -36,7 +36,8 @@
 - An order for over 100,000 has no chances and takes no confidence, however few pieces it still
   lacks. Clearing a confidence answers 200 even if there was none.
 - The shortfalls are the unfinished orders whose estimate, at their own confidence, is withheld or
-  isn't enough.
+  isn't enough. A page that has taken 15 seconds ends early, even with no items, and has a `next`.
+  Each item is as of one moment, though a page's items may be of different ones.
 - An estimate is withheld, with its own reason, when the rates in force leave no way out of a loop,
   or when more blanks are needed, if only for the confidence, and none can finish.
 - Any drawn arrow makes a step reachable, used or not. So a rework step that no piece has visited
@@ -64,7 +65,7 @@
   all its benches are null. Those benches are ranked by the visits that are known: those from
   other routes, and one for each of that route's pieces that's waiting there.
 - Each copy of the service works on four `GET /benches` at once, and on three for one account. Others
-  wait their turn, and get a 429 after 20 seconds.
+  wait their turn, and get a 429 after 20 seconds. `GET /shortfalls` has as many turns of its own.
 - Blanks are rounded up and `expected_finished` down. Visits are rounded to the nearest hundredth,
   and `GET /benches` adds up each route's rounded figures. So its totals can be off by half a
   hundredth for each route, and the limit of a trillion applies to each route's, not to their sum.

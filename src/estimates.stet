@@ -28,10 +28,10 @@ pub fn add_routes(edit router: http.Router<Bearer>) {
 }
 
 // An estimate that's withheld is an answer about the workshop, and not a fault in the request.
-type Estimate = estimated(Forecast) | withheld(Withheld)
-Estimate is Json { tag = :member("status") }
+pub type Estimate = estimated(Forecast) | withheld(Withheld)
+pub Estimate is Json { tag = :member("status") }
 
-fn estimate(
+pub fn estimate(
   drawn: Route,
   recorded: History,
   quantity: Quantity,

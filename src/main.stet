@@ -18,6 +18,7 @@ import ./inspections
 import ./orders
 import ./refusals
 import ./routes
+import ./shortfalls
 
 // A handler only writes after its token has been checked in the same transaction. These are all the
 // ways that the handlers write, so add a line for any other.
@@ -41,6 +42,7 @@ fn add_routes(edit router: http.Router<Bearer>) {
   inspections.add_routes(edit router)
   history.add_routes(edit router)
   estimates.add_routes(edit router)
+  shortfalls.add_routes(edit router)
   router.health("/healthz", () => true)
 }
 

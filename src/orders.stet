@@ -2,7 +2,7 @@
 import error
 import json { Json }
 import sql { Row }
-import server/db { Page, Tx }
+import server/db { Page, PageRequest, Tx }
 import server/http { Created, SignedIn, Staff }
 import server/owned
 import server/row_ids { Id }
@@ -49,15 +49,36 @@ data Pile is Row { order_id: Int, step: Text, pieces: Int }
 pub fn load(edit tx: Tx, id: Int) -> Order {
   row = error.found(tx.find<Stored>(access.orders(), id))
   piles = tx.all<Pile>("select * from {access.piles()} where order_id = {id} order by step")
+  row.with_piles(piles)
+}
+
+// A page of the orders that have finished fewer than their quantity.
+pub fn unfinished(edit tx: Tx, wanted: PageRequest) -> Page<Order> {
+  page = tx.page<Stored>(access.orders().where("finished < quantity"), "id", wanted)
+  ids = page.items.map(row => row.id.value)
+  piles = tx.all<Pile>("select * from {access.piles()} where order_id = any({ids}) order by step")
+  by_order = piles.group_by(pile => pile.order_id)
+  Page {
+    items: page.items.map(row => row.with_piles(by_order.get(row.id.value) else [])),
+    next: page.next,
+  }
+}
+
+// The `next` for a page that ends at this order. It's none if there's no later order.
+pub fn cursor_after(edit tx: Tx, id: Int) -> Text? {
+  tx.page<Stored>(access.orders().where("id >= {id}"), "id", PageRequest { limit: 1 }).next
+}
+
+fn Stored.with_piles(self, piles: [Pile]) -> Order {
   waiting = Map.of(piles, pile => (pile.step, pile.pieces))
-  counted = Pieces.restore(row.started, waiting, row.finished, row.scrapped)
+  counted = Pieces.restore(@started, waiting, @finished, @scrapped)
     else panic("the database's rule keeps an order's pieces adding up")
   Order {
-    id: row.id,
-    reference: row.reference,
-    route_id: row.route_id,
-    quantity: row.quantity,
-    confidence: row.confidence,
+    id: @id,
+    reference: @reference,
+    route_id: @route_id,
+    quantity: @quantity,
+    confidence: @confidence,
     pieces: counted,
   }
 }

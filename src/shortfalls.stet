@@ -1,0 +1,118 @@
+// Lists the unfinished orders that need more blanks, or can't be estimated. Only an order's
+// estimate can tell, so this reads and estimates them a batch at a time, until it has a page.
+import error
+import json { Json }
+import server/db { Page, PageRequest, Tx }
+import server/http { SignedIn }
+import server/owned
+import server/slots
+import server/verbs { Verbs }
+import ./access { Bearer }
+import ./estimates { Estimate }
+import ./history
+import ./orders { Order }
+import ./rates { History }
+import ./route { Route }
+import ./routes
+
+pub fn add_routes(edit router: http.Router<Bearer>) {
+  router.with(http.Options { cpu: 30s }, group => group.read("GET /shortfalls", list))
+}
+
+data Shortfall is Json { order: orders.Shown, estimate: Estimate }
+
+// A request is stopped after 30 seconds. If a page could take longer, no later order could ever be
+// seen. So it ends with what it has after half of that, which leaves time for a slow last batch.
+const time_for_page = 15s
+
+// As with the benches, only a few run at once, which leaves connections for the inspectors.
+fn list(_: SignedIn<Bearer>, request: http.Request, paging: owned.Wanted<100>) -> Page<Shortfall> {
+  deadline = Clock.monotonic() + time_for_page
+  slots.run_when_free("shortfalls", () => 4, 20s, max_per_tenant: 3, () => {
+    find_page(request, paging.page(), deadline)
+  })
+    else fail error.new(
+      429,
+      "Too many are asking for the shortfalls. Try again soon.",
+      code: "busy",
+    )
+}
+
+fn find_page(
+  request: http.Request,
+  wanted: PageRequest,
+  deadline: MonotonicTime,
+) -> Page<Shortfall> {
+  var items = List<Shortfall>(), after = wanted.after
+  loop {
+    batch = db.snapshot(tx => load_batch(edit tx, after))
+
+    // One more than fits shows that there's another page.
+    room = wanted.limit + 1 - items.size
+    items.append(request.compute(() => batch.first_shortfalls(room)))
+    if items.size > wanted.limit {
+      items.truncate(wanted.limit)
+      last_id = items[wanted.limit - 1].order.id.value
+      return Page { items, next: db.snapshot(tx => orders.cursor_after(edit tx, last_id)) }
+    }
+
+    if batch.next is none or Clock.monotonic() >= deadline {
+      return Page { items, next: batch.next }
+    }
+
+    after = batch.next
+  }
+}
+
+data RatedRoute { drawn: Route, history: History }
+
+// Some unfinished orders and their routes, all as they were at one moment.
+data OrderBatch { orders: List<Order> = [], routes: Map<Int, RatedRoute> = Map(), next: Text? }
+
+const batch_size = 250
+
+// A batch ends early once it's about as much work as one order on the largest route, so that it
+// fits in memory and doesn't run far past the deadline.
+fn load_batch(edit tx: Tx, after: Text?) -> OrderBatch {
+  page = orders.unfinished(edit tx, PageRequest { after, limit: batch_size })
+  var batch = OrderBatch { next: page.next }, work = 0
+  for order in page.items {
+    id = order.route_id
+    if not batch.routes.has(id) {
+      batch.routes[id] = RatedRoute {
+        drawn: routes.load(edit tx, id),
+        history: history.load(edit tx, id),
+      }
+    }
+
+    batch.orders.push(order)
+    work += batch.route_of(order).drawn.steps.size.pow(4)
+    if work >= route.max_steps.pow(4) {
+      batch.next = orders.cursor_after(edit tx, order.id.value)
+      break
+    }
+  }
+
+  batch
+}
+
+fn OrderBatch.route_of(self, order: Order) -> read RatedRoute {
+  @routes.get(order.route_id) else panic("an order's route is loaded with it")
+}
+
+fn OrderBatch.estimate(self, order: Order) -> Estimate {
+  rated = @route_of(order)
+  estimates.estimate(rated.drawn, rated.history, order.quantity, order.pieces, order.confidence)
+}
+
+fn OrderBatch.first_shortfalls(self, most: Int) -> List<Shortfall> {
+  var found = List<Shortfall>()
+  for order in @orders {
+    if found.size == most { break }
+    estimate = @estimate(order)
+    if estimate is :estimated(made) and made.is_enough { continue }
+    found.push(Shortfall { order: order.shown(), estimate })
+  }
+
+  found
+}
