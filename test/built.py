@@ -53,8 +53,8 @@ def wait_until_up(copy):
     raise AssertionError("the server didn't start")
 
 
-def add_order(reference, route, quantity, blanks):
-    order = call("POST", "/orders", {"reference": reference, "route_id": route, "quantity": quantity})
+def add_order(reference, route, quantity, blanks, **more):
+    order = call("POST", "/orders", {"reference": reference, "route_id": route, "quantity": quantity, **more})
     call("POST", f"/orders/{order['id']}/blanks", {"count": blanks})
     return order["id"]
 
@@ -74,6 +74,83 @@ def chances_of_finishing(history):
             if other != at:
                 rows[other] = [cell - row[at] * pivot for cell, pivot in zip(row, rows[at])]
     return {name: row[-1] for name, row in zip(names, rows)}
+
+
+def chance_of_filling(lacking, batches):
+    """By Fourier inversion, where the server adds up counts. The average has to be within 10,000 of `lacking`."""
+    points, total = 8192, 0
+    batches = [(pieces, float(chance)) for pieces, chance in batches if pieces]
+    for point in range(points):
+        angle = math.pi * (point + 0.5) / points
+        half = math.sin(angle / 2)
+        size = math.exp(sum(n / 2 * math.log1p(-4 * p * (1 - p) * half**2) for n, p in batches))
+        if size < 1e-20:
+            break
+        turn = sum(n * math.atan2(p * math.sin(angle), 1 - 2 * p * half**2) for n, p in batches)
+        total += size * math.sin(turn - (lacking - 0.5) * angle) / half
+    return 0.5 + total / points / 2
+
+
+def check_chances(order, estimate, chances):
+    """`chances` has each step's chance of finishing, in the route's order."""
+    lacking, per_blank = order["quantity"] - order["finished"], next(iter(chances.values()))
+    underway = [(pieces, chances[name]) for name, pieces in order["waiting"].items()]
+
+    def chance_with(blanks):
+        return chance_of_filling(lacking, underway + [(blanks, per_blank)])
+
+    def will_do(blanks):
+        average = sum(pieces * chance for pieces, chance in underway) + blanks * per_blank
+        return average >= lacking and chance_with(blanks) >= estimate["confidence"]
+
+    blanks = estimate["blanks_to_start"]
+    assert will_do(blanks) and (blanks == 0 or not will_do(blanks - 1))
+    for name, added in [("chance_now", 0), ("chance_with_blanks", blanks)]:
+        assert -1e-9 < chance_with(added) - estimate[name] < 1e-4 + 1e-9, (name, added)
+
+
+def fill_every_step(order, names, each):
+    """Sends so many pieces from the first step to each of the others."""
+    call("POST", f"/orders/{order}/inspections", {"step": names[0], "sent": {to: each for to in names[1:]}})
+
+
+def many_orders():
+    """1,000 orders for 500, on 100 routes of 20 steps with every arrow in use. Only the last few are short."""
+    rng = random.Random(3)
+    names = [f"step {n}" for n in range(20)]
+    routes = []
+    for n in range(100):
+        weights = {name: Counter(rng.choices(names + ENDS + ["finished"] * 3, k=10_000)) for name in names}
+        steps = []
+        for name in names:
+            rates = {to: units / 10_000 for to, units in weights[name].items()}
+            steps.append({"name": name, "bench": name, "sends_to": names + ENDS, "rates": rates})
+
+        # The first step goes by its history, once the orders have been spread out from it.
+        weights[names[0]] = Counter(names[1:])
+        routes.append((call("POST", "/routes", {"name": f"Forceps {n}", "steps": steps})["id"], weights))
+
+    short = {}
+    for n in range(1000):
+        (route, weights), blanks = routes[n % 100], 700 if n < 995 else 620
+        order = add_order(f"Forceps {n}", route, 500, blanks, confidence=0.99)
+        fill_every_step(order, names, 30)
+        if blanks < 700:
+            short[order] = chances_of_finishing(weights)
+
+    page = timed("shortfalls among 1,000 orders", "GET", "/shortfalls")
+    assert [item["order"]["id"] for item in page["items"]] == list(short) and not page.get("next")
+    for item in page["items"]:
+        check_chances(item["order"], item["estimate"], short[item["order"]["id"]])
+
+    # Inspections are answered all the while that others wait for the shortfalls.
+    with ThreadPoolExecutor(3) as people:
+        asked = [people.submit(call, "GET", "/shortfalls") for _ in range(3)]
+        time.sleep(0.1)
+        timed("an inspection meanwhile", "POST", f"/orders/{order}/inspections", {"step": names[1], "sent": {"scrap": 1}})
+        assert not any(request.done() for request in asked)
+        for request in asked:
+            request.result()
 
 
 def busy_shift():
@@ -196,6 +273,29 @@ def largest_route():
     assert estimate["blanks_to_start"] == 333_333_334
     assert timed("benches with it too", "GET", "/benches")["withheld"] == []
 
+    # The largest order that has chances, with pieces at every step.
+    order = add_order("Sure tangle", route, 100_000, 133_400, confidence=0.9999)
+    fill_every_step(order, names, 1334)
+    estimate = timed("its chances for 100,000", "GET", f"/orders/{order}/estimate")
+    check_chances(call("GET", f"/orders/{order}"), estimate, dict.fromkeys(names, Fraction(3, 4)))
+
+    order = add_order("Crowded tangle", route, 100_000, 10**9, confidence=0.9999)
+    fill_every_step(order, names, 10**7)
+    estimate = timed("the same with a billion started", "GET", f"/orders/{order}/estimate")
+    assert estimate["is_enough"] and estimate["chance_now"] == Fraction("0.9999")
+
+
+def thinnest_route():
+    """One blank in 10,000 finishes, so a billion pieces over 100 steps vary as much as any can."""
+    names = [f"step {n}" for n in range(100)]
+    steps = [{"name": name, "bench": "dies", "sends_to": ENDS, "rates": {"finished": 0.0001, "scrap": 0.9999}} for name in names]
+    steps[0] = {"name": names[0], "bench": "dies", "sends_to": names[1:]}
+    route = call("POST", "/routes", {"name": "Needle", "steps": steps})["id"]
+    order = add_order("Needle", route, 100_000, 10**9, confidence=0.9999)
+    fill_every_step(order, names, 10**7)
+    estimate = timed("chances on the thinnest route", "GET", f"/orders/{order}/estimate")
+    check_chances(call("GET", f"/orders/{order}"), estimate, dict.fromkeys(names, Fraction(1, 10_000)))
+
 
 def largest_blended_route():
     """100 steps, with every arrow stated, and 1 to 99 pieces in each step's history."""
@@ -242,10 +342,12 @@ servers = [
 try:
     wait_until_up(0)
     wait_until_up(1)
+    many_orders()
     busy_shift()
     redrawn_shift()
     many_routes()
     largest_route()
+    thinnest_route()
     largest_blended_route()
 finally:
     for server in servers:
