@@ -161,8 +161,21 @@ fn is_balanced(flow: Flow, per_weight: [Integer], splits: [Split], waiting: [Int
   flow.finished.top.add(flow.scrapped.top) == bottom.mul_int(waiting.sum())
 }
 
-// The chance that a piece at each step will finish in the end. They all have the same bottom.
+// Whether these fractions share a bottom, and are chances that fit.
+pub spec fn are_chances(fractions: [Fraction], splits: [Split]) -> Bool {
+  opaque
+
+  first = fractions.first() else return splits.size == 0
+  bottom = first.bottom.value()
+  Chances { tops: fractions.map(chance => chance.top.value()), bottom }.fit(splits)
+    and every chance in fractions { chance.bottom.value() == bottom }
+}
+
+// The chance that a piece at each step will finish in the end.
 pub fn chances_of_finishing(splits: [Split]) -> List<Fraction> {
+  require every split in splits { split.to_steps.size == splits.size }
+  claim result.size == splits.size and are_chances(result, splits)
+
   size = splits.size
   backward = List.filled_by(size, to => splits.map(split => split.to_steps[to] > 0))
   can_finish = reach.reached(backward, splits.map(split => split.finished > 0))
@@ -185,9 +198,26 @@ fn chance_equation(split: Split, hopeful: [Int], at: Int) -> List<Integer> {
 
 // Whether that's true of these chances, at every step.
 fn are_averages(tops: [Integer], bottom: Integer, splits: [Split]) -> Bool {
+  require bottom.sign() > 0, tops.size == splits.size
+  require every split in splits { split.to_steps.size == splits.size }
+  spec chances = Chances { tops: tops.map(top => top.value()), bottom: bottom.value() }
+  claim if result { chances.fit(splits) }
+
   for at, split in splits {
+    invariant every earlier in 0..at {
+      chances.tops[earlier] * splits[earlier].whole()
+        == chances.onward(splits[earlier]) + splits[earlier].finished * chances.bottom
+    }
+
     var onward = bottom.mul_int(split.finished)
-    for to, weight in split.to_steps { onward = onward.add(tops[to].mul_int(weight)) }
+    for to, weight in split.to_steps {
+      invariant onward.value()
+        == split.finished * chances.bottom
+          + range_list(0, to).sum(next => split.to_steps[next] * chances.tops[next])
+
+      onward = onward.add(tops[to].mul_int(weight))
+    }
+
     if tops[at].mul_int(split.total()) != onward { return false }
   }
 

@@ -50,6 +50,21 @@ spec fn finished_in_the_end(steps: [Step], counted: Pieces, chances: Chances, bl
     + blanks * chances.tops[0]
 }
 
+spec fn reaches(chance: Chance?, confidence: Confidence?) -> Bool {
+  wanted = confidence else return true
+  chance is some(known) and known.units >= wanted.units
+}
+
+// Whether there's a confidence, and so many blanks don't reach it.
+spec fn misses(odds: Outlook?, blanks: Int, confidence: Confidence?) -> Bool {
+  opaque
+
+  0 <= blanks <= max_figure
+    and confidence is some(wanted)
+    and odds is some(known)
+    and known.chance_with(blanks).units < wanted.units
+}
+
 // Whether an estimate says what these chances do about meeting the order.
 spec fn Forecast.agrees_with(
   self,
@@ -64,10 +79,29 @@ spec fn Forecast.agrees_with(
   expected = finished_in_the_end(steps, counted, chances, 0)
   blanks >= 0
     and finished_in_the_end(steps, counted, chances, blanks) >= wanted
-    and (blanks == 0 or finished_in_the_end(steps, counted, chances, blanks - 1) < wanted)
-    and @is_enough == (expected >= wanted)
+    and @is_enough == (expected >= wanted and reaches(@chance_now, @confidence))
+    and fraction.is_floor(
+      @expected_surplus.units,
+      (finished_in_the_end(steps, counted, chances, blanks) - wanted) * 100,
+      chances.bottom,
+    )
     and fraction.is_floor(@expected_finished.units, expected * 100, chances.bottom)
     and fraction.is_nearest(@yield_per_blank.units, chances.tops[0] * 1_000_000, chances.bottom)
+}
+
+// Whether one blank fewer would still be enough on average.
+spec fn Forecast.has_one_to_spare(
+  self,
+  chances: Chances,
+  steps: [Step],
+  quantity: Int,
+  counted: Pieces,
+) -> Bool {
+  require chances.tops.size == steps.size, steps.size > 0
+
+  @blanks_to_start > 0
+    and finished_in_the_end(steps, counted, chances, @blanks_to_start - 1)
+      >= quantity * chances.bottom
 }
 
 pub fn for_order(
@@ -85,16 +119,40 @@ pub fn for_order(
   }
 
   spec in_force = rates.splits_in_force(drawn.steps, history)
+  spec piles = drawn.steps.map(step => counted.at(step.name))
   claim every chances: Chances {
     if succeeds and chances.fit(in_force) {
       result.agrees_with(chances, drawn.steps, quantity, counted)
     }
   }
 
-  // An order is never called enough beside a figure that falls short, or short beside one that
-  // doesn't.
+  // If one blank fewer would be enough on average, it would miss the confidence.
+  claim every chances: Chances {
+    if succeeds
+        and chances.fit(in_force)
+        and result.has_one_to_spare(chances, drawn.steps, quantity, counted) {
+      known = outlook_of(quantity, in_force, piles, counted.finished)
+      misses(known, result.blanks_to_start - 1, confidence)
+    }
+  }
+
   claim if succeeds {
-    result.is_enough == (result.expected_finished.units >= quantity * 100)
+    known = outlook_of(quantity, in_force, piles, counted.finished)
+    result.chance_now == known?.chance_with(0)
+      and result.chance_with_blanks == known?.chance_with(result.blanks_to_start)
+  }
+
+  claim if succeeds {
+    result.confidence == confidence
+      and reaches(result.chance_with_blanks, confidence)
+      and result.is_enough == (result.blanks_to_start == 0)
+  }
+
+  // An order is never called enough beside a figure that falls short, or short when neither does.
+  claim if succeeds {
+    result.is_enough
+      == (result.expected_finished.units >= quantity * 100
+        and reaches(result.chance_now, confidence))
   }
 
   steps = drawn.steps
@@ -107,7 +165,7 @@ pub fn for_order(
   on_average = blanks_needed(quantity, expected, one_blank.finished)
   odds = outlook_of(quantity, splits, waiting, counted.finished)
   blanks = blanks_to_be_sure(confidence, odds, on_average, one_blank.finished)
-  surplus = expected.plus(one_blank.finished.times(blanks)).plus(fraction.whole(-quantity))
+  surplus = surplus_with(quantity, expected, one_blank.finished, blanks)
   visits =
     List.filled_by(steps.size, at => underway.visits[at].plus(one_blank.visits[at].times(blanks)))
 
@@ -135,11 +193,20 @@ pub fn for_order(
   }
 
   // The figures are right for the code's own fractions, and those equal what the chances say.
-  prove made.has_figures_for(quantity, expected, one_blank.finished)
-  proof enough_shows_in_hundredths(made, quantity, expected, one_blank.finished)
+  proof more_blanks_still_meet(quantity, expected, one_blank.finished, on_average, blanks)
+  proof more_blanks_still_meet(quantity, expected, one_blank.finished, 0, on_average - 1)
+  prove made.has_figures_for(quantity, expected, one_blank.finished, surplus)
+  proof enough_shows_in_hundredths(made, quantity, expected, one_blank.finished, surplus)
   prove splits == in_force
+  prove identical(splits, in_force)
+  prove identical(waiting, piles)
+  prove identical(odds, outlook_of(quantity, in_force, piles, counted.finished))
+  prove if blanks > on_average { misses(odds, blanks - 1, confidence) }
   prove every chances: Chances {
-    if chances.fit(in_force) { made.agrees_with(chances, steps, quantity, counted) }
+    if chances.fit(in_force) {
+      made.agrees_with(chances, steps, quantity, counted)
+        and (blanks > on_average or not made.has_one_to_spare(chances, steps, quantity, counted))
+    }
   } by {
     prove chances.fit(splits)
     one_blank_has_the_first_chance(chances, at_first_step)
@@ -150,7 +217,7 @@ pub fn for_order(
       chances.of(waiting),
       chances.bottom,
     )
-    figures_agree(made, expected, one_blank.finished, chances, steps, quantity, counted)
+    figures_agree(made, expected, one_blank.finished, surplus, chances, steps, quantity, counted)
   }
 
   made
@@ -158,6 +225,17 @@ pub fn for_order(
 
 // It's none if the order is too large to have chances.
 fn outlook_of(quantity: Int, splits: [Split], waiting: [Int], finished: Int) -> Outlook? {
+  require splits.size > 0, waiting.size == splits.size
+  require every split in splits { split.to_steps.size == splits.size }
+  claim (result is none) == (quantity > 100_000)
+  claim if result is some(known) {
+    exact = flow.chances_of_finishing(splits)
+    known.quantity == quantity
+      and known.per_blank == exact[0]
+      and known.sure_pieces
+        == finished + range_list(0, splits.size).sum(at => outlook.at_worst(waiting[at], exact[at]))
+  }
+
   if quantity > outlook.max_quantity { return none }
 
   chances = flow.chances_of_finishing(splits)
@@ -241,11 +319,55 @@ fn blanks_to_be_sure(
   on_average: Int,
   per_blank: Fraction,
 ) -> Int {
+  claim if fails Withheld { reason, .. } { reason == :too_large or reason == :nothing_finishes }
+  claim if succeeds {
+    result == on_average or (result > on_average and per_blank.top.value() > 0)
+  }
+
+  claim if succeeds and confidence is not none { reaches(odds?.chance_with(result), confidence) }
+  claim if succeeds and result > on_average {
+    misses(odds, result - 1, confidence) and not reaches(odds?.chance_with(on_average), confidence)
+  }
+
   wanted = confidence else return on_average
   known = odds else panic("an order with a confidence is small enough to have chances")
-  known.fewest_blanks(wanted, on_average, max_figure) else fail Withheld {
-    reason: if per_blank.is_positive() { :too_large } else { :nothing_finishes },
+  if not per_blank.is_positive() and known.chance_with(on_average) < wanted {
+    fail Withheld { reason: :nothing_finishes }
   }
+
+  known.fewest_blanks(wanted, on_average, max_figure) else fail Withheld { reason: :too_large }
+}
+
+// Whether it's expected + blanks * per_blank - quantity, with the fractions multiplied out.
+spec fn is_surplus(
+  surplus: Fraction,
+  quantity: Int,
+  expected: Fraction,
+  per_blank: Fraction,
+  blanks: Int,
+) -> Bool {
+  opaque
+
+  bottom = expected.bottom.value() * per_blank.bottom.value()
+  surplus.bottom.value() == bottom
+    and surplus.top.value()
+      == expected.top.value() * per_blank.bottom.value()
+        + blanks * per_blank.top.value() * expected.bottom.value()
+        - quantity * bottom
+}
+
+fn surplus_with(
+  quantity: Quantity,
+  expected: Fraction,
+  per_blank: Fraction,
+  blanks: Int,
+) -> Fraction {
+  claim is_surplus(result, quantity, expected, per_blank, blanks)
+
+  bottom = expected.bottom.mul(per_blank.bottom)
+  finished =
+    expected.top.mul(per_blank.bottom).add(per_blank.top.mul_int(blanks).mul(expected.bottom))
+  Fraction(finished.sub(bottom.mul_int(quantity)), bottom)
 }
 
 fn amount(figure: Fraction, rounding: Round) -> Amount {

@@ -106,8 +106,29 @@ fn OrderBatch.estimate(self, order: Order) -> Estimate {
 }
 
 fn OrderBatch.first_shortfalls(self, most: Int) -> List<Shortfall> {
+  require every order in @orders { @routes.has(order.route_id) }
+  claim every item in result { not (item.estimate is :estimated(made) and made.is_enough) }
+
+  // No order is passed over unless it has an estimate that's enough, or comes after those that fit.
+  claim every at, order in @orders {
+    (@estimate(order) is :estimated(made) and made.blanks_to_start == 0)
+      or (any item in result { item.order.id == order.id })
+      or (result.size == most and every item in result {
+        any earlier in @orders[..at] { item.order.id == earlier.id }
+      })
+  }
+
   var found = List<Shortfall>()
-  for order in @orders {
+  for done, order in @orders {
+    invariant every item in found {
+      any at in 0..done { item.order.id == @orders[at].id }
+    }
+
+    invariant every at in 0..done {
+      (@estimate(@orders[at]) is :estimated(made) and made.blanks_to_start == 0)
+        or any item in found { item.order.id == @orders[at].id }
+    }
+
     if found.size == most { break }
     estimate = @estimate(order)
     if estimate is :estimated(made) and made.is_enough { continue }

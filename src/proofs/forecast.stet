@@ -6,14 +6,21 @@ spec fn Forecast.has_figures_for(
   quantity: Int,
   expected: Fraction,
   per_blank: Fraction,
+  surplus: Fraction,
 ) -> Bool {
   opaque
 
   blanks = @blanks_to_start
   blanks >= 0
     and is_met(quantity, expected, per_blank, blanks)
-    and (blanks == 0 or not is_met(quantity, expected, per_blank, blanks - 1))
-    and @is_enough == is_met(quantity, expected, per_blank, 0)
+    and @is_enough
+      == (is_met(quantity, expected, per_blank, 0) and reaches(@chance_now, @confidence))
+    and is_surplus(surplus, quantity, expected, per_blank, blanks)
+    and fraction.is_floor(
+      @expected_surplus.units,
+      surplus.top.value() * 100,
+      surplus.bottom.value(),
+    )
     and fraction.is_floor(
       @expected_finished.units,
       expected.top.value() * 100,
@@ -31,9 +38,12 @@ proof fn enough_shows_in_hundredths(
   quantity: Int,
   expected: Fraction,
   per_blank: Fraction,
+  surplus: Fraction,
 ) {
-  require made.has_figures_for(quantity, expected, per_blank)
-  claim made.is_enough == (made.expected_finished.units >= quantity * 100)
+  require made.has_figures_for(quantity, expected, per_blank, surplus)
+  claim made.is_enough
+    == (made.expected_finished.units >= quantity * 100
+      and reaches(made.chance_now, made.confidence))
 }
 
 // The code's fractions equal the chances', though their bottoms differ.
@@ -41,12 +51,13 @@ proof fn figures_agree(
   made: Forecast,
   expected: Fraction,
   per_blank: Fraction,
+  surplus: Fraction,
   chances: Chances,
   steps: [Step],
   quantity: Int,
   counted: Pieces,
 ) {
-  require made.has_figures_for(quantity, expected, per_blank)
+  require made.has_figures_for(quantity, expected, per_blank, surplus)
   require chances.bottom > 0, chances.tops.size == steps.size, steps.size > 0
 
   spec so_far = finished_in_the_end(steps, counted, chances, 0)
@@ -56,11 +67,60 @@ proof fn figures_agree(
   require expected.equals(so_far, bottom), per_blank.equals(first, bottom)
 
   claim made.agrees_with(chances, steps, quantity, counted)
+  claim if made.has_one_to_spare(chances, steps, quantity, counted) {
+    is_met(quantity, expected, per_blank, made.blanks_to_start - 1)
+  }
 
   met_alike(quantity, expected, per_blank, so_far, first, bottom, made.blanks_to_start)
   met_alike(quantity, expected, per_blank, so_far, first, bottom, made.blanks_to_start - 1)
+  met_alike(quantity, expected, per_blank, so_far, first, bottom, 0)
   rounds_alike(expected, so_far, bottom, 100, made.expected_finished.units)
   rounds_alike(per_blank, first, bottom, 1_000_000, made.yield_per_blank.units)
+  surplus_alike(surplus, quantity, expected, per_blank, so_far, first, bottom, made.blanks_to_start)
+  rounds_alike(
+    surplus,
+    so_far + made.blanks_to_start * first - quantity * bottom,
+    bottom,
+    100,
+    made.expected_surplus.units,
+  )
+}
+
+proof fn more_blanks_still_meet(
+  quantity: Int,
+  expected: Fraction,
+  per_blank: Fraction,
+  fewer: Int,
+  more: Int,
+) {
+  claim if is_met(quantity, expected, per_blank, fewer)
+      and more >= fewer
+      and per_blank.top.value() > 0 {
+    is_met(quantity, expected, per_blank, more)
+  }
+}
+
+proof fn surplus_alike(
+  surplus: Fraction,
+  quantity: Int,
+  expected: Fraction,
+  per_blank: Fraction,
+  so_far: Int,
+  first: Int,
+  bottom: Int,
+  blanks: Int,
+) {
+  require bottom > 0, expected.equals(so_far, bottom), per_blank.equals(first, bottom)
+  require is_surplus(surplus, quantity, expected, per_blank, blanks)
+  claim surplus.equals(so_far + blanks * first - quantity * bottom, bottom)
+
+  spec a = expected.bottom.value()
+  spec b = per_blank.bottom.value()
+  prove expected.top.value() * b * bottom == so_far * a * b
+  prove blanks * per_blank.top.value() * a * bottom == blanks * first * a * b
+  prove surplus.bottom.value() == a * b
+  prove surplus.top.value()
+    == expected.top.value() * b + blanks * per_blank.top.value() * a - quantity * a * b
 }
 
 proof fn met_alike(
