@@ -192,13 +192,13 @@ pub fn for_order(
     }),
   }
 
-  // The figures are right for the code's own fractions, and those equal what the chances say.
   proof more_blanks_still_meet(quantity, expected, one_blank.finished, on_average, blanks)
   proof more_blanks_still_meet(quantity, expected, one_blank.finished, 0, on_average - 1)
+
+  // The figures are right for the code's own fractions, and those equal what the chances say.
   prove made.has_figures_for(quantity, expected, one_blank.finished, surplus)
   proof enough_shows_in_hundredths(made, quantity, expected, one_blank.finished, surplus)
   prove splits == in_force
-  prove identical(splits, in_force)
   prove identical(waiting, piles)
   prove identical(odds, outlook_of(quantity, in_force, piles, counted.finished))
   prove if blanks > on_average { misses(odds, blanks - 1, confidence) }

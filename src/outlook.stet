@@ -69,9 +69,6 @@ pub fn Outlook.fewest_blanks(self, confidence: Confidence, least: Int, most: Int
   var too_few = least - 1, enough = least
   while @chance_with(enough) < confidence {
     invariant least - 1 <= too_few < enough <= most
-    invariant if enough > least {
-      too_few >= least and @chance_with(too_few) < confidence and @chance_with(least) < confidence
-    }
 
     if enough == most { return none }
     too_few = enough

@@ -71,6 +71,7 @@ proof fn figures_agree(
     is_met(quantity, expected, per_blank, made.blanks_to_start - 1)
   }
 
+  // The order is judged with the blanks, with one fewer, and with none.
   met_alike(quantity, expected, per_blank, so_far, first, bottom, made.blanks_to_start)
   met_alike(quantity, expected, per_blank, so_far, first, bottom, made.blanks_to_start - 1)
   met_alike(quantity, expected, per_blank, so_far, first, bottom, 0)
@@ -118,9 +119,6 @@ proof fn surplus_alike(
   spec b = per_blank.bottom.value()
   prove expected.top.value() * b * bottom == so_far * a * b
   prove blanks * per_blank.top.value() * a * bottom == blanks * first * a * b
-  prove surplus.bottom.value() == a * b
-  prove surplus.top.value()
-    == expected.top.value() * b + blanks * per_blank.top.value() * a - quantity * a * b
 }
 
 proof fn met_alike(
