@@ -3,7 +3,8 @@
 An HTTP service on Postgres for one surgical instrument workshop. The manager draws each route, and
 inspectors record where its pieces go. The service follows every branch and rework loop, and
 estimates the blanks that an order needs, the visits to each bench, and whether the pieces underway
-will be enough. Estimates are averages, with no safety margin. NOTES.md has the finer rules.
+will be enough. Estimates are averages, with no safety margin unless you name a confidence. NOTES.md
+has the finer rules.
 
 ## Running it
 
@@ -37,6 +38,37 @@ service. With the same ADMIN_TOKEN in another shell:
 
 Blanks start at a route's first step. A step's `sends_to` lists its arrows: onward for a pass, back
 for a reject, or to `finished` or `scrap`. Its `rates` are optional, and add up to 1.
+
+## Being sure of an order
+
+Those 820 blanks fill the order for 675 only 52% of the time. Name a confidence, from 0.5 to 0.9999,
+and you're told the fewest blanks that are enough on average and give at least that chance.
+
+    api '/routes/1/estimate?quantity=675&confidence=0.95'          # tries one, and saves nothing
+    api /orders --json '{"reference": "PO-2", "route_id": 1, "quantity": 675, "confidence": 0.95}'
+    api /orders/1/confidence -X PUT --json '{"confidence": 0.95}'
+    api '/orders/1/estimate?confidence=0.99'                       # overrides the order's own
+    api /shortfalls                                                # the orders that need more
+    api /orders/1/confidence -X DELETE
+
+For 675 scissors at the stated rates, before that bad batch:
+
+| `confidence` | `blanks_to_start` | `chance_with_blanks` | `expected_surplus` |
+|-|-|-|-|
+| none | 820 | 0.5221 | 0.00 |
+| 0.95 | 842 | 0.9519 | 18.10 |
+
+An order is filled when at least its quantity ends up finished. A chance is rounded down to four
+places, and is 1 only when, at these rates, the order can't fall short. For a quantity over 100,000
+the chances are left out, and a confidence gets a 400.
+
+**The chances trust the rates, and don't allow for a whole tray being spoiled together.** They take
+each piece to go its own way, at exactly the rates in force, even if those are a guess or come from
+a few pieces. If one bad heat can ruin a tray, the real risk is greater than they show.
+
+`GET /shortfalls` lists, by id, each order that has finished fewer than its quantity, and whose own
+estimate is withheld or isn't enough. Each item has the `order` and its `estimate`. A page that has
+taken 15 seconds ends early, perhaps with no items, so the list is only over when there's no `next`.
 
 ## Where the rates come from
 
@@ -76,7 +108,8 @@ Each needs a bearer token, apart from `GET /healthz`.
 | `GET /routes`, `GET /routes/:id` | anyone | Lists routes, or shows one |
 | `GET /routes/:id/rates` | anyone | Each step's rates, and where they come from |
 | `GET /routes/:id/estimate?quantity=N` | anyone | The estimate for a new order |
-| `POST /orders` | manager | Takes an order |
+| `POST /orders` | manager | Takes an order, which may have a `confidence` |
+| `PUT /orders/:id/confidence`, `DELETE /orders/:id/confidence` | manager | Sets an order's confidence, or clears it |
 | `POST /orders/:id/blanks` | manager | Starts blanks |
 | `GET /orders`, `GET /orders/:id` | anyone | Lists orders, or shows where one's pieces are |
 | `POST /orders/:id/inspections` | anyone | Records where some of a step's pieces went |
@@ -84,16 +117,18 @@ Each needs a bearer token, apart from `GET /healthz`.
 | `POST /inspections/:id/void` | its inspector, or a manager | Takes back a mistaken one |
 | `GET /orders/:id/estimate` | anyone | The estimate for what's left of an order |
 | `GET /benches` | anyone | Visits to come from all pieces in progress, busiest bench first |
+| `GET /shortfalls` | anyone | The unfinished orders that need more blanks or can't be estimated |
 
 A list has up to 100 `items`, and a `next` to pass as `?after=`. Send an `Idempotency-Key` header
 with a write so that a retry within a day counts once. A token is never shown twice, so a retried
 `POST /accounts` gets a 409, and a retried replacement makes another token. A refusal has an `error`
 in words, and usually a `code`.
 
-An estimate whose `status` is `estimated` has:
+Either estimate takes `?confidence=`. One whose `status` is `estimated` has:
 
-- `expected_finished` and `is_enough`, for the pieces that have been started already
-- `blanks_to_start`, beyond those, and the `yield_per_blank`
+- `expected_finished`, `chance_now` and `is_enough`, for the pieces that have been started already
+- `blanks_to_start`, beyond those, the `confidence` that they're for, if any, and the `yield_per_blank`
+- `chance_with_blanks`, and the `expected_surplus` over the quantity, if those are started too
 - `benches` and `steps`, each with the pieces `waiting` there and the `visits` still to come, which
   include those of the blanks to start. A step also has the pieces `inspected` in its history.
 
@@ -103,7 +138,7 @@ One whose `status` is `withheld` is still a 200, and has a `reason`:
 |-|-|
 | `no_rate` | The `steps` can be reached, and have no history or stated rate |
 | `endless_loop` | By the present rates, pieces that get to the `steps` never come out |
-| `nothing_finishes` | More pieces are needed, and by the present rates every blank becomes scrap |
+| `nothing_finishes` | More blanks are needed, if only for the confidence, and by the present rates every blank becomes scrap |
 | `too_large` | A figure would be over a trillion |
 
 ## What's proved, checked and tested
@@ -129,12 +164,18 @@ rows, and writing replies are only tested.
 - An order's or a route's estimate is withheld as `no_rate` exactly when a reachable step has no
   history or stated rate, and just those steps are named. So is each route in `GET /benches`, from
   the steps that have pieces, and none of its benches then shows any `visits`.
-- In an estimate that's given, `blanks_to_start` is enough on average, and one fewer wouldn't be.
-  `is_enough` says exactly whether the pieces already started will do, and `expected_finished` and
-  `yield_per_blank` are right to their last place. All four are judged by each step's chance of
-  leading to a finished piece, through every branch and loop, at the rates in force. The proof takes
-  for granted that such chances exist, as they do for any rates. That an estimate is given
-  whenever it can be is only tested.
+- In an estimate that's given, `blanks_to_start` is enough on average and reaches any confidence, and
+  one fewer would fail at least one of those. `is_enough` says exactly whether the pieces already
+  started do both. `expected_finished`, `expected_surplus` and `yield_per_blank` are right to their
+  last place. The averages are judged by each step's chance of leading to a finished piece, through
+  every branch and loop, at the rates in force. The proof takes for granted that such chances exist,
+  as they do for any rates. The confidence is judged by the chance of filling the order that the
+  service works out, whose accuracy is only tested. So is giving an estimate whenever one can be.
+- A chance is shown as 1 exactly when the finished pieces, and those that are sure to finish, make up
+  the quantity. The chances are left out exactly for a quantity over 100,000.
+- Of each batch of orders that's read for the shortfalls, every one whose estimate is withheld or
+  asks for blanks is picked, until the page is full, and none is listed with an estimate that's
+  enough. Reading all the unfinished orders, and joining batches into pages, are only tested.
 - Every request that writes needs a manager, apart from recording an inspection or voiding one.
   Finding a token's role, and which role counts as a manager, are only tested.
 - Each handler has its token checked again, in the same transaction, before it writes. That the
@@ -144,7 +185,8 @@ rows, and writing replies are only tested.
 
 - The solver of the loops' equations isn't proved. It works in exact fractions, and its answer is
   only used if each step's visits equal its arrivals, and every piece ends up finished or scrapped.
-  Otherwise the request gets a 500. The proof of an estimate's figures rests on that check.
+  Each step's chance of finishing has to be the average of those of the places that it sends to.
+  Otherwise the request gets a 500. The proofs of an estimate's figures rest on those checks.
 - Postgres refuses any commit in which an order's pieces don't add up.
 
 **Only tested**
@@ -152,6 +194,9 @@ rows, and writing replies are only tested.
 - That the solver's answer passes its check, the visits to each step and bench, their order, and the
   other three reasons for withholding. The tests use worked examples, a model that moves pieces a
   round at a time (src/rounds.tests), and a second solver in test/built.py.
+- That a chance is within a billionth of the true one before it's rounded, and that exact ties hold.
+  It's worked out in floats. The tests compare it with an exact model that takes pieces one by one
+  (src/one_by_one.tests), and at full size with a second method in test/built.py.
 - That the history equals the inspections that still count, and that estimates are made from it and
   from the right pieces. The server runs beside a plain ledger (src/ledger.tests), through generated
   mixes of starting, recording, voiding and redrawing. Postgres doesn't check this, since each
@@ -161,5 +206,6 @@ rows, and writing replies are only tested.
   on one server and on two.
 - Size. An estimate takes about a second for 100 steps with every arrow in use. `GET /benches` takes
   about as long for 300 routes of 40 steps, and 11 seconds for 3,000. It's stopped after 30. It took
-  about a third longer for 300 routes when every step was blended.
-- That many estimates at once don't hold up an inspection.
+  about a third longer for 300 routes when every step was blended. `GET /shortfalls` takes about a
+  second to go through 1,000 orders on 100 routes of 20 steps.
+- That many estimates or lists of shortfalls at once don't hold up an inspection.
