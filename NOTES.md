@@ -1,5 +1,11 @@
 # Notes
 
+## Open question
+
+- What should a correction do when it would take away more pieces than are waiting at the route's
+  first step? The ticket doesn't say. Taking them from there would break rule 1, and taking them from
+  anywhere else would break rule 12. So it gets a 409 `too_few`, and changes nothing.
+
 ## Rules that must always hold
 
 1. No piece is lost or invented: an order's pieces started equal those in progress, finished and
@@ -10,7 +16,8 @@
 4. An estimate counts every branch and every trip round a loop.
 5. The blanks that I'm told to forge are enough on average, at the rates in force, and reach any
    confidence that I named. One fewer would fail at least one of those.
-6. Only a manager draws routes, takes orders, sets their confidence and starts blanks.
+6. Only a manager draws routes, takes orders, sets their confidence, starts blanks and corrects
+   their count.
 7. Once I'm told that a token has been replaced, it signs nobody in, and nothing more is saved by it.
 8. At a step with stated rates, n inspected pieces move no rate by more than n hundredths from what
    I stated, and from 100 pieces on only the history counts.
@@ -19,6 +26,8 @@
     shown as certain.
 11. No order that needs more blanks, or is unfinished and can't be estimated, is missing from the
     shortfalls.
+12. A correction isn't an inspection: it never changes a step's history or rates, the list of
+    inspections, or another order. It only adds or takes away pieces at the route's first step.
 
 ## Other rules
 
@@ -32,7 +41,8 @@
 - A chance takes each piece to go its own way, from where it is now. It's rounded down to four
   places, and an exact tie holds: exactly 0.99 shows as 0.99, and reaches 0.99.
 - A confidence is from 0.5 to 0.9999, with up to four places. An empty `?confidence=` gets a 400, as
-  does a null in the `PUT`. In `POST /orders`, a null is the same as leaving it out.
+  does a null in the `PUT`. In `POST /orders`, a null is the same as leaving it out. One that's
+  written as 0.95000 is accepted in a body, and refused in a query.
 - An order for over 100,000 has no chances and takes no confidence, however few pieces it still
   lacks. Clearing a confidence answers 200 even if there was none.
 - The shortfalls are the unfinished orders whose estimate, at their own confidence, is withheld or
@@ -49,8 +59,12 @@
   been reworked is taken to fare like any other.
 - Pieces only move along drawn arrows, so a step needs an arrow to `scrap` to record any. They never
   move between orders, and an order may finish more than its quantity.
-- An order can't be closed or deleted, and only its confidence can be changed. A route can't be
-  deleted.
+- An order can't be closed or deleted, and only its confidence and its count of blanks can be
+  changed. A route can't be deleted.
+- A correction goes by the first step as the route is drawn now, wherever the blanks were started.
+  It may take away any of the order's pieces that wait there, even those that came back for rework.
+  The inspection that sent those back can't be voided while they're gone. No record is kept of the
+  earlier count.
 - A redrawing applies at once to all of the route's orders, and matches steps by name. It can't drop
   a step where pieces are waiting.
 - A redrawing keeps a step's history when the step keeps all of its arrows, and none that it gains
@@ -73,4 +87,5 @@
   makes a second bench. Those of accounts and routes, and orders' references, are unique.
 - `GET /healthz` stays 200 while the database is down, though other requests get a 503.
 - A route has up to 100 steps, in a request of up to 1 MiB, and a stated rate has up to four decimal
-  places. An order is for up to a billion pieces, and may start a billion blanks.
+  places. An order is for up to a billion pieces, and may start a billion blanks, by its corrected
+  count.
