@@ -66,11 +66,48 @@ pub fn Pieces.start(edit self, first_step: Str, blanks: Count) {
   @waiting[first_step] = (@waiting.get(first_step) else 0) + blanks
 }
 
-// How many pieces an inspector sent to one place.
-pub data Move { place: Text, pieces: Count }
-
 // A place doesn't hold as many pieces as were to be taken from it.
 pub data TooFew { place: Text }
+
+// Sets the count of blanks that were started. The first step makes up the whole difference.
+pub fn Pieces.correct(edit self, first_step: Str, started: Count) {
+  require not route.is_end(first_step)
+  claim fails == (old @started - started > (old self).at(first_step))
+  claim if fails { identical(self, old self) } else { @started == started }
+  claim every place: Text {
+    if succeeds {
+      @at(place)
+        == (old self).at(place) + if place == first_step { started - old @started } else { 0 }
+    }
+  }
+
+  left = @at(first_step) + started - @started
+  if left < 0 { fail TooFew { place: first_step } }
+  @started = started
+  @waiting[first_step] = left
+}
+
+// A mistyped start that's noticed at once can always be corrected, and leaves the counts as if it
+// had been typed right. Like `recall_undoes_send`, this is only here for its claim.
+pub fn correction_mends_start(
+  before: Pieces,
+  first_step: Str,
+  typed: Count,
+  meant: Count,
+  place: Str,
+) -> Bool {
+  require not route.is_end(first_step)
+  claim result
+
+  var mistaken = copy before, right = copy before
+  mistaken.start(first_step, typed) catch _ { return true }
+  right.start(first_step, meant) catch _ { return true }
+  mistaken.correct(first_step, right.started) catch _ { return false }
+  mistaken.started == right.started and mistaken.at(place) == right.at(place)
+}
+
+// How many pieces an inspector sent to one place.
+pub data Move { place: Text, pieces: Count }
 
 spec fn sent_to(moves: [Move], place: Str) -> Int {
   moves.sum(move => if move.place == place { move.pieces } else { 0 })

@@ -52,6 +52,23 @@ test "an order starts at most a billion blanks" {
   expect pieces.start("grind", 1) fails TooMany {}
 }
 
+test "a correction only adds or takes away pieces at the first step" {
+  var pieces = ten_at_grinding()
+  pieces.send("grind", moves([("polish", 3), ("finished", 2), ("scrap", 1)]))
+  started: Count = each(6, 7, 10, 11, 1_000_000_000)
+  pieces.correct("grind", started)
+  expect (pieces.started, pieces.at("grind")) == (started, started - 6)
+  expect (pieces.at("polish"), pieces.finished, pieces.scrapped) == (3, 2, 1)
+}
+
+test "a correction can't take away pieces that have left the first step" {
+  var pieces = ten_at_grinding()
+  pieces.send("grind", moves([("polish", 6)]))
+  expect pieces.correct("grind", 5) fails TooFew { place: "grind" }
+  expect pieces.correct("forge", 9) fails TooFew { place: "forge" }
+  expect (pieces.started, pieces.at("grind"), pieces.at("polish")) == (10, 4, 6)
+}
+
 test "stored numbers that don't add up aren't restored" {
   expect Pieces.restore(5, Map.of_pairs([("grind", 2)]), 2, 1) is not none
   expect Pieces.restore(5, Map.of_pairs([("grind", 2)]), 2, 2) is none
