@@ -1,4 +1,4 @@
-// The manager takes orders, says how sure each has to be, and starts blanks for them.
+// The manager takes orders, says how sure each has to be, starts blanks and corrects their count.
 import error
 import json { Json }
 import sql { Row }
@@ -11,6 +11,7 @@ import ./access { Bearer, Orders }
 import ./names { Name }
 import ./outlook { Confidence }
 import ./pieces { Count, Pieces, Quantity }
+import ./refusals
 import ./routes
 
 pub fn add_routes(edit router: http.Router<Bearer>) {
@@ -18,6 +19,7 @@ pub fn add_routes(edit router: http.Router<Bearer>) {
   router.read("GET /orders", list)
   router.query("GET /orders/:id", show)
   router.change("POST /orders/:id/blanks", start_blanks)
+  router.change("PUT /orders/:id/started", correct_started)
   router.change("PUT /orders/:id/confidence", set_confidence)
   router.change("DELETE /orders/:id/confidence", clear_confidence)
 }
@@ -216,6 +218,24 @@ fn start_blanks(manager: Staff<Bearer>, edit tx: Tx, id: Int, blanks: Blanks) ->
   first_step = routes.load(edit tx, order.route_id).steps[0].name
   order.pieces.start(first_step, blanks.count) catch _ {
     fail error.conflict("An order may start {pieces.max_pieces} blanks in all.", code: "too_many")
+  }
+
+  save_pieces(edit tx, order)
+  order.shown()
+}
+
+data Correction is Json { started: Count }
+
+fn correct_started(manager: Staff<Bearer>, edit tx: Tx, id: Int, correction: Correction) -> Shown {
+  access.hold_token(edit tx, http.caller_of_staff(manager))
+  var order = load(edit tx, id)
+  first_step = routes.load(edit tx, order.route_id).steps[0].name
+  order.pieces.correct(first_step, correction.started) catch short {
+    fail refusals.about_step(
+      error.conflict(code: "too_few"),
+      `The order has too few pieces waiting at {step} to lower its count that far.`,
+      short.place,
+    )
   }
 
   save_pieces(edit tx, order)

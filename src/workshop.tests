@@ -56,6 +56,10 @@ pub fn start_blanks(order: Int, count: Int, by: TestClient = manager()) -> Reply
   by.post("/orders/{order}/blanks", json.object().put("count", count).finish())
 }
 
+pub fn correct(order: Int, started: Int, by: TestClient = manager()) -> Reply {
+  by.put("/orders/{order}/started", json.object().put("started", started).finish())
+}
+
 pub fn add_order(reference: Str, route_id: Int, quantity: Int, blanks: Int = 0) -> Int {
   id = try_to_order(reference, route_id, quantity).int_at("id")
   if blanks > 0 { expect start_blanks(id, blanks).status() == 200 }
