@@ -1,5 +1,6 @@
 // A plain model of the workshop, to run beside the server. It keeps no totals: it lists what was
-// started and inspected, and works out the pieces and the history from those lists each time.
+// started, corrected and inspected, and works out the pieces and the history from those lists each
+// time.
 import json
 import server/scenarios { Reply }
 import server/test_db
@@ -38,11 +39,14 @@ fn step(name: Name, sends_to: List<Name>) -> Step {
 pub type RouteId = Int where 1 <= it <= 2
 pub type OrderId = Int where 1 <= it <= 3
 pub type Few = Int where 0 <= it <= 2
+pub type Difference = Int where -3 <= it <= 3
 pub type Station = grind | polish
 
 // `inspect` has a count for each of its step's arrows. `void` counts back from the last inspection.
+// `correct` has how far the new count is from the old.
 pub type Action =
   | start(OrderId)
+  | correct(OrderId, Difference)
   | inspect(OrderId, Station, [Few; 4])
   | void(u8)
   | redraw(RouteId, Sketch)
@@ -57,6 +61,9 @@ fn route_of(order: Int) -> Int {
   if order <= 2 { 1 } else { 2 }
 }
 
+// Blanks that were added at a step. A correction may add fewer than none.
+data Start { order: Int, step: Text, blanks: Int }
+
 data Entry {
   id: Int,
   order: Int,
@@ -68,7 +75,7 @@ data Entry {
 
 pub type Ledger {
   drawings: Map<Int, List<Step>> = Map(),
-  starts: List<(Int, Text)> = [],  // each batch's order, and the step where it began
+  starts: List<Start> = [],
   entries: List<Entry> = [],
 }
 
@@ -82,14 +89,25 @@ pub fn Ledger.open() -> Ledger {
 
   for id in 1..=3 {
     expect workshop.add_order("PO-{id}", route_of(id), quantity, blanks: batch) == id
-    ledger.starts.push((id, "grind"))
+    ledger.starts.push(Start { order: id, step: "grind", blanks: batch })
   }
 
   ledger
 }
 
+fn Ledger.first_step(self, order: Int) -> Text { Text(@drawings[route_of(order)][0].name) }
+
+fn Ledger.started(self, order: Int) -> Int {
+  @starts.sum(start => if start.order == order { start.blanks } else { 0 })
+}
+
 fn Ledger.held(self, order: Int, place: Str) -> Int {
-  var count = batch * @starts.count(((id, first)) => id == order and first == place)
+  var count = @starts.sum(start => if start.order == order and start.step == place {
+    start.blanks
+  } else {
+    0
+  })
+
   for entry in @entries {
     if entry.order != order or entry.is_void { continue }
     count += entry.sent.get(place) else 0
@@ -136,8 +154,9 @@ pub fn Ledger.act(edit self, action: Action) {
   match action {
     :start(order) => {
       expect workshop.start_blanks(order, batch).status() == 200
-      @starts.push((order, Text(@drawings[route_of(order)][0].name)))
+      @starts.push(Start { order, step: @first_step(order), blanks: batch })
     }
+    :correct(order, difference) => @correct(order, difference)
     :inspect(order, station, counts) => @inspect(order, station.name, counts)
     :void(back) => if not @entries.is_empty() {
       @void(@entries.size - 1 - Int(back) % @entries.size)
@@ -148,6 +167,19 @@ pub fn Ledger.act(edit self, action: Action) {
 
 fn outcome(reply: Reply) -> Text {
   if reply.status() < 300 { "ok" } else { reply.text_at("code") }
+}
+
+fn Ledger.correct(edit self, order: Int, difference: Int) {
+  (first, started) = (@first_step(order), @started(order) + difference)
+  reply = workshop.correct(order, started)
+  if started < 0 {
+    expect reply.status() == 400
+  } else if @held(order, first) + difference < 0 {
+    expect outcome(reply) == "too_few"
+  } else {
+    expect outcome(reply) == "ok"
+    @starts.push(Start { order, step: first, blanks: difference })
+  }
 }
 
 fn Ledger.inspect(edit self, order: Int, name: Str, counts: [Few]) {
@@ -242,9 +274,8 @@ pub fn Ledger.check_estimates(self) {
 }
 
 fn Ledger.pieces(self, order: Int) -> Pieces {
-  started = batch * @starts.count(((id, _)) => id == order)
   waiting = Map.of(Station.all, at => (Text(at.name), @held(order, at.name)))
-  Pieces.restore(started, waiting, @held(order, "finished"), @held(order, "scrap"))
+  Pieces.restore(@started(order), waiting, @held(order, "finished"), @held(order, "scrap"))
     else panic("the model's pieces add up")
 }
 

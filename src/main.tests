@@ -1445,10 +1445,44 @@ test "a late retry of a correction doesn't take away the blanks that were starte
   })
 }
 
+test "a piece isn't both corrected away and inspected, when those happen at once" {
+  set_time_limit(5m)
+  with_server(() => {
+    route_id = draw("Scissors", scissors)
+    order = add_order("PO-1", route_id, 5, blanks: 10)
+    statuses = simulate(only: [], () => tasks.map_index(3, i => match i {
+      0 => correct(order, 4).status()
+      1 => inspect(manager(), order, "grind", `{"harden":7}`).status()
+      else => start_blanks(order, 1).status()
+    }))
+
+    // The one blank is added if it came after the correction, and overwritten if it came before.
+    outcome = (statuses, counts(order).0, inspected_at_grinding(route_id))
+    expect outcome == ([200, 409, 200], 4, 0)
+      or outcome == ([200, 409, 200], 5, 0)
+      or outcome == ([409, 201, 200], 11, 7)
+  })
+}
+
+test "a first step isn't dropped while a correction adds pieces to it" {
+  set_time_limit(5m)
+  with_server(() => {
+    route_id = draw("Scissors", trimmed())
+    order = add_order("PO-1", route_id, 5)
+    statuses = simulate(only: [], () => tasks.map_index(2, i => match i {
+      0 => correct(order, 5).status()
+      else => redraw(route_id, "Scissors", scissors).status()
+    }))
+
+    outcome = (statuses, manager().get("/orders/{order}").json_at("waiting"))
+    expect outcome == ([200, 409], `{"trim":5}`) or outcome == ([200, 200], `{"grind":5}`)
+  })
+}
+
 // ## Recording, voiding and redrawing together
 
 test "the tallies equal the inspections that still count, after any mix of changes" (
-  actions: [Action; 40],
+  actions: [Action; 50],
 ) {
   set_time_limit(5m)
   with_server(() => {

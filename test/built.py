@@ -273,6 +273,16 @@ def largest_route():
     assert estimate["blanks_to_start"] == 333_333_334
     assert timed("benches with it too", "GET", "/benches")["withheld"] == []
 
+    # The count goes as low as the first step allows, and then back to a billion.
+    before, rates = call("GET", f"/orders/{order}"), call("GET", f"/routes/{route}/rates")
+    path, lowest = f"/orders/{order}/started", 10**9 - before["waiting"][names[0]]
+    assert send("PUT", path, {"started": lowest - 1})[0] == 409
+    lowered = timed("correct its order's count", "PUT", path, {"started": lowest})
+    assert lowered["waiting"] == {name: before["waiting"][name] for name in names[1:]}
+    assert call("GET", f"/orders/{order}/estimate")["expected_finished"] == Fraction(3, 4) * lowest
+    assert call("GET", f"/routes/{route}/rates") == rates
+    assert call("PUT", path, {"started": 10**9}) == before
+
     # The largest order that has chances, with pieces at every step.
     order = add_order("Sure tangle", route, 100_000, 133_400, confidence=0.9999)
     fill_every_step(order, names, 1334)
