@@ -193,10 +193,10 @@ rows, and writing replies are only tested.
 
 - That the solver's answer passes its check, the visits to each step and bench, their order, and the
   other three reasons for withholding. The tests use worked examples, a model that moves pieces a
-  round at a time (src/rounds.tests), and a second solver in test/built.py.
+  round at a time (src/rounds.tests), and a second solver in test/workshop.py.
 - That a chance is within a billionth of the true one before it's rounded, and that exact ties hold.
   It's worked out in floats. The tests compare it with an exact model that takes pieces one by one
-  (src/one_by_one.tests), and at full size with a second method in test/built.py.
+  (src/one_by_one.tests), and at full size with a second method in test/workshop.py.
 - That the history equals the inspections that still count, and that estimates are made from it and
   from the right pieces. The server runs beside a plain ledger (src/ledger.tests), through generated
   mixes of starting, recording, voiding and redrawing. Postgres doesn't check this, since each

@@ -1,156 +1,12 @@
 #!/usr/bin/env python3
 """Runs two copies of the built server on one database, under a busy shift and at the largest sizes."""
-import json
 import math
-import os
 import random
-import subprocess
-import time
-import urllib.error
-import urllib.request
 from collections import Counter
 from concurrent.futures import ThreadPoolExecutor
 from fractions import Fraction
 
-TOKEN = "a token for this script alone"
-PORTS = [int(os.environ["PORT"]) + offset for offset in (0, 1)]
-ENDS = ["finished", "scrap"]
-
-
-def send(method, path, body=None, copy=0):
-    request = urllib.request.Request(
-        f"http://127.0.0.1:{PORTS[copy]}{path}",
-        method=method,
-        data=None if body is None else json.dumps(body).encode(),
-        headers={"authorization": f"Bearer {TOKEN}", "content-type": "application/json"},
-    )
-    try:
-        with urllib.request.urlopen(request, timeout=60) as reply:
-            return reply.status, json.load(reply, parse_float=Fraction)
-    except urllib.error.HTTPError as refusal:
-        return refusal.code, refusal.read()
-
-
-def call(method, path, body=None):
-    status, reply = send(method, path, body)
-    assert status < 300, (method, path, status, reply)
-    return reply
-
-
-def timed(label, method, path, body=None):
-    began = time.monotonic()
-    reply = call(method, path, body)
-    print(f"{label}: {time.monotonic() - began:.2f} s")
-    return reply
-
-
-def wait_until_up(copy):
-    for _ in range(300):
-        try:
-            return send("GET", "/routes", copy=copy)
-        except OSError:
-            time.sleep(0.1)
-    raise AssertionError("the server didn't start")
-
-
-def add_order(reference, route, quantity, blanks, **more):
-    order = call("POST", "/orders", {"reference": reference, "route_id": route, "quantity": quantity, **more})
-    call("POST", f"/orders/{order['id']}/blanks", {"count": blanks})
-    return order["id"]
-
-
-def chances_of_finishing(history):
-    """Each step's chance of leading to a finished piece. The server solves for visits instead."""
-    names = list(history)
-    rows = []
-    for name in names:
-        total = sum(history[name].values())
-        rows.append([(name == to) - Fraction(history[name][to], total) for to in names])
-        rows[-1].append(Fraction(history[name]["finished"], total))
-
-    for at in range(len(names)):
-        rows[at] = [cell / rows[at][at] for cell in rows[at]]
-        for other, row in enumerate(rows):
-            if other != at:
-                rows[other] = [cell - row[at] * pivot for cell, pivot in zip(row, rows[at])]
-    return {name: row[-1] for name, row in zip(names, rows)}
-
-
-def chance_of_filling(lacking, batches):
-    """By Fourier inversion, where the server adds up counts. The average has to be within 10,000 of `lacking`."""
-    points, total = 8192, 0
-    batches = [(pieces, float(chance)) for pieces, chance in batches if pieces]
-    for point in range(points):
-        angle = math.pi * (point + 0.5) / points
-        half = math.sin(angle / 2)
-        size = math.exp(sum(n / 2 * math.log1p(-4 * p * (1 - p) * half**2) for n, p in batches))
-        if size < 1e-20:
-            break
-        turn = sum(n * math.atan2(p * math.sin(angle), 1 - 2 * p * half**2) for n, p in batches)
-        total += size * math.sin(turn - (lacking - 0.5) * angle) / half
-    return 0.5 + total / points / 2
-
-
-def check_chances(order, estimate, chances):
-    """`chances` has each step's chance of finishing, in the route's order."""
-    lacking, per_blank = order["quantity"] - order["finished"], next(iter(chances.values()))
-    underway = [(pieces, chances[name]) for name, pieces in order["waiting"].items()]
-
-    def chance_with(blanks):
-        return chance_of_filling(lacking, underway + [(blanks, per_blank)])
-
-    def will_do(blanks):
-        average = sum(pieces * chance for pieces, chance in underway) + blanks * per_blank
-        return average >= lacking and chance_with(blanks) >= estimate["confidence"]
-
-    blanks = estimate["blanks_to_start"]
-    assert will_do(blanks) and (blanks == 0 or not will_do(blanks - 1))
-    for name, added in [("chance_now", 0), ("chance_with_blanks", blanks)]:
-        assert -1e-9 < chance_with(added) - estimate[name] < 1e-4 + 1e-9, (name, added)
-
-
-def fill_every_step(order, names, each):
-    """Sends so many pieces from the first step to each of the others."""
-    call("POST", f"/orders/{order}/inspections", {"step": names[0], "sent": {to: each for to in names[1:]}})
-
-
-def many_orders():
-    """1,000 orders for 500, on 100 routes of 20 steps with every arrow in use. Only the last few are short."""
-    rng = random.Random(3)
-    names = [f"step {n}" for n in range(20)]
-    routes = []
-    for n in range(100):
-        weights = {name: Counter(rng.choices(names + ENDS + ["finished"] * 3, k=10_000)) for name in names}
-        steps = []
-        for name in names:
-            rates = {to: units / 10_000 for to, units in weights[name].items()}
-            steps.append({"name": name, "bench": name, "sends_to": names + ENDS, "rates": rates})
-
-        # The first step goes by its history, once the orders have been spread out from it.
-        weights[names[0]] = Counter(names[1:])
-        routes.append((call("POST", "/routes", {"name": f"Forceps {n}", "steps": steps})["id"], weights))
-
-    short = {}
-    for n in range(1000):
-        (route, weights), blanks = routes[n % 100], 700 if n < 995 else 620
-        order = add_order(f"Forceps {n}", route, 500, blanks, confidence=0.99)
-        fill_every_step(order, names, 30)
-        if blanks < 700:
-            short[order] = chances_of_finishing(weights)
-
-    page = timed("shortfalls among 1,000 orders", "GET", "/shortfalls")
-    assert [item["order"]["id"] for item in page["items"]] == list(short) and not page.get("next")
-    for item in page["items"]:
-        check_chances(item["order"], item["estimate"], short[item["order"]["id"]])
-
-    # Inspections are answered all the while that others wait for the shortfalls.
-    with ThreadPoolExecutor(3) as people:
-        asked = [people.submit(call, "GET", "/shortfalls") for _ in range(3)]
-        time.sleep(0.1)
-        timed("an inspection meanwhile", "POST", f"/orders/{order}/inspections", {"step": names[1], "sent": {"scrap": 1}})
-        assert not any(request.done() for request in asked)
-        for request in asked:
-            request.result()
+from workshop import ENDS, add_order, call, chances_of_finishing, check_chances, fill_every_step, run, send, timed
 
 
 def busy_shift():
@@ -307,59 +163,4 @@ def thinnest_route():
     check_chances(call("GET", f"/orders/{order}"), estimate, dict.fromkeys(names, Fraction(1, 10_000)))
 
 
-def largest_blended_route():
-    """100 steps, with every arrow stated, and 1 to 99 pieces in each step's history."""
-    rng = random.Random(2)
-    names = [f"a step with a name of a usual length, {n:03}" for n in range(100)]
-    stated = {name: Counter(rng.choices(names + ENDS, k=10_000)) for name in names}
-    steps = []
-    for name in names:
-        rates = {to: units / 10_000 for to, units in stated[name].items()}
-        steps.append({"name": name, "bench": "the one bench", "sends_to": names + ENDS, "rates": rates})
-    drawing = {"name": "New tangle", "steps": steps}
-    route = timed("draw the largest route with rates", "POST", "/routes", drawing)["id"]
-    order = add_order("New tangle", route, 10**9, 10**9)
-
-    # Each step passes on at least what the next one inspects.
-    held, in_force = Counter({names[0]: 10**9}), {}
-    for at, name in enumerate(names):
-        pieces = max(99 - at, 1)
-        onward = max(pieces - 1, 1)
-        sent = Counter([(names + ENDS)[at + 1]] * onward + rng.choices(names + ENDS, k=pieces - onward))
-        call("POST", f"/orders/{order}/inspections", {"step": name, "sent": sent})
-        held.update(sent)
-        held[name] -= pieces
-        in_force[name] = {
-            to: (sent[to] + (100 - pieces) * Fraction(stated[name][to], 10_000)) / 100 for to in names + ENDS
-        }
-
-    timed("redraw it", "PUT", f"/routes/{route}", drawing)
-    for shown in timed("its blended rates", "GET", f"/routes/{route}/rates")["steps"]:
-        assert shown["source"] == "blended"
-        assert shown["rates"] == {to: round(rate, 4) for to, rate in in_force[shown["step"]].items()}
-
-    chances = chances_of_finishing(in_force)
-    expected = held["finished"] + sum(held[name] * chances[name] for name in names)
-    estimate = timed("its order's estimate", "GET", f"/orders/{order}/estimate")
-    assert estimate["expected_finished"] == Fraction(math.floor(expected * 100), 100)
-    assert estimate["blanks_to_start"] == math.ceil((10**9 - expected) / chances[names[0]])
-
-
-servers = [
-    subprocess.Popen([os.environ["PROGRAM"]], env={**os.environ, "PORT": str(port), "ADMIN_TOKEN": TOKEN})
-    for port in PORTS
-]
-try:
-    wait_until_up(0)
-    wait_until_up(1)
-    many_orders()
-    busy_shift()
-    redrawn_shift()
-    many_routes()
-    largest_route()
-    thinnest_route()
-    largest_blended_route()
-finally:
-    for server in servers:
-        server.terminate()
-        server.wait()
+run(busy_shift, redrawn_shift, many_routes, largest_route, thinnest_route)
