@@ -39,6 +39,20 @@ service. With the same ADMIN_TOKEN in another shell:
 Blanks start at a route's first step. A step's `sends_to` lists its arrows: onward for a pass, back
 for a reject, or to `finished` or `scrap`. Its `rates` are optional, and add up to 1.
 
+## Correcting a count of blanks
+
+If you typed 8200 for 820, set the order's `started` to what it should be, from 0 to a billion.
+
+    api /orders/1/started -X PUT --json '{"started": 820}'
+
+The difference is added to, or taken from, the order's pieces waiting at the route's first step, as
+it's drawn now. That works after inspections too: the other pieces, the history and the rates stay
+as they are. The estimate, the benches and the shortfalls follow at once.
+
+If fewer pieces are waiting there than would have to go, you get a 409 `too_few`, and nothing
+changes. So if you've recorded blanks that never existed as scrap, void that inspection first, which
+also takes it out of the history, and then correct the count.
+
 ## Being sure of an order
 
 Those 820 blanks fill the order for 675 only 52% of the time. Name a confidence, from 0.5 to 0.9999,
@@ -110,7 +124,8 @@ Each needs a bearer token, apart from `GET /healthz`.
 | `GET /routes/:id/estimate?quantity=N` | anyone | The estimate for a new order |
 | `POST /orders` | manager | Takes an order, which may have a `confidence` |
 | `PUT /orders/:id/confidence`, `DELETE /orders/:id/confidence` | manager | Sets an order's confidence, or clears it |
-| `POST /orders/:id/blanks` | manager | Starts blanks |
+| `POST /orders/:id/blanks` | manager | Starts blanks, which adds to the order's count |
+| `PUT /orders/:id/started` | manager | Corrects that count |
 | `GET /orders`, `GET /orders/:id` | anyone | Lists orders, or shows where one's pieces are |
 | `POST /orders/:id/inspections` | anyone | Records where some of a step's pieces went |
 | `GET /orders/:id/inspections` | anyone | Lists those records |
@@ -152,6 +167,10 @@ rows, and writing replies are only tested.
 - An inspection is refused for lack of pieces exactly when its step has too few, and a voiding
   exactly when another place that it sent to has. So a voiding that comes straight after its
   inspection never lacks pieces, and leaves the counts as they were.
+- A correction sets the count that it names, and changes the order's pieces at one step by the
+  difference, and at no other place. It's refused for lack of pieces exactly when that step has too
+  few, and then changes none. So a mistyped start that's corrected straight away leaves the counts as
+  if it had been typed right. That the step is the route's first is only tested.
 - A drawing is accepted as a route exactly when every step can lead to completion or scrap, and it's
   well formed: 1 to 100 steps with names of their own, single arrows to real places, and stated
   rates that are for those arrows and add up to 1.
@@ -199,11 +218,13 @@ rows, and writing replies are only tested.
   (src/one_by_one.tests), and at full size with a second method in test/workshop.py.
 - That the history equals the inspections that still count, and that estimates are made from it and
   from the right pieces. The server runs beside a plain ledger (src/ledger.tests), through generated
-  mixes of starting, recording, voiding and redrawing. Postgres doesn't check this, since each
-  inspection would then have to read all the earlier ones.
+  mixes of starting, correcting, recording, voiding and redrawing. Postgres doesn't check this, since
+  each inspection would then have to read all the earlier ones.
+- That a correction leaves the history, the rates, the inspections and other orders alone. Besides
+  the tests, package.stet keeps the code for orders from writing history, routes or inspections.
 - That a redrawing strands no pieces. The proved estimate only counts those at steps that are drawn.
 - Sign-in, who may void, retries, and people who record, void and redraw at once. The last is tried
-  on one server and on two.
+  on one server and on two. A correction is tried at once with an inspection, a start and a redrawing.
 - Size. An estimate takes about a second for 100 steps with every arrow in use. `GET /benches` takes
   about as long for 300 routes of 40 steps, and 11 seconds for 3,000. It's stopped after 30. It took
   about a third longer for 300 routes when every step was blended. `GET /shortfalls` takes about a
