@@ -159,7 +159,8 @@ One whose `status` is `withheld` is still a 200, and has a `reason`:
 ## What's proved, checked and tested
 
 **Proved.** The proofs stop at the database and the network. Reading requests, loading and saving
-rows, and writing replies are only tested.
+rows, and writing replies are only tested. So is handing each rule the right route, history, pieces
+and confidence.
 
 - An order's pieces started equal those in progress, finished and scrapped, and no place holds fewer
   than none. Starting blanks, an inspection and a voiding each move exactly the pieces that they
@@ -167,13 +168,13 @@ rows, and writing replies are only tested.
 - An inspection is refused for lack of pieces exactly when its step has too few, and a voiding
   exactly when another place that it sent to has. So a voiding that comes straight after its
   inspection never lacks pieces, and leaves the counts as they were.
-- A correction sets the count that it names, and changes the order's pieces at one step by the
-  difference, and at no other place. It's refused for lack of pieces exactly when that step has too
-  few, and then changes none. So a mistyped start that's corrected straight away leaves the counts as
-  if it had been typed right. That the step is the route's first is only tested.
+- A correction sets the count that you give. It changes the order's pieces at one step, by the
+  difference, and nowhere else. It's refused for lack of pieces exactly when that step has too few,
+  and then changes none. So a mistyped start that's corrected straight away leaves the counts as if
+  it had been typed right. That the step is the route's first is only tested.
 - A drawing is accepted as a route exactly when every step can lead to completion or scrap, and it's
   well formed: 1 to 100 steps with names of their own, single arrows to real places, and stated
-  rates that are for those arrows and add up to 1.
+  rates that are for those arrows and add up to 1. Any arrow counts as a way out, even at a rate of 0.
 - The steps that a redrawing picks to begin their history again are exactly those that it drops,
   takes an arrow from, or gives a new arrow with a stated rate above 0. So it never picks one for
   gaining an arrow with no such rate. The arrows' order doesn't matter.
@@ -183,35 +184,39 @@ rows, and writing replies are only tested.
 - An order's or a route's estimate is withheld as `no_rate` exactly when a reachable step has no
   history or stated rate, and just those steps are named. So is each route in `GET /benches`, from
   the steps that have pieces, and none of its benches then shows any `visits`.
-- In an estimate that's given, `blanks_to_start` is enough on average and reaches any confidence, and
-  one fewer would fail at least one of those. `is_enough` says exactly whether the pieces already
-  started do both. `expected_finished`, `expected_surplus` and `yield_per_blank` are right to their
-  last place. The averages are judged by each step's chance of leading to a finished piece, through
-  every branch and loop, at the rates in force. The proof takes for granted that such chances exist,
-  as they do for any rates. The confidence is judged by the chance of filling the order that the
-  service works out, whose accuracy is only tested. So is giving an estimate whenever one can be.
-- A chance is shown as 1 exactly when the finished pieces, and those that are sure to finish, make up
-  the quantity. The chances are left out exactly for a quantity over 100,000.
-- Of each batch of orders that's read for the shortfalls, every one whose estimate is withheld or
-  asks for blanks is picked, until the page is full, and none is listed with an estimate that's
-  enough. Reading all the unfinished orders, and joining batches into pages, are only tested.
+- An estimate's `blanks_to_start` is enough on average and reaches any confidence, and one fewer
+  would fail at least one of those. `is_enough` says exactly whether the pieces already started do
+  both. "Reaches" goes by the chance that the service works out, whose accuracy is only tested.
+- `expected_finished`, `expected_surplus` and `yield_per_blank` are right to their last place. These
+  averages count every branch and loop, at the rates in force.
+- A chance is shown as 1 exactly when the finished pieces, and those that can't be lost at the rates
+  in force, make up the quantity. Those rates may come from a single piece. The chances are left out
+  exactly for a quantity over 100,000.
+- The shortfalls go through orders a batch at a time. Within a batch, and until the page is full,
+  no order is skipped if its estimate is withheld or asks for blanks. No estimate that's listed is
+  enough. It's only tested that every unfinished order is read, that it's judged at its own
+  confidence and listed with its own estimate, and that the batches join into pages.
 - Every request that writes needs a manager, apart from recording an inspection or voiding one.
   Finding a token's role, and which role counts as a manager, are only tested.
-- Each handler has its token checked again, in the same transaction, before it writes. That the
-  check refuses a replaced token is only tested.
+- Before a request saves anything, its token is checked again, in the same transaction. That the
+  check refuses a replaced token is only tested. The admin's isn't checked again, since only a
+  restart can replace it.
 
 **Checked as it runs**
 
 - The solver of the loops' equations isn't proved. It works in exact fractions, and its answer is
   only used if each step's visits equal its arrivals, and every piece ends up finished or scrapped.
   Each step's chance of finishing has to be the average of those of the places that it sends to.
-  Otherwise the request gets a 500. The proofs of an estimate's figures rest on those checks.
+  Otherwise the request gets a 500. What's proved above about blanks, averages and a chance of 1
+  rests on those checks. It also takes for granted that each step has a chance of finishing, as it
+  does for any rates.
 - Postgres refuses any commit in which an order's pieces don't add up.
 
 **Only tested**
 
-- That the solver's answer passes its check, the visits to each step and bench, their order, and the
-  other three reasons for withholding. The tests use worked examples, a model that moves pieces a
+- That an estimate is given whenever one can be: the solver's answer passes its check, and the
+  reasons other than `no_rate` are only given when they apply. Also the visits to each step and
+  bench, and which bench is busiest. The tests use worked examples, a model that moves pieces a
   round at a time (src/rounds.tests), and a second solver in test/workshop.py.
 - That a chance is within a billionth of the true one before it's rounded, and that exact ties hold.
   It's worked out in floats. The tests compare it with an exact model that takes pieces one by one
