@@ -1105,6 +1105,91 @@ test "a step isn't dropped while pieces are being sent to it" {
   })
 }
 
+// ## Forgetting a step's history
+
+fn estimate_for_675(route_id: Int, confidence: Str? = none) -> Reply {
+  tried = if confidence is some(wanted) { "&confidence={wanted}" } else { "" }
+  manager().get("/routes/{route_id}/estimate?quantity=675{tried}")
+}
+
+fn needs(route_id: Int) -> Int { estimate_for_675(route_id).int_at("blanks_to_start") }
+
+// The steps that a refused redrawing would have cost their history.
+fn would_lose(refused: Reply) -> Text {
+  expect refused.status() == 409 and refused.text_at("code") == "history_lost"
+  refused.text_at("error")
+    .trim_prefix("These steps would lose their history, and aren't named in forget: ")
+    .trim_suffix(".")
+}
+
+test "leaving out an arrow only costs a step its history if it's named in forget" {
+  with_server(() => {
+    route_id = draw("Scissors", scissors)
+    order = add_order("PO-1", route_id, 675, blanks: 1000)
+    _ = inspect(manager(), order, "grind", `{"harden":500,"scrap":500}`)
+    (rows, listed) = (test_db.read_rows(), manager().get("/orders/{order}/inspections").body)
+
+    slip = scissors.replace(
+      `["harden","scrap"],"rates":{"harden":0.9,"scrap":0.1}`,
+      `["harden"],"rates":{"harden":1}`,
+    )
+    expect would_lose(redraw(route_id, "Shears", slip)) == "grind"
+    expect test_db.read_rows() == rows and needs(route_id) == 1620
+
+    expect redraw(route_id, "Shears", slip, forget: ["grind"]).status() == 200
+    expect inspected_at_grinding(route_id) == 0 and needs(route_id) == 720
+    expect manager().get("/orders/{order}/inspections").body == listed
+  })
+}
+
+// A route, and the replies to its inspections at grinding and at the misspelt step.
+fn start_misspelt_scissors() -> (Int, Reply, Reply) {
+  route_id = draw("Scissors", scissors.replace("harden", "hardn"))
+  order = add_order("PO-1", route_id, 675, blanks: 1000)
+  ground = inspect(manager(), order, "grind", `{"hardn":500,"scrap":500}`)
+  (route_id, ground, inspect(manager(), order, "hardn", `{"polish":500}`))
+}
+
+test "mending a step's spelling names each step that would lose its history" {
+  with_server(() => {
+    (route_id, _, _) = start_misspelt_scissors()
+    rows = test_db.read_rows()
+    expect would_lose(redraw(route_id, "Scissors", scissors)) == "grind, hardn"
+    expect would_lose(redraw(route_id, "Scissors", scissors, forget: ["grind"])) == "hardn"
+    expect test_db.read_rows() == rows
+
+    expect redraw(route_id, "Scissors", scissors, forget: ["grind", "hardn"]).status() == 200
+    expect needs(route_id) == 820
+  })
+}
+
+test "a step whose inspections are all void has no history to lose" {
+  with_server(() => {
+    (route_id, ground, hardened) = start_misspelt_scissors()
+    _ = (void(manager(), hardened), void(manager(), ground))
+    expect redraw(route_id, "Scissors", scissors).status() == 200 and needs(route_id) == 820
+  })
+}
+
+test "a step that's named in forget begins its history again, though its arrows stay" {
+  with_server(() => {
+    route_id = draw("Scissors", scissors)
+    order = add_order("PO-1", route_id, 675, blanks: 100_000)
+    _ = inspect(manager(), order, "grind", `{"harden":90000,"scrap":10000}`)
+
+    worn = scissors.replace(`"harden":0.9,"scrap":0.1`, `"harden":0.5,"scrap":0.5`)
+    expect redraw(route_id, "Scissors", worn).status() == 200
+    expect estimate_for_675(route_id, "0.95").int_at("blanks_to_start") == 842
+
+    unknown = redraw(route_id, "Scissors", worn, forget: ["buff"])
+    expect unknown.status() == 422 and unknown.text_at("code") == "unknown_step"
+
+    expect redraw(route_id, "Scissors", worn, forget: ["grind"]).status() == 200
+    expect rates_at(route_id, 0) == ("stated", 0, `{"harden":0.5000,"scrap":0.5000}`)
+    expect figures(estimate_for_675(route_id, "0.95")) == "1699 0.0000 0.9502"
+  })
+}
+
 // ## Adding an arrow
 
 const harden: Str = `{"name":"harden","bench":"furnace","sends_to":["finished"]}`

@@ -89,8 +89,13 @@ pub fn inspect(by: TestClient, order: Int, step: Str, sent: Str) -> Reply {
   by.post("/orders/{order}/inspections", "\{\"step\":{json.quote(step)},\"sent\":{sent}}")
 }
 
-pub fn redraw(route_id: Int, name: Str, steps: Str) -> Reply {
-  manager().put("/routes/{route_id}", drawing(name, steps))
+pub fn redrawing(name: Str, steps: Str, forget: [Str]) -> Text {
+  if forget.is_empty() { return drawing(name, steps) }
+  "\{\"forget\":[{forget.map(step => json.quote(step)).join(",")}],{drawing(name, steps)[1..]}"
+}
+
+pub fn redraw(route_id: Int, name: Str, steps: Str, forget: [Str] = []) -> Reply {
+  manager().put("/routes/{route_id}", redrawing(name, steps, forget))
 }
 
 // `recorded` is the reply to the inspection.
