@@ -42,6 +42,17 @@ pub type Few = Int where 0 <= it <= 2
 pub type Difference = Int where -3 <= it <= 3
 pub type Station = grind | polish
 
+// The steps that a redrawing names in `forget`.
+pub type Forget = nothing | one(Station) | both
+
+fn Forget.names(self) -> List<Str> {
+  match self {
+    :nothing => []
+    :one(station) => [station.name]
+    :both => ["grind", "polish"]
+  }
+}
+
 // `inspect` has a count for each of its step's arrows. `void` counts back from the last inspection.
 // `correct` has how far the new count is from the old.
 pub type Action =
@@ -49,7 +60,7 @@ pub type Action =
   | correct(OrderId, Difference)
   | inspect(OrderId, Station, [Few; 4])
   | void(u8)
-  | redraw(RouteId, Sketch)
+  | redraw(RouteId, Sketch, Forget)
 
 // ## The model
 
@@ -161,7 +172,7 @@ pub fn Ledger.act(edit self, action: Action) {
     :void(back) => if not @entries.is_empty() {
       @void(@entries.size - 1 - Int(back) % @entries.size)
     }
-    :redraw(route_id, sketch) => @redraw(route_id, sketch.steps())
+    :redraw(route_id, sketch, forget) => @redraw(route_id, sketch.steps(), forget.names())
   }
 }
 
@@ -223,19 +234,30 @@ fn Ledger.void(edit self, at: Int) {
   if wanted == "ok" { @entries[at].is_void = true }
 }
 
-fn Ledger.redraw(edit self, route_id: Int, take later: List<Step>) {
+fn Ledger.redraw(edit self, route_id: Int, take later: List<Step>, forget: [Str]) {
   earlier = copy @drawings[route_id]
   strands = earlier.any(
     drawn => arrows(later, drawn.name) is none and @held_on_route(route_id, drawn.name) > 0
   )
-  reply = workshop.redraw(route_id, "Route {route_id}", json.encode(later))
-  expect outcome(reply) == if strands { "step_in_use" } else { "ok" }
-  if strands { return }
+  loses = @history(route_id)
+    .any((arrow, _) => begins_again(earlier, later, arrow.0) and not forget.has(arrow.0))
+  wanted = if forget.any(name => arrows(earlier, name) is none) {
+    "unknown_step"
+  } else if strands {
+    "step_in_use"
+  } else if loses {
+    "history_lost"
+  } else {
+    "ok"
+  }
 
+  reply = workshop.redraw(route_id, "Route {route_id}", json.encode(later), forget)
+  expect outcome(reply) == wanted
+  if wanted != "ok" { return }
+
+  // Nothing else forgets an entry, so the tallies differ if the server loses any other.
   for edit entry in @entries {
-    if route_of(entry.order) == route_id and begins_again(earlier, later, entry.step) {
-      entry.is_forgotten = true
-    }
+    if route_of(entry.order) == route_id and forget.has(entry.step) { entry.is_forgotten = true }
   }
 
   @drawings[route_id] = later

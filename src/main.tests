@@ -1190,6 +1190,68 @@ test "a step that's named in forget begins its history again, though its arrows 
   })
 }
 
+// How a redrawing differs from a line of three steps, at one of them.
+type Slip = same | renamed | arrow_lost | arrow_gained | rated_arrow_gained | restated
+
+fn line_with(slips: [Slip]) -> Text {
+  names = List.filled_by(3, at => if slips[at] == :renamed { "stp {at}" } else { "step {at}" })
+  steps = List.filled_by(3, at => {
+    next = if at == 2 { "finished" } else { names[at + 1] }
+    step = json.object().put("name", names[at]).put("bench", "table")
+    all_to = match slips[at] {
+      :rated_arrow_gained => names[at]
+      :restated => "scrap"
+      else => next
+    }
+
+    sends_to: List<Text> = match slips[at] {
+      :arrow_lost => [next]
+      :arrow_gained | :rated_arrow_gained => [next, "scrap", names[at]]
+      else => [next, "scrap"]
+    }
+
+    step.put("sends_to", sends_to).object("rates", json.object().put(all_to, 1)).finish()
+  })
+
+  "[{steps.join(",")}]"
+}
+
+fn inspected_by_step(route_id: Int) -> Map<Text, Int> {
+  shown = manager().get("/routes/{route_id}/rates")
+  Map.of_pairs(
+    List.filled_by(
+      shown.int_at("steps.size"),
+      at => (shown.text_at("steps.{at}.step"), shown.int_at("steps.{at}.inspected")),
+    )
+  )
+}
+
+test "however a route is redrawn, just the steps that are named in forget lose their history" (
+  slips: [Slip; 3],
+  is_named: [Bool; 3],
+) {
+  set_time_limit(2m)
+  with_server(() => {
+    route_id = draw("Line", line_with([:same, :same, :same]))
+    order = add_order("PO-1", route_id, 5, blanks: 4)
+    _ = inspect(manager(), order, "step 0", `{"step 1":3,"scrap":1}`)
+    _ = inspect(manager(), order, "step 1", `{"step 2":2,"scrap":1}`)
+    _ = inspect(manager(), order, "step 2", `{"finished":1,"scrap":1}`)
+
+    before = inspected_by_step(route_id)
+    named = [0, 1, 2].filter(at => is_named[at]).map(at => "step {at}")
+    is_saved =
+      redraw(route_id, "Line", line_with(slips), named.map(name => name[..])).status() == 200
+    after = inspected_by_step(route_id)
+    for step, pieces in before {
+      expect (after.get(step) else 0) == if is_saved and named.has(step) { 0 } else { pieces }
+    }
+
+    expect redraw(route_id, "Line", line_with(slips), after.keys().map(name => name[..])).status()
+      == 200
+  })
+}
+
 // ## Adding an arrow
 
 const harden: Str = `{"name":"harden","bench":"furnace","sends_to":["finished"]}`
