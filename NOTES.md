@@ -21,13 +21,14 @@
 7. Once I'm told that a token has been replaced, it signs nobody in, and nothing more is saved by it.
 8. At a step with stated rates, n inspected pieces move no rate by more than n hundredths from what
    I stated, and from 100 pieces on only the history counts.
-9. Adding an arrow, with no stated rate above 0 for it, never costs a step its history.
+9. Adding an arrow, with no stated rate above 0 for it, never in itself costs a step its history.
 10. No chance is overstated by more than a billionth, and an order that could fall short is never
     shown as certain.
 11. No order that needs more blanks, or is unfinished and can't be estimated, is missing from the
     shortfalls.
 12. A correction isn't an inspection: it never changes a step's history or rates, the list of
     inspections, or another order. It only adds or takes away pieces at the route's first step.
+13. A redrawing costs a step its recorded history only if I named that step in `forget`.
 
 ## Other rules
 
@@ -67,9 +68,12 @@
   earlier count.
 - A redrawing applies at once to all of the route's orders, and matches steps by name. It can't drop
   a step where pieces are waiting.
-- A redrawing keeps a step's history when the step keeps all of its arrows, and none that it gains
-  has a stated rate above 0 in that redrawing. A new arrow starts with no pieces. Any other step,
-  and one that's dropped, begins its history again. History that was forgotten stays forgotten.
+- A redrawing keeps a step's history when the step isn't in `forget`, keeps all of its arrows, and
+  gains none with a stated rate above 0 in that redrawing. A new arrow starts with no pieces.
+  History that was forgotten stays forgotten.
+- `forget` may be null or empty, or name a step twice. Any text in it that isn't a step before the
+  redrawing gets `unknown_step`, which comes after a flaw in the drawing and before any 409.
+  `POST /routes` doesn't take it.
 - An inspection can be voided once, while its step is on the route and each other place that it sent
   to still has that many of the order's pieces. Those that it sent back to its own step may have
   moved on. It then leaves the history, and stays in the list.

@@ -106,9 +106,17 @@ these rates exactly. `GET /routes/:id/rates` rounds them to four places, and giv
 
 **A step that only gains arrows keeps its history.** To record a first cracked piece, redraw its
 step with an arrow to `scrap`, and leave that arrow's rate out or state it as 0. The new arrow
-starts with no pieces. To say that the work has changed, state a rate above 0 for it in the same
-redrawing, and the step begins its history again. So does a step that loses an arrow or is dropped.
-History that was forgotten stays forgotten.
+starts with no pieces.
+
+**A step only loses its history if you name it.** When its work has changed, add
+`"forget": ["grind"]` to the redrawing. Each step in that list begins its history again, whether or
+not its arrows change, and its inspections stay listed. History that was forgotten stays forgotten.
+A name that isn't on the route before the redrawing gets a 422 `unknown_step`.
+
+A step can't keep its history if it's dropped or renamed, loses an arrow, or gains one with a stated
+rate above 0. Renaming a step takes an arrow from each step that sends to it, too. If any of those
+has pieces in its history and isn't in `forget`, you get a 409 `history_lost` that names them all,
+and nothing changes. Every other refusal comes first.
 
 ## Requests
 
@@ -118,7 +126,7 @@ Each needs a bearer token, apart from `GET /healthz`.
 |-|-|-|
 | `POST /accounts`, `GET /accounts` | manager | Adds a `manager` or an `inspector`, or lists them |
 | `POST /accounts/:id/token` | manager | Gives anyone but the admin a new token, and ends their last |
-| `POST /routes`, `PUT /routes/:id` | manager | Draws a route, or draws it again |
+| `POST /routes`, `PUT /routes/:id` | manager | Draws a route, or draws it again and may `forget` steps' history |
 | `GET /routes`, `GET /routes/:id` | anyone | Lists routes, or shows one |
 | `GET /routes/:id/rates` | anyone | Each step's rates, and where they come from |
 | `GET /routes/:id/estimate?quantity=N` | anyone | The estimate for a new order |
@@ -175,9 +183,12 @@ and confidence.
 - A drawing is accepted as a route exactly when every step can lead to completion or scrap, and it's
   well formed: 1 to 100 steps with names of their own, single arrows to real places, and stated
   rates that are for those arrows and add up to 1. Any arrow counts as a way out, even at a rate of 0.
-- The steps that a redrawing picks to begin their history again are exactly those that it drops,
-  takes an arrow from, or gives a new arrow with a stated rate above 0. So it never picks one for
-  gaining an arrow with no such rate. The arrows' order doesn't matter.
+- The steps that a redrawing picks to begin their history again are exactly those in `forget`, and
+  those that it drops, takes an arrow from, or gives a new arrow with a stated rate above 0. So it
+  never picks one for gaining an arrow with no such rate. The arrows' order doesn't matter.
+- It never picks a step that has pieces in its history and isn't in `forget`. It's refused for lost
+  history exactly when it would have to, and just those steps are named. That the refusal changes
+  nothing, and comes after the others, is only tested.
 - At a step with stated rates, the rates in force are exactly the blend above until it has 100
   pieces, and its history alone from then on. So n pieces move no rate by more than n hundredths
   from what was stated. What `GET /routes/:id/rates` shows of them is only tested.

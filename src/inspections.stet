@@ -95,12 +95,7 @@ fn check_report(drawn: Route, report: Report) {
       and (every place, _ in report.sent { named.sends_to.has(place) })
       and any _, count in report.sent { count > 0 })
 
-  step = drawn.step_named(report.step) else fail refusals.about_step(
-    error.new(422, code: "unknown_step"),
-    `The route has no step called {step}.`,
-    report.step,
-  )
-
+  step = drawn.step_named(report.step) else fail refusals.unknown_step(report.step)
   for place, _ in report.sent {
     if not step.sends_to.has(place) {
       fail refusals.about_step(

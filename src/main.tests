@@ -679,7 +679,7 @@ fn break_the_wheels() -> Int {
     `["harden","scrap"],"rates":{"harden":0.9,"scrap":0.1}`,
     `["scrap"],"rates":{"scrap":1}`,
   )
-  expect redraw(route_id, "Scissors", broken).status() == 200
+  expect redraw(route_id, "Scissors", broken, forget: ["grind"]).status() == 200
   order
 }
 
@@ -1055,7 +1055,7 @@ test "a step that loses an arrow, or is dropped, begins its history again" {
     _ = inspect(manager(), order, "harden", `{"polish":5}`)
     _ = inspect(manager(), order, "polish", `{"finished":5}`)
 
-    expect redraw(route_id, "Scissors", tempered()).status() == 200
+    expect redraw(route_id, "Scissors", tempered(), forget: ["grind", "harden"]).status() == 200
     expect redraw(route_id, "Scissors", scissors).status() == 200
     shown = manager().get("/routes/{route_id}/rates")
     expect [0, 1, 2].map(at => shown.int_at("steps.{at}.inspected")) == [0, 0, 5]
@@ -1190,6 +1190,59 @@ test "a step that's named in forget begins its history again, though its arrows 
   })
 }
 
+test "every other refusal comes before history_lost, and forgets nothing" {
+  with_server(() => {
+    (route_id, _, _) = start_misspelt_scissors()
+    _ = (draw("Forceps", scissors), inspect(manager(), 1, "polish", `{"finished":1}`))
+    rows = test_db.read_rows()
+    unpolished = `[{"name":"grind","bench":"wheels","sends_to":["finished"]}]`
+    refusals: List<(Str, Text, List<Str>, Str)> = [
+      ("Scissors", scissors.replace("0.75", "0.7"), ["grind"], "bad_route"),
+      ("Scissors", unpolished.replace("finished", "grind"), ["grind"], "no_way_out"),
+      ("Forceps", scissors, ["grind"], "name_taken"),
+      ("Scissors", unpolished, ["grind"], "step_in_use"),
+      ("Scissors", scissors, ["grind", "harden"], "unknown_step"),  // It's only on the new drawing.
+      ("Scissors", scissors, ["scrap"], "unknown_step"),
+      ("Scissors", scissors, [""], "unknown_step"),
+    ]
+
+    for (name, steps, forget, code) in refusals {
+      expect redraw(route_id, name, steps, forget).text_at("code") == code
+    }
+
+    body = workshop.redrawing("Probe", scissors, ["grind"])
+    expect manager().post("/routes", body).status() == 400 and test_db.read_rows() == rows
+  })
+}
+
+test "history that's recorded after a step is forgotten outlasts a retry and an older void" {
+  with_server(() => {
+    (route_id, order) = start_scissors()
+    older = inspect(manager(), order, "grind", `{"scrap":5}`)
+    keyed = manager().with_header("idempotency-key", "a new wheel")
+    body = workshop.redrawing("Scissors", scissors, ["grind", "grind"])
+    expect keyed.put("/routes/{route_id}", body).status() == 200
+
+    _ = inspect(manager(), order, "grind", `{"scrap":2}`)
+    expect keyed.put("/routes/{route_id}", body).status() == 200
+    expect void(manager(), older).status() == 200 and inspected_at_grinding(route_id) == 2
+  })
+}
+
+test "a step's first inspection isn't lost to a redrawing that's saved at the same time" {
+  set_time_limit(5m)
+  with_server(() => {
+    (route_id, order) = start_scissors()
+    statuses = simulate(only: [], () => tasks.map_index(2, i => match i {
+      0 => inspect(manager(), order, "grind", `{"scrap":2}`).status()
+      else => redraw(route_id, "Scissors", tempered()).status()
+    }))
+
+    expect statuses is [201, 200] | [201, 409]
+    expect inspected_at_grinding(route_id) == 2
+  })
+}
+
 // How a redrawing differs from a line of three steps, at one of them.
 type Slip = same | renamed | arrow_lost | arrow_gained | rated_arrow_gained | restated
 
@@ -1263,9 +1316,9 @@ fn start_furnace() -> (Int, Int, Reply) {
   (route_id, order, inspect(manager(), order, "harden", `{"finished":10000}`))
 }
 
-fn add_scrap_arrow(route_id: Int, rates: Str = "null") -> Reply {
+fn add_scrap_arrow(route_id: Int, rates: Str = "null", forget: [Str] = []) -> Reply {
   step = harden.replace(`"finished"]`, `"finished","scrap"],"rates":` + rates)
-  redraw(route_id, "Furnace", "[{step}]")
+  redraw(route_id, "Furnace", "[{step}]", forget)
 }
 
 test "a step keeps its history when it gains an arrow, and can still have it voided" {
@@ -1289,7 +1342,9 @@ test "a step keeps its history when it gains an arrow, and can still have it voi
 test "stating a rate above 0 for a new arrow begins its step's history again, for good" {
   with_server(() => {
     (route_id, order, passed) = start_furnace()
-    expect add_scrap_arrow(route_id, `{"finished":0.8,"scrap":0.2}`).status() == 200
+    stated = `{"finished":0.8,"scrap":0.2}`
+    expect would_lose(add_scrap_arrow(route_id, stated)) == "harden"
+    expect add_scrap_arrow(route_id, stated, forget: ["harden"]).status() == 200
     expect rates_at(route_id, 0) == ("stated", 0, `{"finished":0.8000,"scrap":0.2000}`)
     expect blanks_for(order) == 1500
 
@@ -1321,7 +1376,8 @@ test "an arrow to a new step keeps the history, and taking it away again doesn't
     expect rates_at(route_id, 0) == ("history", 10_000, `{"finished":1.0000,"mend":0.0000}`)
     expect estimate_of(order).body == `{"status":"withheld","reason":"no_rate","steps":["mend"]}`
 
-    expect redraw(route_id, "Furnace", "[{harden}]").status() == 200
+    expect would_lose(redraw(route_id, "Furnace", "[{harden}]")) == "harden"
+    expect redraw(route_id, "Furnace", "[{harden}]", forget: ["harden"]).status() == 200
     expect rates_at(route_id, 0) == ("missing", 0, `{}`)
     expect estimate_of(order).body == `{"status":"withheld","reason":"no_rate","steps":["harden"]}`
   })
@@ -1382,7 +1438,7 @@ test "an inspection can't be voided once its pieces have moved on, or its step i
     hardened = inspect(asma, order, "harden", `{"polish":5}`)
     expect void(manager(), ground).text_at("code") == "too_few"
 
-    _ = redraw(route_id, "Scissors", tempered())
+    _ = redraw(route_id, "Scissors", tempered(), forget: ["grind", "harden"])
     expect void(manager(), hardened).text_at("code") == "step_gone"
     expect asma.get("/orders/{order}").json_at("waiting") == `{"polish":5}`
   })
@@ -1406,7 +1462,7 @@ test "voiding an inspection from before a redrawing leaves the new history alone
     route_id = draw("Scissors", scissors)
     order = add_order("PO-1", route_id, 5, 20)
     earlier = inspect(manager(), order, "grind", `{"scrap":5}`)
-    _ = redraw(route_id, "Scissors", tempered())
+    _ = redraw(route_id, "Scissors", tempered(), forget: ["grind"])
     _ = inspect(manager(), order, "grind", `{"scrap":2}`)
 
     expect void(manager(), earlier).status() == 200 and counts(order) == (20, 18, 0, 2)
@@ -1656,7 +1712,7 @@ test "the tallies stay right when recording, voiding and redrawing overlap" {
       0 => inspect(manager(), ids[0], "grind", `{"scrap":1}`)
       1 => inspect(manager(), ids[1], "grind", `{"scrap":2}`)
       2 => void(manager(), mistake)
-      else => redraw(route_id, "Scissors", tempered())
+      else => redraw(route_id, "Scissors", tempered(), forget: ["grind"])
     }))
 
     expect replies.map(reply => reply.status()) == [201, 201, 200, 200]
@@ -1677,6 +1733,7 @@ fn set_up_workshop(name: Str) -> Customer {
   (boss, inspector) = (add_account("{name} manager", "manager"), add_account("{name} inspector"))
   route_id = boss.post("/routes", drawing("{name} scissors", scissors)).int_at("id")
   _ = boss.put("/routes/{route_id}", drawing("{name} scissors", scissors))
+  _ = boss.put("/routes/{route_id}", workshop.redrawing("{name} scissors", scissors, ["grind"]))
   new_order = json.object().put("reference", name).put("route_id", route_id).put("quantity", 3)
   order = boss.post("/orders", new_order.put("confidence", 0.9).finish()).int_at("id")
   _ = clear_confidence(order, by: boss)

@@ -34,3 +34,7 @@ pub fn about_step(
 ) -> error.Error {
   error.with_sentence(failure, sentence, [("step", step), ("place", place)])
 }
+
+pub fn unknown_step(name: Str) -> error.Error {
+  about_step(error.new(422, code: "unknown_step"), `The route has no step called {step}.`, name)
+}

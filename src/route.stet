@@ -186,7 +186,7 @@ fn Route.keeps(self, step: Step) -> Bool {
     and same.sends_to.all(place => earlier.has(place) or same.stated(place) == 0)
 }
 
-proof fn names_differ(steps: [Step]) {
+pub proof fn names_differ(steps: [Step]) {
   require every step in steps { makes_sense(step, steps) }
   claim every later in 0..steps.size {
     every earlier in 0..later { steps[earlier].name != steps[later].name }

@@ -27,6 +27,9 @@ pub fn add_routes(edit router: http.Router<Bearer>) {
 
 data Drawing is Json { name: Name, steps: List<Step> }
 
+// `forget` names the steps that are to begin their history again.
+data Redrawing is Json { name: Name, steps: List<Step>, forget: List<Text>? }
+
 data Drawn is Json { id: Id<Routes>, name: Text, steps: List<Step> }
 Drawn is row_ids.Searchable { skip steps }
 
@@ -55,9 +58,14 @@ fn draw(manager: Staff<Bearer>, edit tx: Tx, new: Drawing) -> Created<Drawn> {
 }
 
 // The new drawing applies at once to all of the route's orders. Steps are matched by name.
-fn redraw(manager: Staff<Bearer>, edit tx: Tx, id: Id<Routes>, new: Drawing) -> Drawn {
+fn redraw(manager: Staff<Bearer>, edit tx: Tx, id: Id<Routes>, new: Redrawing) -> Drawn {
   access.hold_token(edit tx, http.caller_of_staff(manager))
   (earlier, accepted) = (load(edit tx, id.value), accept(new.steps))
+  named = new.forget else []
+  if named.first_where(name => earlier.step_named(name) is none) is some(unknown) {
+    fail refusals.unknown_step(unknown)
+  }
+
   if tx.one<Int>("select id from {access.routes()} where name = {new.name} and id <> {id}")
       is not none {
     fail name_taken()
@@ -73,9 +81,7 @@ fn redraw(manager: Staff<Bearer>, edit tx: Tx, id: Id<Routes>, new: Drawing) -> 
     }
   }
 
-  // Old history would mislead. If a step is put in after grinding, all that's left of grinding's
-  // history is its scrap.
-  history.forget(edit tx, id.value, earlier.steps_changed_in(accepted))
+  history.forget(edit tx, id.value, earlier, accepted, named)
   tx.must_change("""
     update {access.routes_for_manager(manager)} set name = {new.name}, drawing = {to_save(accepted)}
     where id = {id}

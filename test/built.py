@@ -62,7 +62,8 @@ def redrawn_shift():
 
     def act(turn):
         if turn % 40 == 20:
-            status, reply = send("PUT", f"/routes/{route}", drawing(ENDS if turn // 40 % 2 else ["scrap"]))
+            redrawing = drawing(ENDS) if turn // 40 % 2 else {**drawing(["scrap"]), "forget": ["grind"]}
+            status, reply = send("PUT", f"/routes/{route}", redrawing)
             assert status == 200, (status, reply)
             return None
 
@@ -149,6 +150,13 @@ def largest_route():
     fill_every_step(order, names, 10**7)
     estimate = timed("the same with a billion started", "GET", f"/orders/{order}/estimate")
     assert estimate["is_enough"] and estimate["chance_now"] == Fraction("0.9999")
+
+    # Every step loses an arrow.
+    slip = {**drawing, "steps": [{**step, "sends_to": names + ["finished"]} for step in steps]}
+    status, reply = send("PUT", f"/routes/{route}", slip)
+    assert status == 409 and ", ".join(names).encode() in reply, (status, reply)
+    timed("forget all of its history", "PUT", f"/routes/{route}", {**slip, "forget": names})
+    assert all(step["inspected"] == 0 for step in call("GET", f"/routes/{route}/rates")["steps"])
 
 
 def thinnest_route():
