@@ -760,6 +760,57 @@ test "an order from before the upgrade has no confidence" {
   })
 }
 
+// ## Thin history
+
+const buff: Str = `[{"name":"buff","bench":"wheels","sends_to":["finished","scrap"]}]`
+const buff_is_thin: Str = `{"status":"withheld","reason":"thin_history","steps":["buff"]}`
+
+test "a step with no stated rates gives no chance until its hundredth piece" {
+  with_server(() => {
+    route_id = draw("Buff", buff)
+    order = add_order("PO-1", route_id, 675, blanks: 100)
+    _ = inspect(manager(), order, "buff", `{"finished":1}`)
+    expect needs(route_id) == 675 and not estimate_for_675(route_id).contains("chance")
+    expect manager().get("/benches").json_at("benches.0.visits") == "99.00"
+    for confidence in ["0.95", "0.9999"] {
+      expect estimate_for_675(route_id, confidence).body == buff_is_thin
+    }
+
+    _ = inspect(manager(), order, "buff", `{"finished":89,"scrap":9}`)
+    expect estimate_for_675(route_id, "0.95").body == buff_is_thin
+
+    last = inspect(manager(), order, "buff", `{"scrap":1}`)
+    expect figures(estimate_for_675(route_id, "0.95")) == "765 0.0000 0.9515"
+
+    _ = void(manager(), last)
+    expect estimate_for_675(route_id, "0.95").body == buff_is_thin
+  })
+}
+
+test "an order with a confidence is a shortfall while a step is thin, until its rates are stated" {
+  with_server(() => {
+    route_id = draw("Buff", buff)
+    order = order_at("0.95", "PO-1", 675).int_at("id")
+    _ = (start_blanks(order, 100), inspect(manager(), order, "buff", `{"finished":1}`))
+    expect estimate_of(order).body == buff_is_thin and short_orders() == [order]
+    expect manager().get("/shortfalls").json_at("items.0.estimate") == buff_is_thin
+
+    stated = buff.replace(`"scrap"]`, `"scrap"],"rates":{"finished":0.9,"scrap":0.1}`)
+    expect redraw(route_id, "Buff", stated).status() == 200
+    expect figures(estimate_for_675(route_id, "0.95")) == "764 0.0000 0.9508"
+  })
+}
+
+test "a step with one arrow is never thin" {
+  with_server(() => {
+    route_id = draw("Scissors", scissors.replace(`,"rates":{"polish":1}`, ""))
+    order = add_order("PO-1", route_id, 675, blanks: 10)
+    _ = inspect(manager(), order, "grind", `{"harden":9,"scrap":1}`)
+    _ = inspect(manager(), order, "harden", `{"polish":1}`)
+    expect estimate_for_675(route_id, "0.95").int_at("blanks_to_start") == 842
+  })
+}
+
 // ## Shortfalls
 
 fn order_ids(page: Reply) -> List<Int> {
