@@ -118,6 +118,12 @@ pub fn for_order(
     rates.names_the_gaps(named, drawn.steps, history, is_start)
   }
 
+  // No chance is shown, and no confidence is called reached, while a thin step is reachable.
+  spec is_thin = rates.reaches_thin_step(drawn.steps, history, is_start)
+  claim if succeeds and is_thin {
+    result.chance_now is none and result.chance_with_blanks is none and confidence is none
+  }
+
   spec in_force = rates.splits_in_force(drawn.steps, history)
   spec piles = drawn.steps.map(step => counted.at(step.name))
   claim every chances: Chances {

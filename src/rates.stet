@@ -168,6 +168,24 @@ pub spec fn names_the_gaps(
     }
 }
 
+// Whether a step can be reached, and shares out its pieces by too few of them to give a chance.
+spec fn is_thin_and_reached(steps: [Step], history: History, is_start: [Bool], at: Int) -> Bool {
+  require is_start.size == steps.size, 0 <= at < steps.size
+
+  route.can_reach(steps, is_start, at)
+    and steps[at].sends_to.size >= 2
+    and steps[at].rates is none
+    and 1 <= history_size(steps[at], history) <= 99
+}
+
+pub spec fn reaches_thin_step(steps: [Step], history: History, is_start: [Bool]) -> Bool {
+  opaque
+
+  require is_start.size == steps.size
+
+  any at in 0..steps.size { is_thin_and_reached(steps, history, is_start, at) }
+}
+
 // How each step divides its pieces, for following those that begin at the flagged steps.
 pub fn splits(steps: [Step], history: History, is_start: [Bool]) -> List<Split> {
   require is_start.size == steps.size, steps.size <= route.max_steps
