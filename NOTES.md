@@ -29,6 +29,8 @@
 12. A correction isn't an inspection: it never changes a step's history or rates, the list of
     inspections, or another order. It only adds or takes away pieces at the route's first step.
 13. A redrawing costs a step its recorded history only if I named that step in `forget`.
+14. No chance is shown, and no confidence is called reached, while a thin step is reachable. A step
+    is thin while it has two or more arrows, no stated rates, and 1 to 99 pieces of history.
 
 ## Other rules
 
@@ -46,6 +48,8 @@
   written as 0.95000 is accepted in a body, and refused in a query.
 - An order for over 100,000 has no chances and takes no confidence, however few pieces it still
   lacks. Clearing a confidence answers 200 even if there was none.
+- A reachable thin step hides the chances, and withholds an estimate with a confidence, even for an
+  order that has been filled already.
 - The shortfalls are the unfinished orders whose estimate, at their own confidence, is withheld or
   isn't enough. A page that has taken 15 seconds ends early, even with no items, and has a `next`.
   Each item is as of one moment, though a page's items may be of different ones.

@@ -77,8 +77,17 @@ places, and is 1 only when, at these rates, the order can't fall short. For a qu
 the chances are left out, and a confidence gets a 400.
 
 **The chances trust the rates, and don't allow for a whole tray being spoiled together.** They take
-each piece to go its own way, at exactly the rates in force, even if those are a guess or come from
-a few pieces. If one bad heat can ruin a tray, the real risk is greater than they show.
+each piece to go its own way, at exactly the rates in force, even if those are a guess. If one bad
+heat can ruin a tray, the real risk is greater than they show.
+
+**A few pieces alone give no chance.** A step is *thin* while it has two or more arrows, no stated
+rates, and 1 to 99 pieces of history. While one can be reached, an estimate with a confidence is
+withheld as `thin_history`, and one with no confidence leaves out both chances. State the step's
+rates, or wait for its hundredth piece. `GET /benches` isn't affected.
+
+**Even 100 pieces can miss a rare loss, whatever rate you stated, and then show a chance of 1.** If
+one piece in 100 is scrapped, the first 100 all pass 37% of the time. From then on only the history
+counts, so the step looks as if it lost nothing until a loss is recorded.
 
 `GET /shortfalls` lists, by id, each order that has finished fewer than its quantity, and whose own
 estimate is withheld or isn't enough. Each item has the `order` and its `estimate`. A page that has
@@ -160,6 +169,7 @@ One whose `status` is `withheld` is still a 200, and has a `reason`:
 | Reason | Meaning |
 |-|-|
 | `no_rate` | The `steps` can be reached, and have no history or stated rate |
+| `thin_history` | There's a confidence, and the `steps` can be reached and are thin. Only `no_rate` comes before this |
 | `endless_loop` | By the present rates, pieces that get to the `steps` never come out |
 | `nothing_finishes` | More blanks are needed, if only for the confidence, and by the present rates every blank becomes scrap |
 | `too_large` | A figure would be over a trillion |
@@ -201,8 +211,10 @@ and confidence.
 - `expected_finished`, `expected_surplus` and `yield_per_blank` are right to their last place. These
   averages count every branch and loop, at the rates in force.
 - A chance is shown as 1 exactly when the finished pieces, and those that can't be lost at the rates
-  in force, make up the quantity. Those rates may come from a single piece. The chances are left out
-  exactly for a quantity over 100,000.
+  in force, make up the quantity. The chances are left out exactly for a quantity over 100,000, or
+  while a thin step is reachable.
+- An estimate is withheld as `thin_history` exactly when it has a confidence, a thin step is
+  reachable and `no_rate` doesn't apply, and just those steps are named.
 - The shortfalls go through orders a batch at a time. Within a batch, and until the page is full,
   no order is skipped if its estimate is withheld or asks for blanks. No estimate that's listed is
   enough. It's only tested that every unfinished order is read, that it's judged at its own
@@ -226,9 +238,9 @@ and confidence.
 **Only tested**
 
 - That an estimate is given whenever one can be: the solver's answer passes its check, and the
-  reasons other than `no_rate` are only given when they apply. Also the visits to each step and
-  bench, and which bench is busiest. The tests use worked examples, a model that moves pieces a
-  round at a time (src/rounds.tests), and a second solver in test/workshop.py.
+  reasons other than `no_rate` and `thin_history` are only given when they apply. Also the visits to
+  each step and bench, and which bench is busiest. The tests use worked examples, a model that moves
+  pieces a round at a time (src/rounds.tests), and a second solver in test/workshop.py.
 - That a chance is within a billionth of the true one before it's rounded, and that exact ties hold.
   It's worked out in floats. The tests compare it with an exact model that takes pieces one by one
   (src/one_by_one.tests), and at full size with a second method in test/workshop.py.

@@ -10,7 +10,7 @@ import ./rates { History }
 import ./route { Route, Step }
 import ./spread { Batch }
 
-pub type Reason = no_rate | endless_loop | nothing_finishes | too_large
+pub type Reason = no_rate | thin_history | endless_loop | nothing_finishes | too_large
 
 // Why there's no estimate, and the steps that it's down to, if there are any.
 pub data Withheld is Json { reason: Reason, steps: List<Text> = [] }
@@ -124,6 +124,12 @@ pub fn for_order(
     result.chance_now is none and result.chance_with_blanks is none and confidence is none
   }
 
+  claim (fails Withheld { reason: :thin_history, .. })
+    == (is_thin and confidence is not none and not rates.has_gap(drawn.steps, history, is_start))
+  claim if fails Withheld { reason: :thin_history, steps: named } {
+    rates.names_the_thin_steps(named, drawn.steps, history, is_start)
+  }
+
   spec in_force = rates.splits_in_force(drawn.steps, history)
   spec piles = drawn.steps.map(step => counted.at(step.name))
   claim every chances: Chances {
@@ -142,7 +148,7 @@ pub fn for_order(
     }
   }
 
-  claim if succeeds {
+  claim if succeeds and not is_thin {
     known = outlook_of(quantity, in_force, piles, counted.finished)
     result.chance_now == known?.chance_with(0)
       and result.chance_with_blanks == known?.chance_with(result.blanks_to_start)
@@ -163,13 +169,18 @@ pub fn for_order(
 
   steps = drawn.steps
   splits = splits_from(steps, history, starts(steps, counted))
+  thin = rates.thin_steps(steps, history, starts(steps, counted))
+  if thin.size > 0 and confidence is not none {
+    fail Withheld { reason: :thin_history, steps: thin }
+  }
+
   waiting = steps.map(step => counted.at(step.name))
   at_first_step = List.filled_by(steps.size, at => if at == 0 { 1 } else { 0 })
   one_blank = follow(steps, splits, at_first_step)
   underway = follow(steps, splits, waiting)
   expected = underway.finished.plus(fraction.whole(counted.finished))
   on_average = blanks_needed(quantity, expected, one_blank.finished)
-  odds = outlook_of(quantity, splits, waiting, counted.finished)
+  odds = if thin.size > 0 { none } else { outlook_of(quantity, splits, waiting, counted.finished) }
   blanks = blanks_to_be_sure(confidence, odds, on_average, one_blank.finished)
   surplus = surplus_with(quantity, expected, one_blank.finished, blanks)
   visits =
@@ -206,7 +217,7 @@ pub fn for_order(
   proof enough_shows_in_hundredths(made, quantity, expected, one_blank.finished, surplus)
   prove splits == in_force
   prove identical(waiting, piles)
-  prove identical(odds, outlook_of(quantity, in_force, piles, counted.finished))
+  prove is_thin or identical(odds, outlook_of(quantity, in_force, piles, counted.finished))
   prove if blanks > on_average { misses(odds, blanks - 1, confidence) }
   prove every chances: Chances {
     if chances.fit(in_force) {
@@ -336,7 +347,7 @@ fn blanks_to_be_sure(
   }
 
   wanted = confidence else return on_average
-  known = odds else panic("an order with a confidence is small enough to have chances")
+  known = odds else panic("an order with a confidence has chances")
   if not per_blank.is_positive() and known.chance_with(on_average) < wanted {
     fail Withheld { reason: :nothing_finishes }
   }

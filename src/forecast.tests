@@ -112,6 +112,48 @@ test "a figure is too large if the confidence takes it over a trillion" {
   }
 }
 
+fn unstated(name: Str, sends_to: [Str]) -> Step {
+  Step { name, bench: "wheels", sends_to: sends_to.map(place => Name(place)) }
+}
+
+test "thin steps count from the first step and the order's pieces, even by an unused arrow" {
+  ends: [Str] = ["finished", "scrap"]
+  drawn = Route([
+    step("grind", "wheels", [("finished", 1), ("mend", 0)]),
+    unstated("mend", ends),
+    unstated("aside", ends),
+  ])
+
+  var history: History = Map.of_pairs([(("mend", "finished"), 99), (("aside", "scrap"), 1)])
+  expect for_order(drawn, history, 5, Pieces(), 0.5) fails Withheld {
+    reason: :thin_history,
+    steps: ["mend"],
+  }
+
+  expect for_order(drawn, history, 5, placed(1, "aside"), 0.5) fails Withheld {
+    reason: :thin_history,
+    steps: ["mend", "aside"],
+  }
+
+  // That's so even once the order has been filled.
+  filled = for_order(drawn, history, 5, placed(5, "finished"))
+  expect filled.is_enough and filled.chance_now is none and filled.chance_with_blanks is none
+
+  history[("mend", "scrap")] = 1
+  expect for_order(drawn, history, 5, Pieces(), 0.5).chance_with_blanks == 1
+}
+
+test "only a missing rate comes before thin history" {
+  drawn = Route([unstated("grind", ["grind", "scrap", "pack"]), unstated("pack", ["finished"])])
+  var history: History = Map.of_pairs([(("grind", each("grind", "scrap")), 1)])
+  expect for_order(drawn, history, 5, Pieces(), 0.5) fails Withheld { reason: :no_rate, .. }
+
+  // With no confidence, that one piece makes an endless loop or finishes nothing.
+  history[("pack", "finished")] = 1
+  expect for_order(drawn, history, 5, Pieces()) fails Withheld { .. }
+  expect for_order(drawn, history, 5, Pieces(), 0.5) fails Withheld { reason: :thin_history, .. }
+}
+
 type Few = Int where 1 <= it <= 500
 
 test "starting the estimated blanks is enough, and one fewer isn't" (

@@ -1784,7 +1784,9 @@ fn set_up_workshop(name: Str) -> Customer {
   (boss, inspector) = (add_account("{name} manager", "manager"), add_account("{name} inspector"))
   route_id = boss.post("/routes", drawing("{name} scissors", scissors)).int_at("id")
   _ = boss.put("/routes/{route_id}", drawing("{name} scissors", scissors))
-  _ = boss.put("/routes/{route_id}", workshop.redrawing("{name} scissors", scissors, ["grind"]))
+  _ = boss.put("/routes/{route_id}", workshop.redrawing("{name} scissors", scissors, [
+    "grind", "polish",
+  ]))
   new_order = json.object().put("reference", name).put("route_id", route_id).put("quantity", 3)
   order = boss.post("/orders", new_order.put("confidence", 0.9).finish()).int_at("id")
   _ = clear_confidence(order, by: boss)

@@ -10,6 +10,7 @@ import ./route { Route, Step, stated_rate }
 pub type History = Map<(Text, Text), Size>
 
 // Until a step's history has this many pieces, its stated rates stand in for those that it lacks.
+// With no stated rates and a choice of arrows, it's thin until then.
 const full_history = 100
 
 pub type Source = history | blended | stated | missing
@@ -184,6 +185,44 @@ pub spec fn reaches_thin_step(steps: [Step], history: History, is_start: [Bool])
   require is_start.size == steps.size
 
   any at in 0..steps.size { is_thin_and_reached(steps, history, is_start, at) }
+}
+
+// Whether the names are those of all the reachable steps that are thin, and of no others.
+pub spec fn names_the_thin_steps(
+  named: [Text],
+  steps: [Step],
+  history: History,
+  is_start: [Bool],
+) -> Bool {
+  opaque
+
+  require is_start.size == steps.size
+
+  (every at in 0..steps.size {
+    if is_thin_and_reached(steps, history, is_start, at) { named.has(steps[at].name) }
+  })
+    and every name in named {
+      any at in 0..steps.size {
+        steps[at].name == name and is_thin_and_reached(steps, history, is_start, at)
+      }
+    }
+}
+
+// The thin steps that pieces can reach, if they begin at the flagged ones.
+pub fn thin_steps(steps: [Step], history: History, is_start: [Bool]) -> List<Text> {
+  require is_start.size == steps.size
+  claim (result.size > 0) == reaches_thin_step(steps, history, is_start)
+  claim names_the_thin_steps(result, steps, history, is_start)
+
+  is_thin = steps.map(
+    step => step.rates is none
+      and step.sends_to.size > 1
+      and 0 < inspected(step, history) < full_history
+  )
+  if not is_thin.has(true) { return [] }
+
+  is_reachable = route.reachable(steps, is_start)
+  route.names_of(steps, List.filled_by(steps.size, at => is_thin[at] and is_reachable[at]))
 }
 
 // How each step divides its pieces, for following those that begin at the flagged steps.
