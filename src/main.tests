@@ -934,6 +934,30 @@ test "no shortfall is missed where an order on a long route ends a batch" {
   })
 }
 
+// ## Names in a query
+
+// The names that a request was refused for having in its query.
+fn not_taken(path: Str) -> Text {
+  refused = manager().get(path)
+  expect refused.status() == 400 and refused.text_at("code") == "unknown_name"
+  refused.text_at("error")
+    .trim_prefix("This request doesn't take these names in its query: ")
+    .trim_suffix(".")
+}
+
+test "a misspelt or misplaced name in a query is refused" {
+  with_server(() => {
+    _ = start_scissors()
+    expect not_taken("/routes/1/estimate?quantity=675&confidnce=0.95") == "confidnce"
+    expect not_taken("/routes/1/estimate?quantity=675&Confidence=0.95") == "Confidence"
+    expect not_taken("/orders/1/estimate?quantity=5") == "quantity"
+    expect not_taken("/shortfalls?confidence=0.95") == "confidence"
+
+    expect estimate_for_675(1, "0.95").int_at("blanks_to_start") == 842
+    expect manager().get("/shortfalls?limit=1&after=").status() == 200
+  })
+}
+
 // ## The workshop's benches
 
 test "a bench's work adds up over orders and routes" {
