@@ -958,6 +958,41 @@ test "a misspelt or misplaced name in a query is refused" {
   })
 }
 
+type Asking = for_route | for_order | for_shortfalls
+type QueryName = quantity | confidence | limit | after | other(Text)
+
+test "an estimate or the shortfalls are given just when every name in the query is taken" (
+  asking: Asking,
+  added: QueryName,
+  is_first: Bool,
+) {
+  (path, usual, taken): (Str, Str, List<Str>) = match asking {
+    :for_route => ("/routes/1/estimate", "quantity=5", ["quantity", "confidence"])
+    :for_order => ("/orders/1/estimate", "", ["confidence"])
+    :for_shortfalls => ("/shortfalls", "", ["limit", "after"])
+  }
+
+  name: Text = match added {
+    :quantity => "quantity"
+    :confidence => "confidence"
+    :limit => "limit"
+    :after => "after"
+    :other(text) => text
+  }
+
+  value = if name == "confidence" { "0.95" } else if name == "after" { "" } else { "5" }
+  pair = "{name.percent_encode()}={value}"
+  query = if pair == usual { pair } else if is_first { "{pair}&{usual}" } else { "{usual}&{pair}" }
+  with_server(() => {
+    _ = start_scissors()
+    if taken.has(name) {
+      expect manager().get("{path}?{query}").status() == 200
+    } else {
+      expect not_taken("{path}?{query}") == name
+    }
+  })
+}
+
 // ## The workshop's benches
 
 test "a bench's work adds up over orders and routes" {
