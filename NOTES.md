@@ -46,6 +46,8 @@
 - A confidence is from 0.5 to 0.9999, with up to four places. An empty `?confidence=` gets a 400, as
   does a null in the `PUT`. In `POST /orders`, a null is the same as leaving it out. One that's
   written as 0.95000 is accepted in a body, and refused in a query.
+- Only the two estimates and `GET /shortfalls` refuse an unknown name in a query, which they do
+  before looking at any value or finding the order or route. Other requests ignore one.
 - An order for over 100,000 has no chances and takes no confidence, however few pieces it still
   lacks. Clearing a confidence answers 200 even if there was none.
 - A reachable thin step hides the chances, and withholds an estimate with a confidence, even for an

@@ -154,7 +154,8 @@ Each needs a bearer token, apart from `GET /healthz`.
 A list has up to 100 `items`, and a `next` to pass as `?after=`. Send an `Idempotency-Key` header
 with a write so that a retry within a day counts once. A token is never shown twice, so a retried
 `POST /accounts` gets a 409, and a retried replacement makes another token. A refusal has an `error`
-in words, and usually a `code`.
+in words, and usually a `code`. On either estimate and on `GET /shortfalls`, a name in the query that
+the request doesn't take gets a 400 `unknown_name`, and the `error` names it.
 
 Either estimate takes `?confidence=`. One whose `status` is `estimated` has:
 

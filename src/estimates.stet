@@ -3,7 +3,7 @@
 import error
 import json { Json }
 import server/db
-import server/http { SignedIn }
+import server/http { Later, SignedIn }
 import server/slots
 import server/verbs { Verbs }
 import ./access { Bearer }
@@ -12,6 +12,7 @@ import ./history
 import ./orders
 import ./outlook { Confidence }
 import ./pieces { Pieces, Quantity }
+import ./query
 import ./rates { History }
 import ./route { Route }
 import ./routes
@@ -54,22 +55,26 @@ fn for_route(
   _: SignedIn<Bearer>,
   request: http.Request,
   id: Int,
-  wanted: Wanted,
-  trial: Trial,
+  wanted: Later<Wanted>,
+  trial: Later<Trial>,
 ) -> Estimate {
-  orders.check_confidence(trial.confidence, wanted.quantity)
+  query.refuse_other_names(request, ["quantity", "confidence"])
+  (quantity, confidence) = (wanted.read().quantity, trial.read().confidence)
+  orders.check_confidence(confidence, quantity)
   (drawn, recorded) = db.snapshot(tx => (routes.load(edit tx, id), history.load(edit tx, id)))
-  request.compute(() => estimate(drawn, recorded, wanted.quantity, Pieces(), trial.confidence))
+  request.compute(() => estimate(drawn, recorded, quantity, Pieces(), confidence))
 }
 
-fn for_order(_: SignedIn<Bearer>, request: http.Request, id: Int, trial: Trial) -> Estimate {
+fn for_order(_: SignedIn<Bearer>, request: http.Request, id: Int, trial: Later<Trial>) -> Estimate {
+  query.refuse_other_names(request, ["confidence"])
+  tried = trial.read().confidence
   (order, drawn, recorded) = db.snapshot(tx => {
     found = orders.load(edit tx, id)
     (found, routes.load(edit tx, found.route_id), history.load(edit tx, found.route_id))
   })
 
-  orders.check_confidence(trial.confidence, order.quantity)
-  confidence = trial.confidence else order.confidence
+  orders.check_confidence(tried, order.quantity)
+  confidence = tried else order.confidence
   request.compute(() => estimate(drawn, recorded, order.quantity, order.pieces, confidence))
 }
 

@@ -958,6 +958,21 @@ test "a misspelt or misplaced name in a query is refused" {
   })
 }
 
+test "each unknown name is given once, even if it has no value or leaves a needed one out" {
+  with_server(() => {
+    _ = start_scissors()
+    expect not_taken("/routes/1/estimate?quantty=675") == "quantty"
+    expect not_taken("/orders/1/estimate?sure&confidence=95&id=1&sure=1") == "sure, id"
+    expect not_taken("/orders/1/estimate??confidence=0.95") == "?confidence"
+    expect not_taken("/shortfalls?%ff=1") == "\u{fffd}"
+
+    // A name that isn't refused is read, however it's escaped.
+    escaped = manager().get("/routes/1/estimate?&quantity=675&confid%65nce=0.95&")
+    expect escaped.int_at("blanks_to_start") == 842
+    expect manager().get("/routes/1/estimate?quantity=675;confidence=0.95").status() == 400
+  })
+}
+
 type Asking = for_route | for_order | for_shortfalls
 type QueryName = quantity | confidence | limit | after | other(Text)
 

@@ -3,7 +3,7 @@
 import error
 import json { Json }
 import server/db { Page, PageRequest, Tx }
-import server/http { SignedIn }
+import server/http { Later, SignedIn }
 import server/owned
 import server/slots
 import server/verbs { Verbs }
@@ -11,6 +11,7 @@ import ./access { Bearer }
 import ./estimates { Estimate }
 import ./history
 import ./orders { Order }
+import ./query
 import ./rates { History }
 import ./route { Route }
 import ./routes
@@ -26,10 +27,16 @@ data Shortfall is Json { order: orders.Shown, estimate: Estimate }
 const time_for_page = 15s
 
 // As with the benches, only a few run at once, which leaves connections for the inspectors.
-fn list(_: SignedIn<Bearer>, request: http.Request, paging: owned.Wanted<100>) -> Page<Shortfall> {
+fn list(
+  _: SignedIn<Bearer>,
+  request: http.Request,
+  paging: Later<owned.Wanted<100>>,
+) -> Page<Shortfall> {
+  query.refuse_other_names(request, ["limit", "after"])
+  wanted = paging.read().page()
   deadline = Clock.monotonic() + time_for_page
   slots.run_when_free("shortfalls", () => 4, 20s, max_per_tenant: 3, () => {
-    find_page(request, paging.page(), deadline)
+    find_page(request, wanted, deadline)
   })
     else fail error.new(
       429,
