@@ -31,6 +31,7 @@
 13. A redrawing costs a step its recorded history only if I named that step in `forget`.
 14. No chance is shown, and no confidence is called reached, while a thin step is reachable. A step
     is thin while it has two or more arrows, no stated rates, and 1 to 99 pieces of history.
+15. Following `next` gets me to the end of the shortfalls, on any routes that were accepted.
 
 ## Other rules
 

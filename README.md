@@ -258,4 +258,6 @@ and confidence.
   about as long for 300 routes of 40 steps, and 11 seconds for 3,000. It's stopped after 30. It took
   about a third longer for 300 routes when every step was blended. `GET /shortfalls` takes about a
   second to go through 1,000 orders on 100 routes of 20 steps.
+- That following `next` reaches the end of the shortfalls, however large the routes and their names
+  (test/long_names.py and slow/shortfalls.py).
 - That many estimates or lists of shortfalls at once don't hold up an inspection.

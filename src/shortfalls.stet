@@ -11,6 +11,7 @@ import ./access { Bearer }
 import ./estimates { Estimate }
 import ./history
 import ./orders { Order }
+import ./outlook
 import ./query
 import ./rates { History }
 import ./route { Route }
@@ -78,11 +79,14 @@ data OrderBatch { orders: List<Order> = [], routes: Map<Int, RatedRoute> = Map()
 
 const batch_size = 250
 
-// A batch ends early once it's about as much work as one order on the largest route, so that it
-// fits in memory and doesn't run far past the deadline.
+// A request may use 256 MiB. This leaves room for one more route, the orders and the page itself.
+const max_route_bytes = 32 << 20
+
+// A batch ends early once its routes fill their share of memory, or it's about as much work as one
+// order on the largest route, so that it doesn't run far past the deadline.
 fn load_batch(edit tx: Tx, after: Text?) -> OrderBatch {
   page = orders.unfinished(edit tx, PageRequest { after, limit: batch_size })
-  var batch = OrderBatch { next: page.next }, work = 0
+  var batch = OrderBatch { next: page.next }, work = 0, route_bytes = 0
   for order in page.items {
     id = order.route_id
     if not batch.routes.has(id) {
@@ -90,17 +94,34 @@ fn load_batch(edit tx: Tx, after: Text?) -> OrderBatch {
         drawn: routes.load(edit tx, id),
         history: history.load(edit tx, id),
       }
+
+      route_bytes += bytes_for(batch.route_of(order).drawn)
     }
 
     batch.orders.push(order)
-    work += batch.route_of(order).drawn.steps.size.pow(4)
-    if work >= route.max_steps.pow(4) {
+    work += work_for(order, batch.route_of(order).drawn)
+    if route_bytes >= max_route_bytes or work >= route.max_steps.pow(4) {
       batch.next = orders.cursor_after(edit tx, order.id.value)
       break
     }
   }
 
   batch
+}
+
+// About the most memory that a route and its history take. An arrow's place is named in `sends_to`,
+// the stated rates and the history, which also names its step.
+fn bytes_for(drawn: Route) -> Int {
+  drawn.steps.sum(
+    step => step.bench.size + step.sends_to.sum(place => 256 + step.name.size + 3 * place.size)
+  )
+}
+
+// Solving the loops grows with the route's steps. The chances grow with the quantity, for each step
+// that has pieces.
+fn work_for(order: Order, drawn: Route) -> Int {
+  has_chances = order.quantity <= outlook.max_quantity
+  drawn.steps.size.pow(4) + if has_chances { order.quantity * order.pieces.waiting.size } else { 0 }
 }
 
 fn OrderBatch.route_of(self, order: Order) -> read RatedRoute {
