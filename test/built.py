@@ -1,10 +1,12 @@
 #!/usr/bin/env python3
 """Runs two copies of the built server on one database, under a busy shift and at the largest sizes."""
+import json
 import math
 import random
 from collections import Counter
 from concurrent.futures import ThreadPoolExecutor
 from fractions import Fraction
+from threading import Barrier
 
 from workshop import ENDS, add_order, call, chances_of_finishing, check_chances, fill_every_step, run, send, timed
 
@@ -90,6 +92,24 @@ def redrawn_shift():
     assert left == 0
 
 
+def race_for_a_name():
+    """Four requests draw a route with one name, while four rename other routes to it."""
+    steps = [{"name": "buff", "bench": "wheels", "sends_to": ENDS}]
+    routes = [call("POST", "/routes", {"name": f"Buff {n}", "steps": steps})["id"] for n in range(4)]
+    requests = [("POST", "/routes")] * 4 + [("PUT", f"/routes/{route}") for route in routes]
+    together = Barrier(8)
+
+    def take(name, turn):
+        together.wait()
+        return send(*requests[turn], {"name": name, "steps": steps}, turn % 2)
+
+    with ThreadPoolExecutor(8) as managers:
+        for n in range(60):
+            replies = list(managers.map(take, [f"Wanted {n}"] * 8, range(8)))
+            refusals = [(status, json.loads(reply).get("code")) for status, reply in replies if status >= 300]
+            assert refusals == [(409, "name_taken")] * 7, replies
+
+
 def many_routes():
     """A large catalog, with 300 routes of 40 steps that all have pieces in progress."""
     names = [f"step {n}" for n in range(40)] + ["finished"]
@@ -171,4 +191,4 @@ def thinnest_route():
     check_chances(call("GET", f"/orders/{order}"), estimate, dict.fromkeys(names, Fraction(1, 10_000)))
 
 
-run(busy_shift, redrawn_shift, many_routes, largest_route, thinnest_route)
+run(busy_shift, redrawn_shift, race_for_a_name, many_routes, largest_route, thinnest_route)
