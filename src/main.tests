@@ -1807,6 +1807,38 @@ test "a first step isn't dropped while a correction adds pieces to it" {
   })
 }
 
+// ## Taking a name
+
+// Every request that takes a name, with the code that it's refused by, and which names it shares.
+table Taking | code: Str         | names: Str {
+  drawing    | "name_taken"      | "routes"
+  renaming   | "name_taken"      | "routes"
+  account    | "name_taken"      | "accounts"
+  order      | "reference_taken" | "orders"
+}
+
+fn Taking.send(self, route_id: Int) -> Reply {
+  match self {
+    :drawing => try_to_draw("Wanted", scissors)
+    :renaming => redraw(route_id, "Wanted", scissors)
+    :account => manager().post("/accounts", `{"name":"Wanted","role":"inspector"}`)
+    :order => workshop.try_to_order("Wanted", route_id, 5)
+  }
+}
+
+test "of two requests that take one name at once, the loser is told so by its code" {
+  set_time_limit(5m)
+  first = each(Taking.all)
+  both = [first, each(Taking.all.filter(other => other.names == first.names))]
+  with_server(() => {
+    route_ids = [draw("Scissors", scissors), draw("Forceps", scissors)]
+    replies = simulate(only: [], () => tasks.map_index(2, i => both[i].send(route_ids[i])))
+    refused = replies.filter(reply => reply.status() >= 300)
+    expect refused.map(reply => (reply.status(), reply.text_at("code")))
+      == [(409, Text(first.code))]
+  })
+}
+
 // ## Recording, voiding and redrawing together
 
 test "the tallies equal the inspections that still count, after any mix of changes" (
