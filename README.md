@@ -254,6 +254,7 @@ and confidence.
 - That a redrawing strands no pieces. The proved estimate only counts those at steps that are drawn.
 - Sign-in, who may void, retries, and people who record, void and redraw at once. The last is tried
   on one server and on two. A correction is tried at once with an inspection, a start and a redrawing.
+  So are requests that take one name.
 - Size. An estimate takes about a second for 100 steps with every arrow in use. `GET /benches` takes
   about as long for 300 routes of 40 steps, and 11 seconds for 3,000. It's stopped after 30. It took
   about a third longer for 300 routes when every step was blended. `GET /shortfalls` takes about a

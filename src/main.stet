@@ -25,6 +25,7 @@ import ./shortfalls
 claim before db.Tx.insert_all(_, _, _, _) inside db.change { access.hold_token returned _ }
 claim before db.Tx.execute_one(_, _) inside db.change { access.hold_token returned _ }
 claim before db.Tx.must_change(_, _) inside db.change { access.hold_token returned _ }
+claim before db.Tx.try_execute(_, _) inside db.change { access.hold_token returned _ }
 claim before db.Tx.execute(_, _) inside db.change { access.hold_token returned _ }
 
 fn add_routes(edit router: http.Router<Bearer>) {

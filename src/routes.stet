@@ -82,10 +82,14 @@ fn redraw(manager: Staff<Bearer>, edit tx: Tx, id: Id<Routes>, new: Redrawing) -
   }
 
   history.forget(edit tx, id.value, earlier, accepted, named)
-  tx.must_change("""
+
+  // The check above can't see a route that's being drawn with this name at the same moment.
+  _ = tx.try_execute("""
     update {access.routes_for_manager(manager)} set name = {new.name}, drawing = {to_save(accepted)}
     where id = {id}
-    """)
+    """) catch error.Error { cause: :duplicate(_), .. } {
+    fail name_taken()
+  }
 
   Drawn { id, name: new.name, steps: accepted.steps }
 }
