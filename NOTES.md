@@ -1,11 +1,5 @@
 # Notes
 
-## Open question
-
-- What should a correction do when it would take away more pieces than are waiting at the route's
-  first step? The ticket doesn't say. Taking them from there would break rule 1, and taking them from
-  anywhere else would break rule 12. So it gets a 409 `too_few`, and changes nothing.
-
 ## Rules that must always hold
 
 1. No piece is lost or invented: an order's pieces started equal those in progress, finished and
@@ -32,6 +26,8 @@
 14. No chance is shown, and no confidence is called reached, while a thin step is reachable. A step
     is thin while it has two or more arrows, no stated rates, and 1 to 99 pieces of history.
 15. Following `next` gets me to the end of the shortfalls, on any routes that were accepted.
+16. A correction gets a 409 `too_few`, and changes nothing, when too few pieces wait at the route's
+    first step.
 
 ## Other rules
 
