@@ -175,6 +175,23 @@ One whose `status` is `withheld` is still a 200, and has a `reason`:
 | `nothing_finishes` | More blanks are needed, if only for the confidence, and by the present rates every blank becomes scrap |
 | `too_large` | A figure would be over a trillion |
 
+## How long it takes
+
+These were measured on four cores that also ran Postgres. A slower or busy machine can take two or
+three times as long.
+
+| Request | For | Seconds |
+|-|-|-|
+| An estimate | 100 steps with every arrow in use | 0.5 to 1 |
+| `GET /benches` | 300 routes of 40 steps | 0.5, or 0.8 if every step is blended |
+| `GET /benches` | 3,000 such routes | 6, or 9 if every step is blended |
+| `GET /benches` | 4,000 such routes | 8, or 13 if every step is blended |
+| `GET /shortfalls` | 1,000 orders on 100 routes of 20 steps | 1.2 to 2.5, and 3 to 4 has been seen elsewhere |
+
+**`GET /benches` can run out of time or memory beyond about 4,000 routes of 40 steps in progress.**
+It's stopped after 30 seconds, and gets a 507 if it needs over 256 MiB. Long names bring that limit
+closer: with Urdu names of 25 letters and every step blended, it answered for 3,500 and not for 4,000.
+
 ## What's proved, checked and tested
 
 **Proved.** The proofs stop at the database and the network. Reading requests, loading and saving
@@ -255,10 +272,7 @@ and confidence.
 - Sign-in, who may void, retries, and people who record, void and redraw at once. The last is tried
   on one server and on two. A correction is tried at once with an inspection, a start and a redrawing.
   So are requests that take one name.
-- Size. An estimate takes about a second for 100 steps with every arrow in use. `GET /benches` takes
-  about as long for 300 routes of 40 steps, and 11 seconds for 3,000. It's stopped after 30. It took
-  about a third longer for 300 routes when every step was blended. `GET /shortfalls` takes about a
-  second to go through 1,000 orders on 100 routes of 20 steps.
+- Size, as in the timings above.
 - That following `next` reaches the end of the shortfalls, however large the routes and their names
   (test/long_names.py and slow/shortfalls.py).
 - That many estimates or lists of shortfalls at once don't hold up an inspection.
