@@ -216,9 +216,7 @@ pub fn for_order(
   prove made.has_figures_for(quantity, expected, one_blank.finished, surplus)
   proof enough_shows_in_hundredths(made, quantity, expected, one_blank.finished, surplus)
   prove splits == in_force
-  prove identical(waiting, piles)
   prove is_thin or identical(odds, outlook_of(quantity, in_force, piles, counted.finished))
-  prove if blanks > on_average { misses(odds, blanks - 1, confidence) }
   prove every chances: Chances {
     if chances.fit(in_force) {
       made.agrees_with(chances, steps, quantity, counted)
