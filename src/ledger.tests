@@ -279,13 +279,12 @@ pub fn Ledger.check_estimates(self) {
     counted = @pieces(order)
     expect workshop.counts(order)
       == (counted.started, counted.in_progress(), counted.finished, counted.scrapped)
-    expect manager().get("/orders/{order}/estimate").body == @estimate(route_of(order), counted)
+    expect workshop.estimate_of(order).body == @estimate(route_of(order), counted)
   }
 
   var work = List<Underway>()
   for route_id, steps in @drawings {
-    expect manager().get("/routes/{route_id}/estimate?quantity={quantity}").body
-      == @estimate(route_id, Pieces())
+    expect workshop.route_estimate(route_id, quantity).body == @estimate(route_id, Pieces())
     waiting = Map.of(Station.all, at => (Text(at.name), @held_on_route(route_id, at.name)))
     if waiting.values().sum() > 0 {
       work.push(Underway { route_id, drawn: Route(steps), history: @history(route_id), waiting })

@@ -12,7 +12,8 @@ import ./ledger { Action, Ledger }
 import ./route { Share }
 import ./workshop {
   add_account, add_order, clear_confidence, set_confidence, correct, counts, start_blanks, draw,
-  drawing, forge_at, inspect, manager, redraw, scissors, try_to_draw, void,
+  drawing, forge_at, inspect, manager, redraw, scissors, try_to_draw, void, try_to_order,
+  estimate_of, route_estimate, blanks_for, blanks_for_675, rates_of,
 }
 
 with scenarios
@@ -238,9 +239,9 @@ test "a bad order or a bad start changes nothing" {
   with_server(() => {
     route_id = draw("Scissors", scissors)
     order = add_order("PO-1", route_id, 100, blanks: 1)
-    expect workshop.try_to_order("PO-1", route_id, 5).text_at("code") == "reference_taken"
-    expect workshop.try_to_order("PO-2", route_id + 1, 5).status() == 404
-    expect workshop.try_to_order("PO-2", route_id, 0).status() == 400
+    expect try_to_order("PO-1", route_id, 5).text_at("code") == "reference_taken"
+    expect try_to_order("PO-2", route_id + 1, 5).status() == 404
+    expect try_to_order("PO-2", route_id, 0).status() == 400
     expect start_blanks(order, -1).status() == 400
     expect start_blanks(order, 1_000_000_000).text_at("code") == "too_many"
     expect start_blanks(order, 5, by: add_account("Asma")).status() == 403
@@ -333,7 +334,7 @@ test "while the database is down, nobody is told that their token or their order
     set_peer("sql", :down)
     for person in [asma, manager()] {
       expect inspect(person, order, "grind", `{"scrap":5}`).status() == 503
-      expect person.get("/orders/{order}/estimate").status() == 503
+      expect estimate_of(order, by: person).status() == 503
     }
 
     expect anonymous().get("/healthz").status() == 200
@@ -373,7 +374,7 @@ test "inspections of different orders at once are all counted in the history" {
     ids = ["A", "B", "C"].map(reference => add_order(reference, route_id, 9, 9))
     statuses = tasks.map_index(3, i => inspect(manager(), ids[i], "grind", `{"scrap":2}`).status())
     expect statuses == [201, 201, 201]
-    expect manager().get("/routes/{route_id}/rates").int_at("steps.0.inspected") == 6
+    expect rates_of(route_id)[0].inspected == 6
   })
 }
 
@@ -382,22 +383,22 @@ test "inspections of different orders at once are all counted in the history" {
 test "a route gives an estimate for any quantity" {
   with_server(() => {
     route_id = draw("Scissors", scissors)
-    made = add_account("Asma").get("/routes/{route_id}/estimate?quantity=675")
+    made = route_estimate(route_id, 675, by: add_account("Asma"))
     expect made.text_at("status") == "estimated" and made.int_at("blanks_to_start") == 820
     expect made.json_at("benches.0") == `{"bench":"wheels","waiting":0,"visits":1900.00}`
-    expect manager().get("/routes/{route_id}/estimate?quantity=0").status() == 400
-    expect manager().get("/routes/{route_id + 1}/estimate?quantity=5").status() == 404
+    expect route_estimate(route_id, 0).status() == 400
+    expect route_estimate(route_id + 1, 5).status() == 404
   })
 }
 
 test "an order that had enough needs more blanks after a bad batch" {
   with_server(() => {
     order = add_order("PO-1", draw("Scissors", scissors), 675, blanks: 820)
-    expect manager().get("/orders/{order}/estimate").json_at("is_enough") == "true"
+    expect estimate_of(order).json_at("is_enough") == "true"
 
     // Grinding now passes half. So 5 in 12 finish from there, and 5 in 6 from hardening.
     _ = inspect(manager(), order, "grind", `{"harden":410,"scrap":410}`)
-    made = manager().get("/orders/{order}/estimate")
+    made = estimate_of(order)
     expect made.json_at("is_enough") == "false" and made.json_at("expected_finished") == "341.66"
     expect made.int_at("blanks_to_start") == 800
     expect made.json_at("steps.1")
@@ -413,32 +414,18 @@ const unrated: Str = `
 test "an estimate is withheld until every reachable step has history" {
   with_server(() => {
     order = add_order("PO-1", draw("Probe", unrated), 10, blanks: 4)
-    expect manager().get("/orders/{order}/estimate").body
+    expect estimate_of(order).body
       == `{"status":"withheld","reason":"no_rate","steps":["grind","pack"]}`
 
     _ = inspect(manager(), order, "grind", `{"pack":4}`)
-    expect manager().get("/orders/{order}/estimate").json_at("steps") == `["pack"]`
+    expect estimate_of(order).json_at("steps") == `["pack"]`
 
     _ = inspect(manager(), order, "pack", `{"finished":1,"scrap":1}`)
-    expect manager().get("/orders/{order}/estimate").int_at("blanks_to_start") == 16
+    expect blanks_for(order) == 16
   })
 }
 
 // ## Stated rates giving way to history
-
-// A step's source, the pieces in its history, and its rates.
-fn rates_at(route_id: Int, at: Int) -> (Text, Int, Text) {
-  shown = manager().get("/routes/{route_id}/rates")
-  (
-    shown.text_at("steps.{at}.source"),
-    shown.int_at("steps.{at}.inspected"),
-    shown.json_at("steps.{at}.rates"),
-  )
-}
-
-fn estimate_of(order: Int) -> Reply { manager().get("/orders/{order}/estimate") }
-
-fn blanks_for(order: Int) -> Int { estimate_of(order).int_at("blanks_to_start") }
 
 // A route and its order, which has just enough blanks at the stated rates.
 fn start_scissors() -> (Int, Int) {
@@ -450,15 +437,14 @@ test "scrapping the first piece only nudges the estimate, until it's voided" {
   with_server(() => {
     (route_id, order) = start_scissors()
     cracked = inspect(manager(), order, "grind", `{"scrap":1}`)
-    expect rates_at(route_id, 0) == ("blended", 1, `{"harden":0.8910,"scrap":0.1090}`)
+    expect rates_of(route_id)[0].figures() == ("blended", 1, `{"harden":0.8910,"scrap":0.1090}`)
     made = estimate_of(order)
     expect made.int_at("blanks_to_start") == 12 and made.json_at("expected_finished") == "665.97"
     expect made.json_at("yield_per_blank") == "0.813154" and made.int_at("steps.0.inspected") == 1
-    expect manager().get("/routes/{route_id}/estimate?quantity=675").int_at("blanks_to_start")
-      == 831
+    expect blanks_for_675(route_id) == 831
 
     expect void(manager(), cracked).status() == 200
-    expect rates_at(route_id, 0) == ("stated", 0, `{"harden":0.9000,"scrap":0.1000}`)
+    expect rates_of(route_id)[0].figures() == ("stated", 0, `{"harden":0.9000,"scrap":0.1000}`)
     expect blanks_for(order) == 0 and estimate_of(order).json_at("expected_finished") == "675.00"
   })
 }
@@ -467,12 +453,12 @@ test "a first tray is blended with the rates that are stated now" {
   with_server(() => {
     (route_id, order) = start_scissors()
     _ = inspect(manager(), order, "grind", `{"harden":2,"scrap":3}`)
-    expect rates_at(route_id, 0) == ("blended", 5, `{"harden":0.8750,"scrap":0.1250}`)
+    expect rates_of(route_id)[0].figures() == ("blended", 5, `{"harden":0.8750,"scrap":0.1250}`)
     expect blanks_for(order) == 32 and estimate_of(order).json_at("expected_finished") == "650.11"
 
     restated = scissors.replace(`"harden":0.9,"scrap":0.1`, `"harden":0.8,"scrap":0.2`)
     expect redraw(route_id, "Scissors", restated).status() == 200
-    expect rates_at(route_id, 0) == ("blended", 5, `{"harden":0.7800,"scrap":0.2200}`)
+    expect rates_of(route_id)[0].figures() == ("blended", 5, `{"harden":0.7800,"scrap":0.2200}`)
     expect blanks_for(order) == 157
   })
 }
@@ -481,16 +467,16 @@ test "history alone counts from the hundredth piece, and voiding that one brings
   with_server(() => {
     (route_id, order) = start_scissors()
     _ = inspect(manager(), order, "grind", `{"harden":79,"scrap":20}`)
-    blended = rates_at(route_id, 0)
+    blended = rates_of(route_id)[0].figures()
     expect blended == ("blended", 99, `{"harden":0.7990,"scrap":0.2010}`)
     expect blanks_for(order) == 127
 
     hundredth = inspect(manager(), order, "grind", `{"harden":1}`)
-    expect rates_at(route_id, 0) == ("history", 100, `{"harden":0.8000,"scrap":0.2000}`)
+    expect rates_of(route_id)[0].figures() == ("history", 100, `{"harden":0.8000,"scrap":0.2000}`)
     expect blanks_for(order) == 125
 
     expect void(manager(), hundredth).status() == 200
-    expect rates_at(route_id, 0) == blended and blanks_for(order) == 127
+    expect rates_of(route_id)[0].figures() == blended and blanks_for(order) == 127
   })
 }
 
@@ -500,7 +486,7 @@ test "one piece that's sent back for rework doesn't make an endless loop" {
     _ = inspect(manager(), order, "grind", `{"harden":1}`)
     _ = inspect(manager(), order, "harden", `{"polish":1}`)
     _ = inspect(manager(), order, "polish", `{"grind":1}`)
-    expect rates_at(route_id, 2)
+    expect rates_of(route_id)[2].figures()
       == ("blended", 1, `{"finished":0.7425,"grind":0.2080,"scrap":0.0495}`)
 
     made = estimate_of(order)
@@ -524,7 +510,7 @@ test "an estimate uses a blended rate exactly, even one that's too small to show
     _ = inspect(manager(), order, "draw", `{"scrap":99}`)
     expect estimate_of(order).json_at("yield_per_blank") == "0.000001"
     expect blanks_for(order) == 1_000_000
-    expect rates_at(route_id, 0) == ("blended", 99, `{"finished":0.0000,"scrap":1.0000}`)
+    expect rates_of(route_id)[0].figures() == ("blended", 99, `{"finished":0.0000,"scrap":1.0000}`)
   })
 }
 
@@ -537,11 +523,11 @@ fn figures(made: Reply) -> Text {
 
 test "the blanks that are enough on average fill an order about half the time" {
   with_server(() => {
-    path = "/routes/{draw("Scissors", scissors)}/estimate"
-    made = manager().get("{path}?quantity=675")
+    route_id = draw("Scissors", scissors)
+    made = route_estimate(route_id, 675)
     expect figures(made) == "820 0.0000 0.5221" and made.json_at("expected_surplus") == "0.00"
     expect not made.contains("confidence")
-    expect figures(manager().get("{path}?quantity=20")) == "25 0.0000 0.7270"
+    expect figures(route_estimate(route_id, 20)) == "25 0.0000 0.7270"
   })
 }
 
@@ -560,11 +546,11 @@ test "an order is only certain once it can't fall short, however many blanks it 
 
 test "an order for over 100,000 has a surplus, and no chances" {
   with_server(() => {
-    path = "/routes/{draw("Scissors", scissors)}/estimate"
-    made = manager().get("{path}?quantity=100001")
+    route_id = draw("Scissors", scissors)
+    made = route_estimate(route_id, 100_001)
     expect made.int_at("blanks_to_start") == 121_483 and made.json_at("expected_surplus") == "0.25"
     expect not made.contains("chance")
-    expect manager().get("{path}?quantity=100000").json_at("chance_now") == "0.0000"
+    expect route_estimate(route_id, 100_000).json_at("chance_now") == "0.0000"
   })
 }
 
@@ -572,13 +558,13 @@ test "an order for over 100,000 has a surplus, and no chances" {
 
 test "a confidence adds blanks, and their visits" {
   with_server(() => {
-    (asma, path) = (add_account("Asma"), "/routes/{draw("Scissors", scissors)}/estimate")
-    made = asma.get("{path}?quantity=675&confidence=0.95")
+    (asma, route_id) = (add_account("Asma"), draw("Scissors", scissors))
+    made = route_estimate(route_id, 675, "0.95", by: asma)
     expect figures(made) == "842 0.0000 0.9519" and made.json_at("expected_surplus") == "18.10"
     expect made.json_at("confidence") == "0.9500"
     expect made.json_at("benches.0") == `{"bench":"wheels","waiting":0,"visits":1950.98}`
-    expect figures(asma.get("{path}?quantity=20&confidence=0.95")) == "28 0.0000 0.9533"
-    expect figures(asma.get("{path}?quantity=100000&confidence=0.95")) == "121748 0.0000 0.9505"
+    expect figures(route_estimate(route_id, 20, "0.95", by: asma)) == "28 0.0000 0.9533"
+    expect figures(route_estimate(route_id, 100_000, "0.95", by: asma)) == "121748 0.0000 0.9505"
   })
 }
 
@@ -595,8 +581,8 @@ test "a small order has true chances, and an exact tie reaches its confidence" {
 
   with_server(() => {
     for n, (rate, quantity, confidence, wanted) in cases {
-      path = "/routes/{draw("Forge {n}", forge_at(rate))}/estimate"
-      expect figures(manager().get("{path}?quantity={quantity}&confidence={confidence}")) == wanted
+      route_id = draw("Forge {n}", forge_at(rate))
+      expect figures(route_estimate(route_id, quantity, confidence)) == wanted
     }
   })
 }
@@ -612,27 +598,16 @@ test "an estimate refuses a bad confidence, and any for over 100,000" {
     (usual, large) = (add_order("A", route_id, 675), add_order("B", route_id, 100_001))
     for (order, quantity) in [(usual, 675), (large, 100_001)] {
       for confidence in refused_confidences(quantity) {
-        for path in [
-          "/routes/{route_id}/estimate?quantity={quantity}&",
-          "/orders/{order}/estimate?",
-        ] {
-          expect manager().get("{path}confidence={confidence.percent_encode()}").status() == 400
-        }
+        expect route_estimate(route_id, quantity, confidence).status() == 400
+        expect estimate_of(order, confidence).status() == 400
       }
     }
   })
 }
 
-// The order is on the first route.
-fn order_at(confidence: Str, reference: Str, quantity: Int) -> Reply {
-  fields = json.object().put("reference", reference).put("route_id", 1).put("quantity", quantity)
-  manager().post("/orders", "\{\"confidence\":{confidence},{fields.finish()[1..]}")
-}
-
 // 675 scissors at 0.95.
 fn start_sure_scissors(blanks: Int) -> Int {
-  _ = draw("Scissors", scissors)
-  order = order_at("0.95", "PO-1", 675).int_at("id")
+  order = add_order("PO-1", draw("Scissors", scissors), 675, confidence: "0.95")
   expect start_blanks(order, blanks).json_at("confidence") == "0.9500"
   order
 }
@@ -657,7 +632,7 @@ test "an order isn't enough until it reaches its confidence" {
 test "an inspector can try another confidence, and can't save one" {
   with_server(() => {
     (order, asma) = (start_sure_scissors(842), add_account("Asma"))
-    tried = asma.get("/orders/{order}/estimate?confidence=0.99")
+    tried = estimate_of(order, "0.99", by: asma)
     expect figures(tried) == "10 0.9519 0.9910" and tried.json_at("confidence") == "0.9900"
     expect set_confidence(order, "0.99", by: asma).status() == 403
     expect clear_confidence(order, by: asma).status() == 403
@@ -666,7 +641,7 @@ test "an inspector can try another confidence, and can't save one" {
 
     // A lower one overrides the order's too.
     _ = set_confidence(order, "0.9999")
-    expect asma.get("/orders/{order}/estimate?confidence=0.5").json_at("is_enough") == "true"
+    expect estimate_of(order, "0.5", by: asma).json_at("is_enough") == "true"
   })
 }
 
@@ -688,7 +663,7 @@ test "an estimate is withheld if only more blanks could reach the confidence, an
     order = break_the_wheels()
     before = estimate_of(order)
     expect figures(before) == "0 0.5534 0.5534" and before.json_at("is_enough") == "true"
-    expect manager().get("/orders/{order}/estimate?confidence=0.5").json_at("is_enough") == "true"
+    expect estimate_of(order, "0.5").json_at("is_enough") == "true"
 
     set = set_confidence(order, "0.95")
     expect set.status() == 200 and set.body == manager().get("/orders/{order}").body
@@ -707,7 +682,7 @@ test "a bad confidence, or any for over 100,000, isn't saved" {
     rows = test_db.read_rows()
     for (order, quantity) in [(usual, 675), (large, 100_001)] {
       for confidence in refused_confidences(quantity) {
-        expect order_at(confidence, "C", quantity).status() == 400
+        expect try_to_order("C", route_id, quantity, confidence).status() == 400
         expect set_confidence(order, confidence).status() == 400
       }
     }
@@ -715,8 +690,8 @@ test "a bad confidence, or any for over 100,000, isn't saved" {
     expect set_confidence(usual, "null").status() == 400
     expect set_confidence(9, "0.95").status() == 404 and clear_confidence(9).status() == 404
     expect clear_confidence(large).status() == 200 and test_db.read_rows() == rows
-    expect order_at("0.5", "C", 100_000).status() == 201
-    expect order_at("null", "D", 100_001).status() == 201
+    expect try_to_order("C", route_id, 100_000, "0.5").status() == 201
+    expect try_to_order("D", route_id, 100_001, "null").status() == 201
   })
 }
 
@@ -770,34 +745,34 @@ test "a step with no stated rates gives no chance until its hundredth piece" {
     route_id = draw("Buff", buff)
     order = add_order("PO-1", route_id, 675, blanks: 100)
     _ = inspect(manager(), order, "buff", `{"finished":1}`)
-    expect needs(route_id) == 675 and not estimate_for_675(route_id).contains("chance")
+    expect blanks_for_675(route_id) == 675 and not route_estimate(route_id, 675).contains("chance")
     expect manager().get("/benches").json_at("benches.0.visits") == "99.00"
     for confidence in ["0.95", "0.9999"] {
-      expect estimate_for_675(route_id, confidence).body == buff_is_thin
+      expect route_estimate(route_id, 675, confidence).body == buff_is_thin
     }
 
     _ = inspect(manager(), order, "buff", `{"finished":89,"scrap":9}`)
-    expect estimate_for_675(route_id, "0.95").body == buff_is_thin
+    expect route_estimate(route_id, 675, "0.95").body == buff_is_thin
 
     last = inspect(manager(), order, "buff", `{"scrap":1}`)
-    expect figures(estimate_for_675(route_id, "0.95")) == "765 0.0000 0.9515"
+    expect figures(route_estimate(route_id, 675, "0.95")) == "765 0.0000 0.9515"
 
     _ = void(manager(), last)
-    expect estimate_for_675(route_id, "0.95").body == buff_is_thin
+    expect route_estimate(route_id, 675, "0.95").body == buff_is_thin
   })
 }
 
 test "an order with a confidence is a shortfall while a step is thin, until its rates are stated" {
   with_server(() => {
     route_id = draw("Buff", buff)
-    order = order_at("0.95", "PO-1", 675).int_at("id")
-    _ = (start_blanks(order, 100), inspect(manager(), order, "buff", `{"finished":1}`))
+    order = add_order("PO-1", route_id, 675, blanks: 100, confidence: "0.95")
+    _ = inspect(manager(), order, "buff", `{"finished":1}`)
     expect estimate_of(order).body == buff_is_thin and short_orders() == [order]
     expect manager().get("/shortfalls").json_at("items.0.estimate") == buff_is_thin
 
     stated = buff.replace(`"scrap"]`, `"scrap"],"rates":{"finished":0.9,"scrap":0.1}`)
     expect redraw(route_id, "Buff", stated).status() == 200
-    expect figures(estimate_for_675(route_id, "0.95")) == "764 0.0000 0.9508"
+    expect figures(route_estimate(route_id, 675, "0.95")) == "764 0.0000 0.9508"
   })
 }
 
@@ -807,7 +782,7 @@ test "a step with one arrow is never thin" {
     order = add_order("PO-1", route_id, 675, blanks: 10)
     _ = inspect(manager(), order, "grind", `{"harden":9,"scrap":1}`)
     _ = inspect(manager(), order, "harden", `{"polish":1}`)
-    expect estimate_for_675(route_id, "0.95").int_at("blanks_to_start") == 842
+    expect route_estimate(route_id, 675, "0.95").int_at("blanks_to_start") == 842
   })
 }
 
@@ -862,9 +837,9 @@ test "the shortfalls show each unfinished order that isn't enough or can't be es
      {"name":"mend","bench":"table","sends_to":["finished"]}]
     `
   with_server(() => {
-    _ = add_order("A", draw("Scissors", scissors), 675, 820)
-    b = order_at("0.95", "B", 675).int_at("id")
-    _ = start_blanks(b, 820)
+    first = draw("Scissors", scissors)
+    _ = add_order("A", first, 675, 820)
+    b = add_order("B", first, 675, 820, confidence: "0.95")
     second = draw("Probe", mending)
     c = add_order("C", second, 5)
     _ = inspect(manager(), add_order("D", second, 1, 1), "forge", `{"finished":1}`)
@@ -953,7 +928,7 @@ test "a misspelt or misplaced name in a query is refused" {
     expect not_taken("/orders/1/estimate?quantity=5") == "quantity"
     expect not_taken("/shortfalls?confidence=0.95") == "confidence"
 
-    expect estimate_for_675(1, "0.95").int_at("blanks_to_start") == 842
+    expect route_estimate(1, 675, "0.95").int_at("blanks_to_start") == 842
     expect manager().get("/shortfalls?limit=1&after=").status() == 200
   })
 }
@@ -1165,7 +1140,7 @@ test "stating the missing rates brings the estimate, and keeps the history" {
     rated = unrated.replace(`["finished","scrap"]`, `["scrap","finished"],"rates":{"finished":1}`)
     expect add_account("Asma").put("/routes/{route_id}", drawing("Probe", rated)).status() == 403
     expect redraw(route_id, "Probe", rated).status() == 200
-    expect manager().get("/orders/{order}/estimate").int_at("blanks_to_start") == 6
+    expect blanks_for(order) == 6
   })
 }
 
@@ -1182,8 +1157,7 @@ test "a step that loses an arrow, or is dropped, begins its history again" {
 
     expect redraw(route_id, "Scissors", tempered(), forget: ["grind", "harden"]).status() == 200
     expect redraw(route_id, "Scissors", scissors).status() == 200
-    shown = manager().get("/routes/{route_id}/rates")
-    expect [0, 1, 2].map(at => shown.int_at("steps.{at}.inspected")) == [0, 0, 5]
+    expect rates_of(route_id).map(shown => shown.inspected) == [0, 0, 5]
   })
 }
 
@@ -1194,7 +1168,7 @@ test "a step whose arrows are only reordered keeps its history" {
 
     reordered = scissors.replace(`["harden","scrap"]`, `["scrap","harden"]`)
     expect redraw(route_id, "Scissors", reordered).text_at("steps.0.sends_to.0") == "scrap"
-    expect manager().get("/routes/{route_id}/rates").int_at("steps.0.inspected") == 9
+    expect rates_of(route_id)[0].inspected == 9
   })
 }
 
@@ -1232,13 +1206,6 @@ test "a step isn't dropped while pieces are being sent to it" {
 
 // ## Forgetting a step's history
 
-fn estimate_for_675(route_id: Int, confidence: Str? = none) -> Reply {
-  tried = if confidence is some(wanted) { "&confidence={wanted}" } else { "" }
-  manager().get("/routes/{route_id}/estimate?quantity=675{tried}")
-}
-
-fn needs(route_id: Int) -> Int { estimate_for_675(route_id).int_at("blanks_to_start") }
-
 // The steps that a refused redrawing would have cost their history.
 fn would_lose(refused: Reply) -> Text {
   expect refused.status() == 409 and refused.text_at("code") == "history_lost"
@@ -1259,10 +1226,10 @@ test "leaving out an arrow only costs a step its history if it's named in forget
       `["harden"],"rates":{"harden":1}`,
     )
     expect would_lose(redraw(route_id, "Shears", slip)) == "grind"
-    expect test_db.read_rows() == rows and needs(route_id) == 1620
+    expect test_db.read_rows() == rows and blanks_for_675(route_id) == 1620
 
     expect redraw(route_id, "Shears", slip, forget: ["grind"]).status() == 200
-    expect inspected_at_grinding(route_id) == 0 and needs(route_id) == 720
+    expect rates_of(route_id)[0].inspected == 0 and blanks_for_675(route_id) == 720
     expect manager().get("/orders/{order}/inspections").body == listed
   })
 }
@@ -1284,7 +1251,7 @@ test "mending a step's spelling names each step that would lose its history" {
     expect test_db.read_rows() == rows
 
     expect redraw(route_id, "Scissors", scissors, forget: ["grind", "hardn"]).status() == 200
-    expect needs(route_id) == 820
+    expect blanks_for_675(route_id) == 820
   })
 }
 
@@ -1292,7 +1259,8 @@ test "a step whose inspections are all void has no history to lose" {
   with_server(() => {
     (route_id, ground, hardened) = start_misspelt_scissors()
     _ = (void(manager(), hardened), void(manager(), ground))
-    expect redraw(route_id, "Scissors", scissors).status() == 200 and needs(route_id) == 820
+    expect redraw(route_id, "Scissors", scissors).status() == 200
+      and blanks_for_675(route_id) == 820
   })
 }
 
@@ -1304,14 +1272,14 @@ test "a step that's named in forget begins its history again, though its arrows 
 
     worn = scissors.replace(`"harden":0.9,"scrap":0.1`, `"harden":0.5,"scrap":0.5`)
     expect redraw(route_id, "Scissors", worn).status() == 200
-    expect estimate_for_675(route_id, "0.95").int_at("blanks_to_start") == 842
+    expect route_estimate(route_id, 675, "0.95").int_at("blanks_to_start") == 842
 
     unknown = redraw(route_id, "Scissors", worn, forget: ["buff"])
     expect unknown.status() == 422 and unknown.text_at("code") == "unknown_step"
 
     expect redraw(route_id, "Scissors", worn, forget: ["grind"]).status() == 200
-    expect rates_at(route_id, 0) == ("stated", 0, `{"harden":0.5000,"scrap":0.5000}`)
-    expect figures(estimate_for_675(route_id, "0.95")) == "1699 0.0000 0.9502"
+    expect rates_of(route_id)[0].figures() == ("stated", 0, `{"harden":0.5000,"scrap":0.5000}`)
+    expect figures(route_estimate(route_id, 675, "0.95")) == "1699 0.0000 0.9502"
   })
 }
 
@@ -1350,7 +1318,7 @@ test "history that's recorded after a step is forgotten outlasts a retry and an 
 
     _ = inspect(manager(), order, "grind", `{"scrap":2}`)
     expect keyed.put("/routes/{route_id}", body).status() == 200
-    expect void(manager(), older).status() == 200 and inspected_at_grinding(route_id) == 2
+    expect void(manager(), older).status() == 200 and rates_of(route_id)[0].inspected == 2
   })
 }
 
@@ -1364,7 +1332,7 @@ test "a step's first inspection isn't lost to a redrawing that's saved at the sa
     }))
 
     expect statuses is [201, 200] | [201, 409]
-    expect inspected_at_grinding(route_id) == 2
+    expect rates_of(route_id)[0].inspected == 2
   })
 }
 
@@ -1394,16 +1362,6 @@ fn line_with(slips: [Slip]) -> Text {
   "[{steps.join(",")}]"
 }
 
-fn inspected_by_step(route_id: Int) -> Map<Text, Int> {
-  shown = manager().get("/routes/{route_id}/rates")
-  Map.of_pairs(
-    List.filled_by(
-      shown.int_at("steps.size"),
-      at => (shown.text_at("steps.{at}.step"), shown.int_at("steps.{at}.inspected")),
-    )
-  )
-}
-
 test "however a route is redrawn, just the steps that are named in forget lose their history" (
   slips: [Slip; 3],
   is_named: [Bool; 3],
@@ -1416,13 +1374,14 @@ test "however a route is redrawn, just the steps that are named in forget lose t
     _ = inspect(manager(), order, "step 1", `{"step 2":2,"scrap":1}`)
     _ = inspect(manager(), order, "step 2", `{"finished":1,"scrap":1}`)
 
-    before = inspected_by_step(route_id)
+    before = rates_of(route_id)
     named = [0, 1, 2].filter(at => is_named[at]).map(at => "step {at}")
     is_saved =
       redraw(route_id, "Line", line_with(slips), named.map(name => name[..])).status() == 200
-    after = inspected_by_step(route_id)
-    for step, pieces in before {
-      expect (after.get(step) else 0) == if is_saved and named.has(step) { 0 } else { pieces }
+    after = Map.of(rates_of(route_id), shown => (shown.step, shown.inspected))
+    for was in before {
+      kept = if is_saved and named.has(was.step) { 0 } else { was.inspected }
+      expect (after.get(was.step) else 0) == kept
     }
 
     expect redraw(route_id, "Line", line_with(slips), after.keys().map(name => name[..])).status()
@@ -1450,7 +1409,8 @@ test "a step keeps its history when it gains an arrow, and can still have it voi
   with_server(() => {
     (route_id, order, passed) = start_furnace()
     expect add_scrap_arrow(route_id).status() == 200
-    expect rates_at(route_id, 0) == ("history", 10_000, `{"finished":1.0000,"scrap":0.0000}`)
+    expect rates_of(route_id)[0].figures()
+      == ("history", 10_000, `{"finished":1.0000,"scrap":0.0000}`)
     expect blanks_for(order) == 1000
 
     _ = inspect(manager(), order, "harden", `{"scrap":1}`)
@@ -1459,7 +1419,7 @@ test "a step keeps its history when it gains an arrow, and can still have it voi
     expect made.json_at("expected_finished") == "10998.90"
 
     expect void(manager(), passed).status() == 200
-    expect rates_at(route_id, 0) == ("history", 1, `{"finished":0.0000,"scrap":1.0000}`)
+    expect rates_of(route_id)[0].figures() == ("history", 1, `{"finished":0.0000,"scrap":1.0000}`)
     expect estimate_of(order).text_at("reason") == "nothing_finishes"
   })
 }
@@ -1470,14 +1430,14 @@ test "stating a rate above 0 for a new arrow begins its step's history again, fo
     stated = `{"finished":0.8,"scrap":0.2}`
     expect would_lose(add_scrap_arrow(route_id, stated)) == "harden"
     expect add_scrap_arrow(route_id, stated, forget: ["harden"]).status() == 200
-    expect rates_at(route_id, 0) == ("stated", 0, `{"finished":0.8000,"scrap":0.2000}`)
+    expect rates_of(route_id)[0].figures() == ("stated", 0, `{"finished":0.8000,"scrap":0.2000}`)
     expect blanks_for(order) == 1500
 
     expect add_scrap_arrow(route_id).status() == 200
-    expect rates_at(route_id, 0) == ("missing", 0, `{}`)
+    expect rates_of(route_id)[0].figures() == ("missing", 0, `{}`)
     _ = inspect(manager(), order, "harden", `{"finished":3}`)
     expect void(manager(), passed).status() == 200
-    expect rates_at(route_id, 0) == ("history", 3, `{"finished":1.0000,"scrap":0.0000}`)
+    expect rates_of(route_id)[0].figures() == ("history", 3, `{"finished":1.0000,"scrap":0.0000}`)
   })
 }
 
@@ -1486,7 +1446,8 @@ test "a new arrow that's stated as 0 keeps the history, even if it's given a rat
     (route_id, order, _) = start_furnace()
     for stated in [`{"finished":1,"scrap":0}`, `{"finished":0.8,"scrap":0.2}`] {
       expect add_scrap_arrow(route_id, stated).status() == 200
-      expect rates_at(route_id, 0) == ("history", 10_000, `{"finished":1.0000,"scrap":0.0000}`)
+      expect rates_of(route_id)[0].figures()
+        == ("history", 10_000, `{"finished":1.0000,"scrap":0.0000}`)
       expect blanks_for(order) == 1000
     }
   })
@@ -1498,12 +1459,13 @@ test "an arrow to a new step keeps the history, and taking it away again doesn't
     branching = harden.replace(`"finished"`, `"finished","mend"`)
     mend = `{"name":"mend","bench":"table","sends_to":["finished"]}`
     expect redraw(route_id, "Furnace", "[{branching},{mend}]").status() == 200
-    expect rates_at(route_id, 0) == ("history", 10_000, `{"finished":1.0000,"mend":0.0000}`)
+    expect rates_of(route_id)[0].figures()
+      == ("history", 10_000, `{"finished":1.0000,"mend":0.0000}`)
     expect estimate_of(order).body == `{"status":"withheld","reason":"no_rate","steps":["mend"]}`
 
     expect would_lose(redraw(route_id, "Furnace", "[{harden}]")) == "harden"
     expect redraw(route_id, "Furnace", "[{harden}]", forget: ["harden"]).status() == 200
-    expect rates_at(route_id, 0) == ("missing", 0, `{}`)
+    expect rates_of(route_id)[0].figures() == ("missing", 0, `{}`)
     expect estimate_of(order).body == `{"status":"withheld","reason":"no_rate","steps":["harden"]}`
   })
 }
@@ -1522,7 +1484,7 @@ test "no history is lost when an arrow is added while others record and void" {
     }))
 
     // The cracked piece can only be recorded after its arrow is drawn.
-    (_, inspected, _) = rates_at(route_id, 0)
+    inspected = rates_of(route_id)[0].inspected
     expect statuses[..3] == [201, 200, 200]
     expect (statuses[3], inspected) is (201, 10_003) | (422, 10_002)
   })
@@ -1533,13 +1495,13 @@ test "no history is lost when an arrow is added while others record and void" {
 test "voiding an inspection brings back its pieces and the earlier estimate" {
   with_server(() => {
     (asma, order) = (add_account("Asma"), add_order("PO-1", draw("Scissors", scissors), 100, 60))
-    before = asma.get("/orders/{order}/estimate").body
+    before = estimate_of(order, by: asma).body
     typo = inspect(asma, order, "grind", `{"harden":5,"scrap":55}`)
-    expect asma.get("/orders/{order}/estimate").body != before
+    expect estimate_of(order, by: asma).body != before
 
     expect void(add_account("Bilal"), typo).status() == 403
     expect void(asma, typo).json_at("order.waiting") == `{"grind":60}`
-    expect asma.get("/orders/{order}/estimate").body == before
+    expect estimate_of(order, by: asma).body == before
     expect asma.get("/orders/{order}/inspections").int_at("items.0.voided_by") == 2
   })
 }
@@ -1577,8 +1539,7 @@ test "an inspection that sent pieces back to its own step can be voided after th
     _ = inspect(manager(), order, "grind", `{"finished":5}`)
 
     expect void(manager(), again).status() == 200 and counts(order) == (5, 0, 5, 0)
-    expect manager().get("/routes/{route_id}/rates").json_at("steps.0.rates")
-      == `{"grind":0.0000,"finished":1.0000}`
+    expect rates_of(route_id)[0].rates == `{"grind":0.0000,"finished":1.0000}`
   })
 }
 
@@ -1591,7 +1552,7 @@ test "voiding an inspection from before a redrawing leaves the new history alone
     _ = inspect(manager(), order, "grind", `{"scrap":2}`)
 
     expect void(manager(), earlier).status() == 200 and counts(order) == (20, 18, 0, 2)
-    expect manager().get("/routes/{route_id}/rates").int_at("steps.0.inspected") == 2
+    expect rates_of(route_id)[0].inspected == 2
   })
 }
 
@@ -1614,7 +1575,7 @@ test "a mistyped count is corrected, and the estimate and the benches follow" {
     expect counts(order) == (820, 820, 0, 0) and corrected.json_at("waiting") == `{"grind":820}`
     expect estimate_of(order).json_at("is_enough") == "true"
     expect figures(estimate_of(order)) == "0 0.5221 0.5221" and visits_to_wheels() == "1900.00"
-    expect rates_at(route_id, 0) == ("stated", 0, `{"harden":0.9000,"scrap":0.1000}`)
+    expect rates_of(route_id)[0].figures() == ("stated", 0, `{"harden":0.9000,"scrap":0.1000}`)
   })
 }
 
@@ -1642,7 +1603,7 @@ test "a correction after an inspection leaves its pieces and history, and it can
     expect correct(order, 842).json_at("waiting") == `{"grind":242,"harden":540}`
     expect counts(order) == (842, 782, 0, 60)
     expect estimate_of(order).json_at("chance_now") == "0.9808"
-    expect rates_at(route_id, 0) == ("history", 600, `{"harden":0.9000,"scrap":0.1000}`)
+    expect rates_of(route_id)[0].figures() == ("history", 600, `{"harden":0.9000,"scrap":0.1000}`)
     expect listed.int_at("items.size") == 1
     expect manager().get("/orders/{order}/inspections").body == listed.body
 
@@ -1726,8 +1687,7 @@ test "blanks that were written off as scrap can't be corrected away until that's
 
     _ = void(manager(), write_off)
     expect correct(order, 820).status() == 200 and counts(order) == (820, 820, 0, 0)
-    expect manager().get("/routes/{route_id}/estimate?quantity=675").int_at("blanks_to_start")
-      == 820
+    expect blanks_for_675(route_id) == 820
   })
 }
 
@@ -1785,7 +1745,7 @@ test "a piece isn't both corrected away and inspected, when those happen at once
     }))
 
     // The one blank is added if it came after the correction, and overwritten if it came before.
-    outcome = (statuses, counts(order).0, inspected_at_grinding(route_id))
+    outcome = (statuses, counts(order).0, rates_of(route_id)[0].inspected)
     expect outcome == ([200, 409, 200], 4, 0)
       or outcome == ([200, 409, 200], 5, 0)
       or outcome == ([409, 201, 200], 11, 7)
@@ -1822,7 +1782,7 @@ fn Taking.send(self, route_id: Int) -> Reply {
     :drawing => try_to_draw("Wanted", scissors)
     :renaming => redraw(route_id, "Wanted", scissors)
     :account => manager().post("/accounts", `{"name":"Wanted","role":"inspector"}`)
-    :order => workshop.try_to_order("Wanted", route_id, 5)
+    :order => try_to_order("Wanted", route_id, 5)
   }
 }
 
@@ -1855,10 +1815,6 @@ test "the tallies equal the inspections that still count, after any mix of chang
   })
 }
 
-fn inspected_at_grinding(route_id: Int) -> Int {
-  manager().get("/routes/{route_id}/rates").int_at("steps.0.inspected")
-}
-
 test "the tallies stay right when recording, voiding and redrawing overlap" {
   set_time_limit(5m)
   with_server(() => {
@@ -1876,11 +1832,11 @@ test "the tallies stay right when recording, voiding and redrawing overlap" {
 
     // Each of the two counts if it came after the redrawing. Voiding it takes out just what it put
     // in.
-    counted = inspected_at_grinding(route_id)
+    counted = rates_of(route_id)[0].inspected
     expect counted <= 3
     expect void(manager(), replies[1]).status() == 200
-      and inspected_at_grinding(route_id) == counted % 2
-    expect void(manager(), replies[0]).status() == 200 and inspected_at_grinding(route_id) == 0
+      and rates_of(route_id)[0].inspected == counted % 2
+    expect void(manager(), replies[0]).status() == 200 and rates_of(route_id)[0].inspected == 0
   })
 }
 
@@ -1893,17 +1849,16 @@ fn set_up_workshop(name: Str) -> Customer {
   _ = boss.put("/routes/{route_id}", workshop.redrawing("{name} scissors", scissors, [
     "grind", "polish",
   ]))
-  new_order = json.object().put("reference", name).put("route_id", route_id).put("quantity", 3)
-  order = boss.post("/orders", new_order.put("confidence", 0.9).finish()).int_at("id")
+  order = try_to_order(name, route_id, 3, "0.9", by: boss).int_at("id")
   _ = clear_confidence(order, by: boss)
   _ = set_confidence(order, "0.95", by: boss)
   _ = start_blanks(order, 90, by: boss)
   _ = correct(order, 9, by: boss)
   _ = void(inspector, inspect(inspector, order, "grind", `{"scrap":1}`))
   _ = inspect(inspector, order, "grind", `{"harden":2,"scrap":1}`)
-  _ = boss.get("/routes/{route_id}/estimate?quantity=3")
-  _ = boss.get("/routes/{route_id}/estimate?quantity=3&confidence=0.95")
-  _ = boss.get("/orders/{order}/estimate?confidence=0.95")
+  _ = route_estimate(route_id, 3, by: boss)
+  _ = route_estimate(route_id, 3, "0.95", by: boss)
+  _ = estimate_of(order, "0.95", by: boss)
 
   Customer {
     people: [boss, inspector],

@@ -38,7 +38,16 @@ pub fn forge_at(finished: Share) -> Text {
   `[{"name":"forge","bench":"dies","sends_to":["finished","scrap"],"rates":` + rates.finish() + `}]`
 }
 
-pub fn drawing(name: Str, steps: Str) -> Text { "\{\"name\":{json.quote(name)},\"steps\":{steps}}" }
+// Each value is JSON as it's written, so that a test can send one that's malformed. A field that's
+// none is left out.
+pub fn body_with(fields: [(Str, Text?)]) -> Text {
+  members = fields.filter_map(((name, value)) => "{json.quote(name)}:{try value}")
+  "\{{members.join(",")}}"
+}
+
+pub fn drawing(name: Str, steps: Str, forget: Str? = none) -> Text {
+  body_with([("name", json.quote(name)), ("steps", steps), ("forget", forget)])
+}
 
 pub fn try_to_draw(name: Str, steps: Str) -> Reply {
   manager().post("/routes", drawing(name, steps))
@@ -46,10 +55,21 @@ pub fn try_to_draw(name: Str, steps: Str) -> Reply {
 
 pub fn draw(name: Str, steps: Str) -> Int { try_to_draw(name, steps).int_at("id") }
 
-pub fn try_to_order(reference: Str, route_id: Int, quantity: Int) -> Reply {
-  body =
-    json.object().put("reference", reference).put("route_id", route_id).put("quantity", quantity)
-  manager().post("/orders", body.finish())
+pub fn try_to_order(
+  reference: Str,
+  route_id: Int,
+  quantity: Int,
+  confidence: Str? = none,
+  by: TestClient = manager(),
+) -> Reply {
+  body = body_with([
+    ("reference", json.quote(reference)),
+    ("route_id", "{route_id}"),
+    ("quantity", "{quantity}"),
+    ("confidence", confidence),
+  ])
+
+  by.post("/orders", body)
 }
 
 pub fn start_blanks(order: Int, count: Int, by: TestClient = manager()) -> Reply {
@@ -60,14 +80,20 @@ pub fn correct(order: Int, started: Int, by: TestClient = manager()) -> Reply {
   by.put("/orders/{order}/started", json.object().put("started", started).finish())
 }
 
-pub fn add_order(reference: Str, route_id: Int, quantity: Int, blanks: Int = 0) -> Int {
-  id = try_to_order(reference, route_id, quantity).int_at("id")
+pub fn add_order(
+  reference: Str,
+  route_id: Int,
+  quantity: Int,
+  blanks: Int = 0,
+  confidence: Str? = none,
+) -> Int {
+  id = try_to_order(reference, route_id, quantity, confidence).int_at("id")
   if blanks > 0 { expect start_blanks(id, blanks).status() == 200 }
   id
 }
 
 pub fn set_confidence(order: Int, confidence: Str, by: TestClient = manager()) -> Reply {
-  by.put("/orders/{order}/confidence", "\{\"confidence\":{confidence}}")
+  by.put("/orders/{order}/confidence", body_with([("confidence", confidence)]))
 }
 
 pub fn clear_confidence(order: Int, by: TestClient = manager()) -> Reply {
@@ -86,12 +112,12 @@ pub fn counts(order: Int) -> (Int, Int, Int, Int) {
 }
 
 pub fn inspect(by: TestClient, order: Int, step: Str, sent: Str) -> Reply {
-  by.post("/orders/{order}/inspections", "\{\"step\":{json.quote(step)},\"sent\":{sent}}")
+  by.post("/orders/{order}/inspections", body_with([("step", json.quote(step)), ("sent", sent)]))
 }
 
 pub fn redrawing(name: Str, steps: Str, forget: [Str]) -> Text {
   if forget.is_empty() { return drawing(name, steps) }
-  "\{\"forget\":[{forget.map(step => json.quote(step)).join(",")}],{drawing(name, steps)[1..]}"
+  drawing(name, steps, "[{forget.map(step => json.quote(step)).join(",")}]")
 }
 
 pub fn redraw(route_id: Int, name: Str, steps: Str, forget: [Str] = []) -> Reply {
@@ -101,4 +127,40 @@ pub fn redraw(route_id: Int, name: Str, steps: Str, forget: [Str] = []) -> Reply
 // `recorded` is the reply to the inspection.
 pub fn void(by: TestClient, recorded: Reply) -> Reply {
   by.post("/inspections/{recorded.int_at("inspection.id")}/void", "")
+}
+
+// What `GET /routes/:id/rates` shows of a step. Its `rates` are in JSON.
+pub data StepRates { step: Text, source: Text, inspected: Int, rates: Text }
+
+pub fn StepRates.figures(self) -> (Text, Int, Text) { (@source, @inspected, @rates) }
+
+pub fn rates_of(route_id: Int) -> List<StepRates> {
+  shown = manager().get("/routes/{route_id}/rates")
+  List.filled_by(shown.int_at("steps.size"), at => StepRates {
+    step: shown.text_at("steps.{at}.step"),
+    source: shown.text_at("steps.{at}.source"),
+    inspected: shown.int_at("steps.{at}.inspected"),
+    rates: shown.json_at("steps.{at}.rates"),
+  })
+}
+
+pub fn estimate_of(order: Int, confidence: Str? = none, by: TestClient = manager()) -> Reply {
+  query = if confidence is some(tried) { "?confidence={tried.percent_encode()}" } else { "" }
+  by.get("/orders/{order}/estimate{query}")
+}
+
+pub fn route_estimate(
+  route_id: Int,
+  quantity: Int,
+  confidence: Str? = none,
+  by: TestClient = manager(),
+) -> Reply {
+  more = if confidence is some(tried) { "&confidence={tried.percent_encode()}" } else { "" }
+  by.get("/routes/{route_id}/estimate?quantity={quantity}{more}")
+}
+
+pub fn blanks_for(order: Int) -> Int { estimate_of(order).int_at("blanks_to_start") }
+
+pub fn blanks_for_675(route_id: Int) -> Int {
+  route_estimate(route_id, 675).int_at("blanks_to_start")
 }
