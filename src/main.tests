@@ -10,16 +10,25 @@ import server/scenarios { Reply, TestClient, anonymous, set_peer, wait }
 import server/test_db
 import ./ledger { Action, Ledger }
 import ./route { Share }
+import ./samples {
+  break_the_wheels, forge_at, scissors, start_scissors, start_sure_scissors, tempered, unrated,
+}
 import ./workshop {
-  add_account, add_order, clear_confidence, set_confidence, correct, counts, start_blanks, draw,
-  drawing, forge_at, inspect, manager, redraw, scissors, try_to_draw, void, try_to_order,
-  estimate_of, route_estimate, blanks_for, blanks_for_675, rates_of,
+  add_account, add_order, blanks_for, blanks_for_675, clear_confidence, correct, counts, draw,
+  drawing, estimate_of, figures, inspect, manager, order_ids, rates_of, redraw, route_estimate,
+  set_confidence, short_orders, start_blanks, try_to_draw, try_to_order, void,
 }
 
 with scenarios
 with Keys, KeyChecks = workshop.fake_keys()
 
-fn with_server(scene: fn()) { test_db.run(main, database.Migrations.steps, scene) }
+pub fn with_server(scene: fn()) { test_db.run(main, database.Migrations.steps, scene) }
+
+// The rows are put in before the server starts. To test an upgrade, give just the migrations that
+// the earlier build had.
+pub fn with_saved_rows(rows: Sql, migrations: [db.Step] = database.Migrations.steps, scene: fn()) {
+  test_db.run(main, migrations, inserts: [rows], scene)
+}
 
 // ## Accounts
 
@@ -61,7 +70,7 @@ test "an upgrade ends a token that was stored for the admin, and no other" {
     update account set token_hash = sha256('the second way in');
     insert into account (name, role, token_hash) values ('Asma', 'inspector', sha256('her only way in'))
     """
-  test_db.run(main, earlier, inserts: [tokens], () => {
+  with_saved_rows(tokens, earlier, () => {
     expect workshop.with_token("admin", "the second way in").get("/routes").status() == 401
     expect workshop.with_token("Asma", "her only way in").get("/routes").status() == 200
     expect manager().get("/routes").status() == 200
@@ -406,11 +415,6 @@ test "an order that had enough needs more blanks after a bad batch" {
   })
 }
 
-const unrated: Str = `
-  [{"name":"grind","bench":"wheels","sends_to":["pack"]},
-   {"name":"pack","bench":"table","sends_to":["finished","scrap"]}]
-  `
-
 test "an estimate is withheld until every reachable step has history" {
   with_server(() => {
     order = add_order("PO-1", draw("Probe", unrated), 10, blanks: 4)
@@ -426,12 +430,6 @@ test "an estimate is withheld until every reachable step has history" {
 }
 
 // ## Stated rates giving way to history
-
-// A route and its order, which has just enough blanks at the stated rates.
-fn start_scissors() -> (Int, Int) {
-  route_id = draw("Scissors", scissors)
-  (route_id, add_order("PO-1", route_id, 675, blanks: 820))
-}
 
 test "scrapping the first piece only nudges the estimate, until it's voided" {
   with_server(() => {
@@ -515,11 +513,6 @@ test "an estimate uses a blended rate exactly, even one that's too small to show
 }
 
 // ## Chances
-
-// An estimate's blanks, its chance now, and its chance with those blanks.
-fn figures(made: Reply) -> Text {
-  ["blanks_to_start", "chance_now", "chance_with_blanks"].map(name => made.json_at(name)).join(" ")
-}
 
 test "the blanks that are enough on average fill an order about half the time" {
   with_server(() => {
@@ -605,13 +598,6 @@ test "an estimate refuses a bad confidence, and any for over 100,000" {
   })
 }
 
-// 675 scissors at 0.95.
-fn start_sure_scissors(blanks: Int) -> Int {
-  order = add_order("PO-1", draw("Scissors", scissors), 675, confidence: "0.95")
-  expect start_blanks(order, blanks).json_at("confidence") == "0.9500"
-  order
-}
-
 test "an order isn't enough until it reaches its confidence" {
   with_server(() => {
     order = start_sure_scissors(820)
@@ -643,19 +629,6 @@ test "an inspector can try another confidence, and can't save one" {
     _ = set_confidence(order, "0.9999")
     expect estimate_of(order, "0.5", by: asma).json_at("is_enough") == "true"
   })
-}
-
-// An order for 75 has 100 pieces past grinding, which now scraps every piece.
-fn break_the_wheels() -> Int {
-  route_id = draw("Scissors", scissors)
-  order = add_order("PO-1", route_id, 75, 100)
-  _ = inspect(manager(), order, "grind", `{"harden":100}`)
-  broken = scissors.replace(
-    `["harden","scrap"],"rates":{"harden":0.9,"scrap":0.1}`,
-    `["scrap"],"rates":{"scrap":1}`,
-  )
-  expect redraw(route_id, "Scissors", broken, forget: ["grind"]).status() == 200
-  order
 }
 
 test "an estimate is withheld if only more blanks could reach the confidence, and none can finish" {
@@ -727,7 +700,7 @@ test "an order from before the upgrade has no confidence" {
       "sends_to":["finished","scrap"],"rates":\{"finished":0.9,"scrap":0.1}}]}');
     insert into work_order (reference, route_id, quantity) values ('PO-1', 1, 1), ('PO-2', 1, 200000)
     """
-  test_db.run(main, database.Migrations.steps[..10], inserts: [saved], () => {
+  with_saved_rows(saved, database.Migrations.steps[..10], () => {
     listed = manager().get("/orders")
     expect listed.int_at("items.size") == 2 and not listed.contains("confidence")
     expect blanks_for(1) == 2
@@ -787,12 +760,6 @@ test "a step with one arrow is never thin" {
 }
 
 // ## Shortfalls
-
-fn order_ids(page: Reply) -> List<Int> {
-  List.filled_by(page.int_at("items.size"), at => page.int_at("items.{at}.order.id"))
-}
-
-fn short_orders() -> List<Int> { order_ids(manager().get("/shortfalls")) }
 
 // The orders on each page, following `next` to the end.
 fn pages_of_shortfalls(limit: Int = 100) -> List<List<Int>> {
@@ -870,7 +837,7 @@ const crowded_books: Sql = """
 
 fn with_crowded_books(scene: fn(List<Int>)) {
   short = List.filled_by(98, at => at + 1) + [250, 251, 900]
-  test_db.run(main, database.Migrations.steps, inserts: [crowded_books], () => scene(short))
+  with_saved_rows(crowded_books, () => scene(short))
 }
 
 test "each page of shortfalls is full but the last, however many orders between them are enough" {
@@ -1143,9 +1110,6 @@ test "stating the missing rates brings the estimate, and keeps the history" {
     expect blanks_for(order) == 6
   })
 }
-
-// The scissors' route, with hardening called something else.
-fn tempered() -> Text { scissors.replace("harden", "temper") }
 
 test "a step that loses an arrow, or is dropped, begins its history again" {
   with_server(() => {

@@ -1,8 +1,16 @@
-// Helpers for the tests that run the real server, on an empty database and a simulated network.
+// The requests that the scenes make of the server, and readers for its replies.
 import json
 import keys { FakeKeys }
 import server/scenarios { Reply, TestClient, as_user }
-import ./route { Share }
+
+// Each value is JSON as it's written, so that a test can send one that's malformed. A field that's
+// none is left out.
+pub fn body_with(fields: [(Str, Text?)]) -> Text {
+  members = fields.filter_map(((name, value)) => "{json.quote(name)}:{try value}")
+  "\{{members.join(",")}}"
+}
+
+// ## People
 
 const admin_token: Str = "the admin's token for tests"
 
@@ -22,28 +30,7 @@ pub fn add_account(name: Str, role: Str = "inspector") -> TestClient {
   with_token(name, manager().post("/accounts", body).text_at("token"))
 }
 
-// Polishing sends a fifth of its pieces back to grinding, and shares a bench with it.
-pub const scissors: Str = `
-  [
-    {"name":"grind","bench":"wheels","sends_to":["harden","scrap"],"rates":{"harden":0.9,"scrap":0.1}},
-    {"name":"harden","bench":"furnace","sends_to":["polish"],"rates":{"polish":1}},
-    {"name":"polish","bench":"wheels","sends_to":["finished","grind","scrap"],
-     "rates":{"finished":0.75,"grind":0.2,"scrap":0.05}}
-  ]
-  `
-
-// One step, which finishes this share of its pieces and scraps the rest.
-pub fn forge_at(finished: Share) -> Text {
-  rates = json.object().put("finished", finished).put("scrap", Share.units(10_000) - finished)
-  `[{"name":"forge","bench":"dies","sends_to":["finished","scrap"],"rates":` + rates.finish() + `}]`
-}
-
-// Each value is JSON as it's written, so that a test can send one that's malformed. A field that's
-// none is left out.
-pub fn body_with(fields: [(Str, Text?)]) -> Text {
-  members = fields.filter_map(((name, value)) => "{json.quote(name)}:{try value}")
-  "\{{members.join(",")}}"
-}
+// ## Routes
 
 pub fn drawing(name: Str, steps: Str, forget: Str? = none) -> Text {
   body_with([("name", json.quote(name)), ("steps", steps), ("forget", forget)])
@@ -54,6 +41,17 @@ pub fn try_to_draw(name: Str, steps: Str) -> Reply {
 }
 
 pub fn draw(name: Str, steps: Str) -> Int { try_to_draw(name, steps).int_at("id") }
+
+pub fn redrawing(name: Str, steps: Str, forget: [Str]) -> Text {
+  if forget.is_empty() { return drawing(name, steps) }
+  drawing(name, steps, "[{forget.map(step => json.quote(step)).join(",")}]")
+}
+
+pub fn redraw(route_id: Int, name: Str, steps: Str, forget: [Str] = []) -> Reply {
+  manager().put("/routes/{route_id}", redrawing(name, steps, forget))
+}
+
+// ## Orders
 
 pub fn try_to_order(
   reference: Str,
@@ -111,23 +109,18 @@ pub fn counts(order: Int) -> (Int, Int, Int, Int) {
   )
 }
 
+// ## Inspections
+
 pub fn inspect(by: TestClient, order: Int, step: Str, sent: Str) -> Reply {
   by.post("/orders/{order}/inspections", body_with([("step", json.quote(step)), ("sent", sent)]))
-}
-
-pub fn redrawing(name: Str, steps: Str, forget: [Str]) -> Text {
-  if forget.is_empty() { return drawing(name, steps) }
-  drawing(name, steps, "[{forget.map(step => json.quote(step)).join(",")}]")
-}
-
-pub fn redraw(route_id: Int, name: Str, steps: Str, forget: [Str] = []) -> Reply {
-  manager().put("/routes/{route_id}", redrawing(name, steps, forget))
 }
 
 // `recorded` is the reply to the inspection.
 pub fn void(by: TestClient, recorded: Reply) -> Reply {
   by.post("/inspections/{recorded.int_at("inspection.id")}/void", "")
 }
+
+// ## Rates and estimates
 
 // What `GET /routes/:id/rates` shows of a step. Its `rates` are in JSON.
 pub data StepRates { step: Text, source: Text, inspected: Int, rates: Text }
@@ -164,3 +157,14 @@ pub fn blanks_for(order: Int) -> Int { estimate_of(order).int_at("blanks_to_star
 pub fn blanks_for_675(route_id: Int) -> Int {
   route_estimate(route_id, 675).int_at("blanks_to_start")
 }
+
+// An estimate's blanks, its chance now, and its chance with those blanks.
+pub fn figures(made: Reply) -> Text {
+  ["blanks_to_start", "chance_now", "chance_with_blanks"].map(name => made.json_at(name)).join(" ")
+}
+
+pub fn order_ids(page: Reply) -> List<Int> {
+  List.filled_by(page.int_at("items.size"), at => page.int_at("items.{at}.order.id"))
+}
+
+pub fn short_orders() -> List<Int> { order_ids(manager().get("/shortfalls")) }
