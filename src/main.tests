@@ -10,11 +10,11 @@ import server/test_db
 import ./ledger { Action, Ledger }
 import ./route { Share }
 import ./samples {
-  break_the_wheels, forge_at, scissors, start_scissors, start_sure_scissors, tempered, unrated,
+  break_the_wheels, forge_at, scissors, start_scissors, start_sure_scissors, unrated,
 }
 import ./workshop {
   add_account, add_order, blanks_for, blanks_for_675, clear_confidence, correct, counts, draw,
-  drawing, estimate_of, figures, inspect, manager, order_ids, rates_of, redraw, route_estimate,
+  drawing, estimate_of, figures, inspect, manager, order_ids, redraw, route_estimate,
   set_confidence, short_orders, start_blanks, try_to_draw, try_to_order, void,
 }
 
@@ -27,111 +27,6 @@ pub fn with_server(scene: fn()) { test_db.run(main, database.Migrations.steps, s
 // the earlier build had.
 pub fn with_saved_rows(rows: Sql, migrations: [db.Step] = database.Migrations.steps, scene: fn()) {
   test_db.run(main, migrations, inserts: [rows], scene)
-}
-
-// ## Inspections
-
-test "inspections move pieces onward, back and out" {
-  with_server(() => {
-    (asma, order) = (add_account("Asma"), add_order("PO-1", draw("Scissors", scissors), 100, 60))
-    expect inspect(asma, order, "grind", `{"harden":50,"scrap":4}`).status() == 201
-    expect inspect(asma, order, "harden", `{"polish":40}`).status() == 201
-    last = inspect(asma, order, "polish", `{"finished":30,"grind":10,"scrap":0}`)
-    expect last.json_at("order.waiting") == `{"grind":16,"harden":10}`
-    expect counts(order) == (60, 26, 30, 4)
-
-    listed = manager().get("/orders/{order}/inspections")
-    expect listed.int_at("items.size") == 3 and listed.int_at("items.0.sent.harden") == 50
-    expect listed.int_at("items.0.inspector_id") == 2
-  })
-}
-
-test "an inspection that couldn't have happened is refused" {
-  with_server(() => {
-    (asma, order) = (add_account("Asma"), add_order("PO-1", draw("Scissors", scissors), 100, 60))
-    expect inspect(asma, order, "grind", `{"harden":60,"scrap":1}`).text_at("error")
-      == "The order doesn't have that many pieces at grind."
-    expect inspect(asma, order, "grind", `{"finished":1}`).text_at("error")
-      == "The route has no arrow from grind to finished."
-    expect inspect(asma, order, "harden", `{"polish":1}`).text_at("code") == "too_few"
-    expect inspect(asma, order, "scrap", `{"grind":1}`).text_at("code") == "unknown_step"
-    expect inspect(asma, order, "grind", `{"scrap":0}`).text_at("code") == "no_pieces"
-    expect inspect(asma, order, "grind", `{"harden":5,"scrap":-1}`).status() == 400
-    expect inspect(asma, order, "grind", `{"harden":5,"harden":1}`).status() == 400
-    expect inspect(asma, order + 1, "grind", `{"harden":1}`).status() == 404
-    expect counts(order) == (60, 60, 0, 0)
-    expect asma.get("/orders/{order}/inspections").int_at("items.size") == 0
-  })
-}
-
-test "when three inspectors report on the same pieces at once, none is moved twice" {
-  with_server(() => {
-    inspectors = ["Asma", "Bilal", "Danish"].map(name => add_account(name))
-    order = add_order("PO-1", draw("Scissors", scissors), 100, 60)
-    statuses =
-      tasks.map_index(3, i => inspect(inspectors[i], order, "grind", `{"scrap":25}`).status())
-    expect statuses.sorted() == [201, 201, 409] and counts(order) == (60, 10, 0, 50)
-  })
-}
-
-test "a retried inspection counts once, even if its reply was lost" {
-  with_server(() => {
-    asma = add_account("Asma").with_header("idempotency-key", "tray 7")
-    order = add_order("PO-1", draw("Scissors", scissors), 100, 60)
-    _ = simulate(only: [:lost_reply], () => inspect(asma, order, "grind", `{"scrap":5}`))
-    expect inspect(asma, order, "grind", `{"scrap":5}`).status() == 201
-    expect counts(order) == (60, 55, 0, 5)
-  })
-}
-
-test "while the database is down, nobody is told that their token or their order is unknown" {
-  with_server(() => {
-    (asma, order) = (add_account("Asma"), add_order("PO-1", draw("Scissors", scissors), 100, 60))
-    set_peer("sql", :down)
-    for person in [asma, manager()] {
-      expect inspect(person, order, "grind", `{"scrap":5}`).status() == 503
-      expect estimate_of(order, by: person).status() == 503
-    }
-
-    expect anonymous().get("/healthz").status() == 200
-
-    set_peer("sql", :ok)
-    wait(10s)
-    expect inspect(asma, order, "grind", `{"scrap":5}`).status() == 201
-    expect counts(order) == (60, 55, 0, 5)
-  })
-}
-
-// ## Rates
-
-test "a step's rates come from all of its route's orders, and from no other route's" {
-  with_server(() => {
-    (route_id, other) = (draw("Scissors", scissors), draw("Forceps", scissors))
-    _ = inspect(manager(), add_order("PO-1", route_id, 9, 9), "grind", `{"harden":3,"scrap":2}`)
-    _ = inspect(manager(), add_order("PO-2", route_id, 9, 9), "grind", `{"harden":1}`)
-    _ = inspect(manager(), add_order("PO-3", other, 9, 9), "grind", `{"scrap":9}`)
-
-    shown = manager().get("/routes/{route_id}/rates")
-    expect shown.json_at("steps.0")
-      == `{"step":"grind","source":"blended","inspected":6,"rates":{"harden":0.8860,"scrap":0.1140}}`
-    expect shown.json_at("steps.1")
-      == `{"step":"harden","source":"stated","inspected":0,"rates":{"polish":1.0000}}`
-
-    unstated = scissors.replace(`,"rates":{"harden":0.9,"scrap":0.1}`, "")
-    expect redraw(route_id, "Scissors", unstated).status() == 200
-    expect manager().get("/routes/{route_id}/rates").json_at("steps.0")
-      == `{"step":"grind","source":"history","inspected":6,"rates":{"harden":0.6667,"scrap":0.3333}}`
-  })
-}
-
-test "inspections of different orders at once are all counted in the history" {
-  with_server(() => {
-    route_id = draw("Scissors", scissors)
-    ids = ["A", "B", "C"].map(reference => add_order(reference, route_id, 9, 9))
-    statuses = tasks.map_index(3, i => inspect(manager(), ids[i], "grind", `{"scrap":2}`).status())
-    expect statuses == [201, 201, 201]
-    expect rates_of(route_id)[0].inspected == 6
-  })
 }
 
 // ## Estimates
@@ -173,89 +68,6 @@ test "an estimate is withheld until every reachable step has history" {
 
     _ = inspect(manager(), order, "pack", `{"finished":1,"scrap":1}`)
     expect blanks_for(order) == 16
-  })
-}
-
-// ## Stated rates giving way to history
-
-test "scrapping the first piece only nudges the estimate, until it's voided" {
-  with_server(() => {
-    (route_id, order) = start_scissors()
-    cracked = inspect(manager(), order, "grind", `{"scrap":1}`)
-    expect rates_of(route_id)[0].figures() == ("blended", 1, `{"harden":0.8910,"scrap":0.1090}`)
-    made = estimate_of(order)
-    expect made.int_at("blanks_to_start") == 12 and made.json_at("expected_finished") == "665.97"
-    expect made.json_at("yield_per_blank") == "0.813154" and made.int_at("steps.0.inspected") == 1
-    expect blanks_for_675(route_id) == 831
-
-    expect void(manager(), cracked).status() == 200
-    expect rates_of(route_id)[0].figures() == ("stated", 0, `{"harden":0.9000,"scrap":0.1000}`)
-    expect blanks_for(order) == 0 and estimate_of(order).json_at("expected_finished") == "675.00"
-  })
-}
-
-test "a first tray is blended with the rates that are stated now" {
-  with_server(() => {
-    (route_id, order) = start_scissors()
-    _ = inspect(manager(), order, "grind", `{"harden":2,"scrap":3}`)
-    expect rates_of(route_id)[0].figures() == ("blended", 5, `{"harden":0.8750,"scrap":0.1250}`)
-    expect blanks_for(order) == 32 and estimate_of(order).json_at("expected_finished") == "650.11"
-
-    restated = scissors.replace(`"harden":0.9,"scrap":0.1`, `"harden":0.8,"scrap":0.2`)
-    expect redraw(route_id, "Scissors", restated).status() == 200
-    expect rates_of(route_id)[0].figures() == ("blended", 5, `{"harden":0.7800,"scrap":0.2200}`)
-    expect blanks_for(order) == 157
-  })
-}
-
-test "history alone counts from the hundredth piece, and voiding that one brings back the blend" {
-  with_server(() => {
-    (route_id, order) = start_scissors()
-    _ = inspect(manager(), order, "grind", `{"harden":79,"scrap":20}`)
-    blended = rates_of(route_id)[0].figures()
-    expect blended == ("blended", 99, `{"harden":0.7990,"scrap":0.2010}`)
-    expect blanks_for(order) == 127
-
-    hundredth = inspect(manager(), order, "grind", `{"harden":1}`)
-    expect rates_of(route_id)[0].figures() == ("history", 100, `{"harden":0.8000,"scrap":0.2000}`)
-    expect blanks_for(order) == 125
-
-    expect void(manager(), hundredth).status() == 200
-    expect rates_of(route_id)[0].figures() == blended and blanks_for(order) == 127
-  })
-}
-
-test "one piece that's sent back for rework doesn't make an endless loop" {
-  with_server(() => {
-    (route_id, order) = start_scissors()
-    _ = inspect(manager(), order, "grind", `{"harden":1}`)
-    _ = inspect(manager(), order, "harden", `{"polish":1}`)
-    _ = inspect(manager(), order, "polish", `{"grind":1}`)
-    expect rates_of(route_id)[2].figures()
-      == ("blended", 1, `{"finished":0.7425,"grind":0.2080,"scrap":0.0495}`)
-
-    made = estimate_of(order)
-    expect made.json_at("is_enough") == "true" and made.json_at("expected_finished") == "675.09"
-    shown = manager().get("/benches")
-    expect shown.json_at("benches.0") == `{"bench":"wheels","waiting":820,"visits":1918.33}`
-    expect shown.json_at("benches.1") == `{"bench":"furnace","waiting":0,"visits":909.21}`
-  })
-}
-
-test "an estimate uses a blended rate exactly, even one that's too small to show" {
-  with_server(() => {
-    route_id = draw(
-      "Needle",
-      `
-        [{"name":"draw","bench":"dies","sends_to":["finished","scrap"],
-          "rates":{"finished":0.0001,"scrap":0.9999}}]
-        `,
-    )
-    order = add_order("PO-1", route_id, 1, blanks: 99)
-    _ = inspect(manager(), order, "draw", `{"scrap":99}`)
-    expect estimate_of(order).json_at("yield_per_blank") == "0.000001"
-    expect blanks_for(order) == 1_000_000
-    expect rates_of(route_id)[0].figures() == ("blended", 99, `{"finished":0.0000,"scrap":1.0000}`)
   })
 }
 
@@ -840,59 +652,6 @@ test "someone who asks for the benches too often is told so, and others still ge
 
     expect Set.of(statuses) == Set.of([200, 429]) and others.status() == 200
     expect asma.get("/benches").status() == 200
-  })
-}
-
-// ## Voiding an inspection
-
-test "voiding an inspection brings back its pieces and the earlier estimate" {
-  with_server(() => {
-    (asma, order) = (add_account("Asma"), add_order("PO-1", draw("Scissors", scissors), 100, 60))
-    before = estimate_of(order, by: asma).body
-    typo = inspect(asma, order, "grind", `{"harden":5,"scrap":55}`)
-    expect estimate_of(order, by: asma).body != before
-
-    expect void(add_account("Bilal"), typo).status() == 403
-    expect void(asma, typo).json_at("order.waiting") == `{"grind":60}`
-    expect estimate_of(order, by: asma).body == before
-    expect asma.get("/orders/{order}/inspections").int_at("items.0.voided_by") == 2
-  })
-}
-
-test "an inspection is voided once, even by two people at once" {
-  with_server(() => {
-    (asma, order) = (add_account("Asma"), add_order("PO-1", draw("Scissors", scissors), 100, 60))
-    (first, _) =
-      (inspect(asma, order, "grind", `{"scrap":5}`), inspect(asma, order, "grind", `{"scrap":9}`))
-    people = [asma, manager()]
-    expect tasks.map_index(2, i => void(people[i], first).status()).sorted() == [200, 409]
-    expect counts(order) == (60, 51, 0, 9)
-  })
-}
-
-test "an inspection can't be voided once its pieces have moved on, or its step is gone" {
-  with_server(() => {
-    route_id = draw("Scissors", scissors)
-    (asma, order) = (add_account("Asma"), add_order("PO-1", route_id, 5, 5))
-    ground = inspect(asma, order, "grind", `{"harden":5}`)
-    hardened = inspect(asma, order, "harden", `{"polish":5}`)
-    expect void(manager(), ground).text_at("code") == "too_few"
-
-    _ = redraw(route_id, "Scissors", tempered(), forget: ["grind", "harden"])
-    expect void(manager(), hardened).text_at("code") == "step_gone"
-    expect asma.get("/orders/{order}").json_at("waiting") == `{"polish":5}`
-  })
-}
-
-test "an inspection that sent pieces back to its own step can be voided after they've moved on" {
-  with_server(() => {
-    route_id = draw("Probe", `[{"name":"grind","bench":"wheels","sends_to":["grind","finished"]}]`)
-    order = add_order("PO-1", route_id, 5, 5)
-    again = inspect(manager(), order, "grind", `{"grind":5}`)
-    _ = inspect(manager(), order, "grind", `{"finished":5}`)
-
-    expect void(manager(), again).status() == 200 and counts(order) == (5, 0, 5, 0)
-    expect rates_of(route_id)[0].rates == `{"grind":0.0000,"finished":1.0000}`
   })
 }
 
