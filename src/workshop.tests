@@ -10,6 +10,8 @@ pub fn body_with(fields: [(Str, Text?)]) -> Text {
   "\{{members.join(",")}}"
 }
 
+pub fn refusal(reply: Reply) -> (Int, Text) { (reply.status(), reply.text_at("code")) }
+
 // ## People
 
 const admin_token: Str = "the admin's token for tests"

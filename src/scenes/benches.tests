@@ -24,6 +24,20 @@ test "a bench's work adds up over orders and routes" {
   })
 }
 
+test "a capital makes another bench, and each route's visits are rounded before they're added" {
+  looping = `
+    [{"name":"buff","bench":"wheels","sends_to":["buff","finished"],"rates":{"buff":0.25,"finished":0.75}}]
+    `
+  with_server(() => {
+    for name in ["A", "B", "C"] { _ = add_order(name, draw(name, looping), 1, blanks: 1) }
+    _ = add_order("D", draw("D", looping.replace("wheels", "Wheels")), 3, blanks: 3)
+
+    shown = manager().get("/benches")
+    expect shown.json_at("benches.0") == `{"bench":"Wheels","waiting":3,"visits":4.00}`
+    expect shown.json_at("benches.1") == `{"bench":"wheels","waiting":3,"visits":3.99}`
+  })
+}
+
 test "a bench's visits are withheld if one of its routes lacks a rate" {
   with_server(() => {
     probe = draw("Probe", unrated)

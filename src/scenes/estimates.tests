@@ -216,6 +216,28 @@ test "a bad confidence, or any for over 100,000, isn't saved" {
   })
 }
 
+test "a confidence with a fifth place of 0 is taken in a body, and not in a query" {
+  with_server(() => {
+    order = add_order("PO-1", draw("Scissors", scissors), 675)
+    expect set_confidence(order, "0.95000").status() == 200 and blanks_for(order) == 842
+    expect estimate_of(order, "0.95000").status() == 400
+  })
+}
+
+test "an order that has finished its quantity is certain, and isn't a shortfall" {
+  with_server(() => {
+    order = add_order("PO-1", draw("Scissors", scissors), 5, blanks: 10, confidence: "0.9999")
+    _ = inspect(manager(), order, "grind", `{"harden":10}`)
+    _ = inspect(manager(), order, "harden", `{"polish":10}`)
+    _ = inspect(manager(), order, "polish", `{"finished":7}`)
+
+    made = estimate_of(order)
+    expect figures(made) == "0 1.0000 1.0000" and short_orders() == []
+    expect made.json_at("expected_finished") == "9.77"
+      and made.json_at("expected_surplus") == "4.77"
+  })
+}
+
 test "a late retry doesn't bring back an earlier confidence" {
   with_server(() => {
     order = start_sure_scissors(5)
@@ -294,6 +316,26 @@ test "an order with a confidence is a shortfall while a step is thin, until its 
     stated = buff.replace(`"scrap"]`, `"scrap"],"rates":{"finished":0.9,"scrap":0.1}`)
     expect redraw(route_id, "Buff", stated).status() == 200
     expect figures(route_estimate(route_id, 675, "0.95")) == "764 0.0000 0.9508"
+  })
+}
+
+test "a thin step that has only kept its pieces is an endless loop, until one comes out" {
+  with_server(() => {
+    route_id = draw("Buff", buff.replace(`"finished","scrap"`, `"buff","finished"`))
+    order = add_order("PO-1", route_id, 5, blanks: 5)
+    _ = inspect(manager(), order, "buff", `{"buff":5}`)
+    expect estimate_of(order).body
+      == `{"status":"withheld","reason":"endless_loop","steps":["buff"]}`
+    expect estimate_of(order, "0.95").body == buff_is_thin
+    shown = manager().get("/benches")
+    expect shown.json_at("withheld") == `[{"route_id":1,"reason":"endless_loop","steps":["buff"]}]`
+    expect shown.json_at("benches") == `[{"bench":"wheels","waiting":5,"visits":null}]`
+
+    _ = inspect(manager(), order, "buff", `{"finished":1}`)
+    made = estimate_of(order)
+    expect made.json_at("is_enough") == "true" and not made.contains("chance")
+    expect manager().get("/benches").json_at("benches")
+      == `[{"bench":"wheels","waiting":4,"visits":24.00}]`
   })
 }
 

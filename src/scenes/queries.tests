@@ -3,7 +3,7 @@ import keys
 import server/scenarios
 import ../main { with_server }
 import ../samples { start_scissors }
-import ../workshop { manager, route_estimate }
+import ../workshop { estimate_of, manager, route_estimate }
 
 with scenarios
 with Keys, keys.KeyChecks = workshop.fake_keys()
@@ -42,6 +42,23 @@ test "each unknown name is given once, even if it has no value or leaves a neede
     escaped = manager().get("/routes/1/estimate?&quantity=675&confid%65nce=0.95&")
     expect escaped.int_at("blanks_to_start") == 842
     expect manager().get("/routes/1/estimate?quantity=675;confidence=0.95").status() == 400
+  })
+}
+
+test "an unknown name is refused before the order is looked for" {
+  with_server(() => {
+    expect estimate_of(1).status() == 404
+    expect not_taken("/orders/1/estimate?sure=1") == "sure"
+  })
+}
+
+test "other requests ignore an unknown name" {
+  with_server(() => {
+    _ = start_scissors()
+    for path in ["/orders", "/routes/1/rates", "/benches"] {
+      shown = manager().get("{path}?sure=1")
+      expect shown.status() == 200 and shown.body == manager().get(path).body
+    }
   })
 }
 

@@ -8,7 +8,7 @@ import ../main { with_server }
 import ../samples { scissors, start_scissors, tempered, unrated }
 import ../workshop {
   add_account, add_order, blanks_for, blanks_for_675, counts, draw, drawing, estimate_of, figures,
-  inspect, manager, rates_of, redraw, route_estimate, void,
+  inspect, manager, rates_of, redraw, refusal, route_estimate, void,
 }
 
 with scenarios
@@ -67,6 +67,19 @@ test "a redrawing is refused if it would strand pieces, has no way out or takes 
     expect redraw(route_id, "Forceps", scissors).text_at("code") == "name_taken"
     expect redraw(route_id + 9, "Probe", scissors).status() == 404
     expect manager().get("/routes/{route_id}").body == before
+  })
+}
+
+test "a redrawing with several mistakes is refused for each in turn, as they're mended" {
+  with_server(() => {
+    (route_id, _) = (draw("Scissors", scissors), draw("Forceps", scissors))
+    _ = inspect(manager(), add_order("PO-1", route_id, 10, 10), "grind", `{"harden":10}`)
+
+    short_rates = tempered().replace("0.75", "0.7")
+    expect refusal(redraw(route_id, "Forceps", short_rates, ["buff"])) == (422, "bad_route")
+    expect refusal(redraw(route_id, "Forceps", tempered(), ["buff"])) == (422, "unknown_step")
+    expect refusal(redraw(route_id, "Forceps", tempered())) == (409, "name_taken")
+    expect refusal(redraw(route_id, "Scissors", tempered())) == (409, "step_in_use")
   })
 }
 
@@ -162,6 +175,23 @@ test "a step that's named in forget begins its history again, though its arrows 
     expect redraw(route_id, "Scissors", worn, forget: ["grind"]).status() == 200
     expect rates_of(route_id)[0].figures() == ("stated", 0, `{"harden":0.5000,"scrap":0.5000}`)
     expect figures(route_estimate(route_id, 675, "0.95")) == "1699 0.0000 0.9502"
+  })
+}
+
+test "a forget that's null or empty names no step" {
+  with_server(() => {
+    route_id = draw("Scissors", scissors)
+    order = add_order("PO-1", route_id, 10, blanks: 10)
+    _ = inspect(manager(), order, "grind", `{"harden":10}`)
+    _ = inspect(manager(), order, "harden", `{"polish":10}`)
+
+    path = "/routes/{route_id}"
+    for forget in ["null", "[]"] {
+      expect would_lose(manager().put(path, drawing("Scissors", tempered(), forget)))
+        == "grind, harden"
+      expect manager().put(path, drawing("Scissors", scissors, forget)).status() == 200
+      expect rates_of(route_id)[0].inspected == 10
+    }
   })
 }
 

@@ -3,7 +3,7 @@ import keys
 import server/scenarios
 import ../main { with_server }
 import ../samples { scissors }
-import ../workshop { add_account, draw, drawing, manager, try_to_draw }
+import ../workshop { add_account, draw, drawing, manager, refusal, try_to_draw }
 
 with scenarios
 with Keys, keys.KeyChecks = workshop.fake_keys()
@@ -45,6 +45,27 @@ test "a mistake in a drawing is explained" {
       == "The rates of polish don't add up to 1."
     for rate in ["-0.75", "1.75", "0.75001"] {
       expect try_to_draw("Range", scissors.replace("0.75", rate)).status() == 400
+    }
+  })
+}
+
+test "each flaw has its own sentence, and a name with braces is given as it is" {
+  step = `{"name":"{place}","bench":"dies","sends_to":["finished"]}`
+  cases: List<(List<Text>, Str)> = [
+    ([], "A route has 1 to 100 steps."),
+    ([step.replace(`{place}`, "scrap")], "No step may be called scrap."),
+    ([step, step], `Two steps are called {place}.`),
+    ([step.replace(`"finished"`, `"scrap","scrap"`)], `The step {place} lists scrap twice.`),
+    (
+      [step.replace(`"finished"]`, `"finished"],"rates":{"scrap":1}`)],
+      `The step {place} has a rate for scrap, but doesn't send there.`,
+    ),
+  ]
+
+  with_server(() => {
+    for (steps, sentence) in cases {
+      refused = try_to_draw("Flawed", "[{steps.join(",")}]")
+      expect refusal(refused) == (422, "bad_route") and refused.text_at("error") == sentence
     }
   })
 }

@@ -1,7 +1,7 @@
 // Many estimates at once, which take turns and don't hold up an inspection.
 import keys
 import tasks
-import server/scenarios { TestClient, set_peer, wait }
+import server/scenarios { Reply, TestClient, set_peer, wait }
 import ../main { with_server }
 import ../samples { scissors }
 import ../workshop { add_account, add_order, draw, inspect, manager }
@@ -18,10 +18,14 @@ fn slow_down_estimates() {
   set_peer("sql", :slow(20ms))
 }
 
-fn time_to_inspect() -> Duration {
+fn time_to_get(status: Int, request: fn() -> Reply) -> Duration {
   began = Clock.monotonic()
-  expect inspect(manager(), 1, "grind", `{"scrap":1}`).status() == 201
+  expect request().status() == status
   Clock.monotonic() - began
+}
+
+fn time_to_inspect() -> Duration {
+  time_to_get(201, () => inspect(manager(), 1, "grind", `{"scrap":1}`))
 }
 
 // The askers send more requests than the server has connections, and each has to be answered.
@@ -76,5 +80,34 @@ test "someone who asks for the benches too often is told so, and others still ge
 
     expect Set.of(statuses) == Set.of([200, 429]) and others.status() == 200
     expect asma.get("/benches").status() == 200
+  })
+}
+
+test "someone who asks for the shortfalls too often is told so, and still gets the benches" {
+  set_time_limit(5m)
+  with_server(() => {
+    asma = add_account("Asma")
+    slow_down_estimates()
+    alone = time_to_get(200, () => asma.get("/benches"))
+    (pages, meanwhile) = tasks.all(
+      () => tasks.map_index(60, max_tasks: 60, _ => {
+        began = Clock.monotonic()
+        page = asma.get("/shortfalls")
+        (page, Clock.monotonic() - began)
+      }),
+      () => {
+        wait(1s)
+        time_to_get(200, () => asma.get("/benches"))
+      },
+    )
+
+    expect Set.of(pages.map(((page, _)) => page.status())) == Set.of([200, 429])
+    for (page, took) in pages {
+      if page.status() == 200 { continue }
+      expect page.text_at("code") == "busy" and 20s <= took < 21s
+      expect page.text_at("error") == "Too many are asking for the shortfalls. Try again soon."
+    }
+
+    expect meanwhile < alone * 2
   })
 }
