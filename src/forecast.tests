@@ -1,27 +1,18 @@
-import ./names { Name }
 import ./pieces { Move }
 import ./rounds { Drawn, Setup, by_rounds, distance }
 import ./route { Rate }
-
-fn step(name: Str, bench: Str, stated: [(Str, Rate)]) -> Step {
-  Step {
-    name,
-    bench,
-    sends_to: stated.map(((place, _)) => Name(place)),
-    rates: Map.of(stated, ((place, rate)) => (Name(place), rate)),
-  }
-}
+import ./sketches { rated_step, step }
 
 // Of 100 visits to grinding, 82 are new blanks and 67.5 finish.
 fn scissors() -> Route {
   Route([
-    step("grind", "wheels", [("harden", 0.9), ("scrap", 0.1)]),
-    step("harden", "furnace", [("polish", 1)]),
-    step("polish", "wheels", [("finished", 0.75), ("grind", 0.2), ("scrap", 0.05)]),
+    rated_step("grind", [("harden", 0.9), ("scrap", 0.1)]),
+    rated_step("harden", [("polish", 1)], bench: "furnace"),
+    rated_step("polish", [("finished", 0.75), ("grind", 0.2), ("scrap", 0.05)]),
   ])
 }
 
-fn one_step(stated: [(Str, Rate)]) -> Route { Route([step("grind", "wheels", stated)]) }
+fn one_step(stated: [(Str, Rate)]) -> Route { Route([rated_step("grind", stated)]) }
 
 fn placed(started: Quantity, place: Str) -> Pieces {
   var counted = Pieces()
@@ -112,16 +103,12 @@ test "a figure is too large if the confidence takes it over a trillion" {
   }
 }
 
-fn unstated(name: Str, sends_to: [Str]) -> Step {
-  Step { name, bench: "wheels", sends_to: sends_to.map(place => Name(place)) }
-}
-
 test "thin steps count from the first step and the order's pieces, even by an unused arrow" {
   ends: [Str] = ["finished", "scrap"]
   drawn = Route([
-    step("grind", "wheels", [("finished", 1), ("mend", 0)]),
-    unstated("mend", ends),
-    unstated("aside", ends),
+    rated_step("grind", [("finished", 1), ("mend", 0)]),
+    step("mend", ends),
+    step("aside", ends),
   ])
 
   var history: History = Map.of_pairs([(("mend", "finished"), 99), (("aside", "scrap"), 1)])
@@ -144,7 +131,7 @@ test "thin steps count from the first step and the order's pieces, even by an un
 }
 
 test "only a missing rate comes before thin history" {
-  drawn = Route([unstated("grind", ["grind", "scrap", "pack"]), unstated("pack", ["finished"])])
+  drawn = Route([step("grind", ["grind", "scrap", "pack"]), step("pack", ["finished"])])
   var history: History = Map.of_pairs([(("grind", each("grind", "scrap")), 1)])
   expect for_order(drawn, history, 5, Pieces(), 0.5) fails Withheld { reason: :no_rate, .. }
 

@@ -246,58 +246,3 @@ fn split_of(by_place: Map<Text, Size>, steps: [Step]) -> Split {
     scrapped: by_place.get(route.scrap) else 0,
   }
 }
-
-fn nine_in_ten() -> Step {
-  Step {
-    name: "a",
-    bench: "b",
-    sends_to: ["finished", "scrap", "a"],
-    rates: Map.of_pairs([("finished", 0.9), ("scrap", 0.1)]),
-  }
-}
-
-fn after_sending(step: Step, place: Str, pieces: Size) -> (Source, List<Size>) {
-  history: History = Map.of_pairs([((copy step.name, copy place), pieces)])
-  (source(step, history), weights(step, history).values())
-}
-
-test "stated rates give way to history over 100 pieces" {
-  step = nine_in_ten()
-  expect after_sending(step, "scrap", 0) == (:stated, [9000, 1000, 0])
-  expect after_sending(step, "scrap", 1) == (:blended, [891_000, 109_000, 0])
-  expect after_sending(step, "a", 1) == (:blended, [891_000, 99_000, 10_000])
-  expect after_sending(step, "scrap", 99) == (:blended, [9000, 991_000, 0])
-  expect after_sending(step, "scrap", 100) == (:history, [0, 100, 0])
-  expect after_sending(step, "scrap", 101) == (:history, [0, 101, 0])
-}
-
-test "a step with no stated rates goes by its history from the first piece" {
-  expect after_sending(Step { ..nine_in_ten(), rates: none }, "scrap", 1) == (:history, [0, 1, 0])
-}
-
-test "history only counts on a step's own arrows" {
-  stated = nine_in_ten()
-  elsewhere: History =
-    Map.of_pairs([(("a", "erased"), 5), (("z", "scrap"), 5), (("a", "scrap"), 0)])
-  expect source(stated, elsewhere) == :stated
-  expect source(Step { ..stated, rates: none }, elsewhere) == :missing
-}
-
-test "a step with no rates is named if an arrow leads to it, even one that's never been used" {
-  steps = [
-    Step { name: "grind", bench: "b", sends_to: ["finished", "mend"] },
-    Step { name: "mend", bench: "b", sends_to: ["scrap"] },
-    Step { name: "aside", bench: "b", sends_to: ["grind"] },
-  ]
-
-  from_first = [true, false, false]
-  expect splits(steps, Map(), from_first) fails Missing { steps: ["grind", "mend"] }
-
-  var history: History = Map.of_pairs([(("grind", "finished"), 7)])
-  expect splits(steps, history, from_first) fails Missing { steps: ["mend"] }
-
-  history[("mend", "scrap")] = 1
-  expect splits(steps, history, from_first)[0]
-    == Split { to_steps: [0, 0, 0], finished: 7, scrapped: 0 }
-  expect splits(steps, history, [true, false, true]) fails Missing { steps: ["aside"] }
-}

@@ -1,11 +1,4 @@
-fn step(name: Str, sends_to: [Str], rates: [(Str, Rate)]? = none) -> Step {
-  Step {
-    name,
-    bench: "bench",
-    sends_to: sends_to.map(place => Name(place)),
-    rates: rates.map(pairs => Map.of(pairs, ((place, rate)) => (Name(place), rate))),
-  }
-}
+import ./sketches { step }
 
 test "a route with a branch and a rework loop is accepted" {
   drawn = Route([
