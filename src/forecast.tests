@@ -68,11 +68,11 @@ test "rates that leave no way out, or finish nothing, withhold the estimate" {
 }
 
 test "a figure over a trillion is withheld" {
-  thin = one_step([("finished", 0.001), ("scrap", 0.999)])
-  expect for_order(thin, Map(), 1_000_000_000, Pieces()).blanks_to_start == 1_000_000_000_000
+  low_yield = one_step([("finished", 0.001), ("scrap", 0.999)])
+  expect for_order(low_yield, Map(), 1_000_000_000, Pieces()).blanks_to_start == 1_000_000_000_000
 
-  thinner = one_step([("finished", 0.0001), (each("scrap", "grind"), 0.9999)])
-  expect for_order(thinner, Map(), 1_000_000_000, Pieces()) fails Withheld {
+  lower_yield = one_step([("finished", 0.0001), (each("scrap", "grind"), 0.9999)])
+  expect for_order(lower_yield, Map(), 1_000_000_000, Pieces()) fails Withheld {
     reason: :too_large,
     ..,
   }
@@ -80,11 +80,11 @@ test "a figure over a trillion is withheld" {
 
 test "a figure is too large if the confidence takes it over a trillion" {
   // One blank in ten million finishes, so a trillion are enough on average for 100,000.
-  thin = one_step([("finished", 0.5), ("scrap", 0.5)])
+  low_yield = one_step([("finished", 0.5), ("scrap", 0.5)])
   history: History = Map.of_pairs([(("grind", "finished"), 1), (("grind", "scrap"), 9_999_999)])
-  made = for_order(thin, history, 100_000, Pieces(), 0.5)
+  made = for_order(low_yield, history, 100_000, Pieces(), 0.5)
   expect made.blanks_to_start == 1_000_000_000_000 and made.chance_with_blanks == 0.5004
-  expect for_order(thin, history, 100_000, Pieces(), 0.5005) fails Withheld {
+  expect for_order(low_yield, history, 100_000, Pieces(), 0.5005) fails Withheld {
     reason: :too_large,
     ..,
   }

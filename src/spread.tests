@@ -28,8 +28,8 @@ test "an odd number of even chances falls short of half exactly half the time, a
 }
 
 test "a trillion pieces that each have a tiny chance" {
-  thin = Batch { pieces: 1_000_000_000_000, chance: ratio(1, 1_000_000_000_000) }
-  expect is_close(chance_short(1, [thin]), (1e12 * (-1e-12).log1p()).exp())
+  unlikely = Batch { pieces: 1_000_000_000_000, chance: ratio(1, 1_000_000_000_000) }
+  expect is_close(chance_short(1, [unlikely]), (1e12 * (-1e-12).log1p()).exp())
 }
 
 test "a chance of loss that's too small to subtract from 1 still counts" {

@@ -179,7 +179,7 @@ def largest_route():
     assert all(step["inspected"] == 0 for step in call("GET", f"/routes/{route}/rates")["steps"])
 
 
-def thinnest_route():
+def lowest_yield_route():
     """One blank in 10,000 finishes, so a billion pieces over 100 steps vary as much as any can."""
     names = [f"step {n}" for n in range(100)]
     steps = [{"name": name, "bench": "dies", "sends_to": ENDS, "rates": {"finished": 0.0001, "scrap": 0.9999}} for name in names]
@@ -187,8 +187,8 @@ def thinnest_route():
     route = call("POST", "/routes", {"name": "Needle", "steps": steps})["id"]
     order = add_order("Needle", route, 100_000, 10**9, confidence=0.9999)
     fill_every_step(order, names, 10**7)
-    estimate = timed("chances on the thinnest route", "GET", f"/orders/{order}/estimate")
+    estimate = timed("chances on the route with the lowest yield", "GET", f"/orders/{order}/estimate")
     check_chances(call("GET", f"/orders/{order}"), estimate, dict.fromkeys(names, Fraction(1, 10_000)))
 
 
-run(busy_shift, redrawn_shift, race_for_a_name, many_routes, largest_route, thinnest_route)
+run(busy_shift, redrawn_shift, race_for_a_name, many_routes, largest_route, lowest_yield_route)
