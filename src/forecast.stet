@@ -2,6 +2,7 @@
 part proofs/forecast
 
 import json { Json }
+import ./doubts
 import ./flow { Chances, Flow, Split }
 import ./fraction { Fraction }
 import ./outlook { Chance, Confidence, Outlook }
@@ -113,21 +114,24 @@ pub fn for_order(
 ) -> Forecast {
   require confidence is none or quantity <= outlook.max_quantity
   spec is_start = starts(drawn.steps, counted)
-  claim (fails Withheld { reason: :no_rate, .. }) == rates.has_gap(drawn.steps, history, is_start)
+  claim (fails Withheld { reason: :no_rate, .. })
+    == doubts.is_reached(:no_rate, drawn.steps, history, is_start)
   claim if fails Withheld { reason: :no_rate, steps: named } {
-    rates.names_the_gaps(named, drawn.steps, history, is_start)
+    doubts.are_named(named, :no_rate, drawn.steps, history, is_start)
   }
 
   // No chance is shown, and no confidence is called reached, while a thin step is reachable.
-  spec is_thin = rates.reaches_thin_step(drawn.steps, history, is_start)
+  spec is_thin = doubts.is_reached(:thin, drawn.steps, history, is_start)
   claim if succeeds and is_thin {
     result.chance_now is none and result.chance_with_blanks is none and confidence is none
   }
 
   claim (fails Withheld { reason: :thin_history, .. })
-    == (is_thin and confidence is not none and not rates.has_gap(drawn.steps, history, is_start))
+    == (is_thin
+      and confidence is not none
+      and not doubts.is_reached(:no_rate, drawn.steps, history, is_start))
   claim if fails Withheld { reason: :thin_history, steps: named } {
-    rates.names_the_thin_steps(named, drawn.steps, history, is_start)
+    doubts.are_named(named, :thin, drawn.steps, history, is_start)
   }
 
   spec in_force = rates.splits_in_force(drawn.steps, history)
@@ -169,7 +173,7 @@ pub fn for_order(
 
   steps = drawn.steps
   splits = splits_from(steps, history, starts(steps, counted))
-  thin = rates.thin_steps(steps, history, starts(steps, counted))
+  thin = doubts.reachable(:thin, steps, history, starts(steps, counted))
   if thin.size > 0 and confidence is not none {
     fail Withheld { reason: :thin_history, steps: thin }
   }
@@ -275,9 +279,10 @@ pub spec fn has_pieces(steps: [Step], piles: Map<Text, Int>) -> [Bool] {
 // The visits that pieces in progress have still to make. `piles` has those at each step.
 pub fn for_underway(drawn: Route, history: History, piles: Map<Text, Int>) -> List<BenchLoad> {
   spec is_start = has_pieces(drawn.steps, piles)
-  claim (fails Withheld { reason: :no_rate, .. }) == rates.has_gap(drawn.steps, history, is_start)
+  claim (fails Withheld { reason: :no_rate, .. })
+    == doubts.is_reached(:no_rate, drawn.steps, history, is_start)
   claim if fails Withheld { reason: :no_rate, steps: named } {
-    rates.names_the_gaps(named, drawn.steps, history, is_start)
+    doubts.are_named(named, :no_rate, drawn.steps, history, is_start)
   }
 
   steps = drawn.steps
@@ -287,9 +292,9 @@ pub fn for_underway(drawn: Route, history: History, piles: Map<Text, Int>) -> Li
 }
 
 fn splits_from(steps: [Step], history: History, is_start: [Bool]) -> List<Split> {
-  rates.splits(steps, history, is_start) catch missing {
-    fail Withheld { reason: :no_rate, steps: missing.steps }
-  }
+  unrated = doubts.reachable(:no_rate, steps, history, is_start)
+  if unrated.size > 0 { fail Withheld { reason: :no_rate, steps: unrated } }
+  rates.splits(steps, history)
 }
 
 fn follow(steps: [Step], splits: [Split], waiting: [Int]) -> Flow {

@@ -130,7 +130,7 @@ test "thin steps count from the first step and the order's pieces, even by an un
   expect for_order(drawn, history, 5, Pieces(), 0.5).chance_with_blanks == 1
 }
 
-test "only a missing rate comes before thin history" {
+test "only a step with no rate comes before thin history" {
   drawn = Route([step("grind", ["grind", "scrap", "pack"]), step("pack", ["finished"])])
   var history: History = Map.of_pairs([(("grind", each("grind", "scrap")), 1)])
   expect for_order(drawn, history, 5, Pieces(), 0.5) fails Withheld { reason: :no_rate, .. }

@@ -73,7 +73,7 @@ fn rates_at(step: Step, recorded: History) -> StepRates {
   (source, weights) = (rates.source(step, recorded), rates.weights(step, recorded))
   (whole, total) = (Share.units(10_000), weights.values().sum())
   var shares = Map<Text, Share>()
-  if source != :missing {
+  if source != :no_rate {
     for place, weight in weights {
       shares[place] = whole.mul_div(weight, total, :half_even) else panic("a share is at most 1")
     }

@@ -11,10 +11,10 @@ pub type History = Map<(Text, Text), Size>
 
 // Until a step's history has this many pieces, its stated rates stand in for those that it lacks.
 // With no stated rates and a choice of arrows, it's thin until then.
-const full_history = 100
+pub const full_history = 100
 
-pub type Source = history | blended | stated | missing
-pub Source is Json
+pub type Source = history | blended | stated | no_rate
+pub Source is Json { no_rate as "missing" }
 
 // The pieces that history has on one arrow.
 fn seen(step: Step, place: Str, history: History) -> Size {
@@ -33,17 +33,17 @@ pub spec fn has_no_rate(step: Step, history: History) -> Bool {
 }
 
 pub fn source(step: Step, history: History) -> Source {
-  claim (result == :missing) == has_no_rate(step, history)
+  claim (result == :no_rate) == has_no_rate(step, history)
 
   pieces = inspected(step, history)
   if step.rates is none {
-    return if pieces == 0 { :missing } else { :history }
+    return if pieces == 0 { :no_rate } else { :history }
   }
 
   if pieces == 0 { :stated } else if pieces < full_history { :blended } else { :history }
 }
 
-spec fn history_size(step: Step, history: History) -> Int {
+pub spec fn history_size(step: Step, history: History) -> Int {
   step.sends_to.sum(place => seen(step, place, history))
 }
 
@@ -111,7 +111,7 @@ pub proof fn stated_rates_give_way(
 }
 
 // A whole number for each place that the step sends to. Its rate is its share of their total, which
-// is 0 only if the step has no rates.
+// is 0 only if the step has no rate.
 pub fn weights(step: Step, history: History) -> Map<Text, Size> {
   claim every place: Text { (result.get(place) else 0) == weight(step, place, history) }
 
@@ -125,117 +125,17 @@ pub fn weights(step: Step, history: History) -> Map<Text, Size> {
         :history => seen(step, place, history)
         :blended => Size(seen(step, place, history) * 10_000 + lacking * step.stated(place).units)
         :stated => Size(step.stated(place).units)
-        :missing => 0
+        :no_rate => 0
       },
     ),
   )
 }
 
-// These steps can be reached, and have neither history nor stated rates.
-pub data Missing { steps: List<Text> }
+// How each step divides its pieces. One with no rate sends none anywhere.
+pub fn splits(steps: [Step], history: History) -> List<Split> {
+  require steps.size <= route.max_steps
+  claim result == splits_in_force(steps, history)
 
-spec fn is_gap(steps: [Step], history: History, is_start: [Bool], at: Int) -> Bool {
-  require is_start.size == steps.size, 0 <= at < steps.size
-
-  route.can_reach(steps, is_start, at) and has_no_rate(steps[at], history)
-}
-
-pub spec fn has_gap(steps: [Step], history: History, is_start: [Bool]) -> Bool {
-  opaque
-
-  require is_start.size == steps.size
-
-  any at in 0..steps.size { is_gap(steps, history, is_start, at) }
-}
-
-// Whether the names are those of all the reachable steps that have no rate, and of no others.
-pub spec fn names_the_gaps(
-  named: [Text],
-  steps: [Step],
-  history: History,
-  is_start: [Bool],
-) -> Bool {
-  opaque
-
-  require is_start.size == steps.size
-
-  (every at in 0..steps.size {
-    if is_gap(steps, history, is_start, at) { named.has(steps[at].name) }
-  })
-    and every name in named {
-      any at in 0..steps.size {
-        steps[at].name == name and is_gap(steps, history, is_start, at)
-      }
-    }
-}
-
-// Whether a step can be reached, and shares out its pieces by too few of them to give a chance.
-spec fn is_thin_and_reached(steps: [Step], history: History, is_start: [Bool], at: Int) -> Bool {
-  require is_start.size == steps.size, 0 <= at < steps.size
-
-  route.can_reach(steps, is_start, at)
-    and steps[at].sends_to.size >= 2
-    and steps[at].rates is none
-    and 1 <= history_size(steps[at], history) <= 99
-}
-
-pub spec fn reaches_thin_step(steps: [Step], history: History, is_start: [Bool]) -> Bool {
-  opaque
-
-  require is_start.size == steps.size
-
-  any at in 0..steps.size { is_thin_and_reached(steps, history, is_start, at) }
-}
-
-// Whether the names are those of all the reachable steps that are thin, and of no others.
-pub spec fn names_the_thin_steps(
-  named: [Text],
-  steps: [Step],
-  history: History,
-  is_start: [Bool],
-) -> Bool {
-  opaque
-
-  require is_start.size == steps.size
-
-  (every at in 0..steps.size {
-    if is_thin_and_reached(steps, history, is_start, at) { named.has(steps[at].name) }
-  })
-    and every name in named {
-      any at in 0..steps.size {
-        steps[at].name == name and is_thin_and_reached(steps, history, is_start, at)
-      }
-    }
-}
-
-// The thin steps that pieces can reach, if they begin at the flagged ones.
-pub fn thin_steps(steps: [Step], history: History, is_start: [Bool]) -> List<Text> {
-  require is_start.size == steps.size
-  claim (result.size > 0) == reaches_thin_step(steps, history, is_start)
-  claim names_the_thin_steps(result, steps, history, is_start)
-
-  is_thin = steps.map(
-    step => step.rates is none
-      and step.sends_to.size > 1
-      and 0 < inspected(step, history) < full_history
-  )
-  if not is_thin.has(true) { return [] }
-
-  is_reachable = route.reachable(steps, is_start)
-  route.names_of(steps, List.filled_by(steps.size, at => is_thin[at] and is_reachable[at]))
-}
-
-// How each step divides its pieces, for following those that begin at the flagged steps.
-pub fn splits(steps: [Step], history: History, is_start: [Bool]) -> List<Split> {
-  require is_start.size == steps.size, steps.size <= route.max_steps
-  claim if succeeds { result == splits_in_force(steps, history) }
-  claim fails == has_gap(steps, history, is_start)
-  claim if fails Missing { steps: named } { names_the_gaps(named, steps, history, is_start) }
-
-  is_reachable = route.reachable(steps, is_start)
-  is_missing =
-    List.filled_by(steps.size, at => is_reachable[at] and source(steps[at], history) == :missing)
-  if is_missing.has(true) { fail Missing { steps: route.names_of(steps, is_missing) } }
   steps.map(step => split_of(weights(step, history), steps))
 }
 

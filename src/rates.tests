@@ -28,20 +28,5 @@ test "history only counts on a step's own arrows" {
   elsewhere: History =
     Map.of_pairs([(("a", "erased"), 5), (("z", "scrap"), 5), (("a", "scrap"), 0)])
   expect source(stated, elsewhere) == :stated
-  expect source(Step { ..stated, rates: none }, elsewhere) == :missing
-}
-
-test "a step with no rates is named if an arrow leads to it, even one that's never been used" {
-  steps = [step("grind", ["finished", "mend"]), step("mend", ["scrap"]), step("aside", ["grind"])]
-
-  from_first = [true, false, false]
-  expect splits(steps, Map(), from_first) fails Missing { steps: ["grind", "mend"] }
-
-  var history: History = Map.of_pairs([(("grind", "finished"), 7)])
-  expect splits(steps, history, from_first) fails Missing { steps: ["mend"] }
-
-  history[("mend", "scrap")] = 1
-  expect splits(steps, history, from_first)[0]
-    == Split { to_steps: [0, 0, 0], finished: 7, scrapped: 0 }
-  expect splits(steps, history, [true, false, true]) fails Missing { steps: ["aside"] }
+  expect source(Step { ..stated, rates: none }, elsewhere) == :no_rate
 }

@@ -1,5 +1,6 @@
 // Where the pieces that are in progress will pile up, over all of the workshop's routes.
 import json { Json }
+import ./doubts
 import ./forecast { Amount, BenchLoad, Reason }
 import ./rates { History }
 import ./route { Route }
@@ -21,15 +22,16 @@ pub data WithheldRoute is Json { route_id: Int, reason: Reason, steps: List<Text
 pub data Workload is Json { benches: List<Bench>, withheld: List<WithheldRoute> }
 
 // Whether a piece in progress can reach a step that has no history or stated rate.
-spec fn Underway.has_gap(self) -> Bool {
-  rates.has_gap(@drawn.steps, @history, forecast.has_pieces(@drawn.steps, @waiting))
+spec fn Underway.reaches_no_rate(self) -> Bool {
+  doubts.is_reached(:no_rate, @drawn.steps, @history, forecast.has_pieces(@drawn.steps, @waiting))
 }
 
-spec fn Underway.has_gaps_named_in(self, listed: WithheldRoute) -> Bool {
+spec fn Underway.is_listed_as(self, listed: WithheldRoute) -> Bool {
   listed.route_id == @route_id
     and listed.reason == :no_rate
-    and rates.names_the_gaps(
+    and doubts.are_named(
       listed.steps,
+      :no_rate,
       @drawn.steps,
       @history,
       forecast.has_pieces(@drawn.steps, @waiting),
@@ -42,21 +44,21 @@ spec fn Underway.uses_bench(self, bench: Str) -> Bool {
 
 pub fn of(work: [Underway]) -> Workload {
   claim every part in work {
-    if part.has_gap() {
-      any listed in result.withheld { part.has_gaps_named_in(listed) }
+    if part.reaches_no_rate() {
+      any listed in result.withheld { part.is_listed_as(listed) }
     }
   }
 
   claim every listed in result.withheld {
     if listed.reason == :no_rate {
-      any part in work { part.has_gap() and part.has_gaps_named_in(listed) }
+      any part in work { part.reaches_no_rate() and part.is_listed_as(listed) }
     }
   }
 
   // No bench is shown a figure that leaves out work which couldn't be estimated for lack of a rate.
   claim every part in work {
     every shown in result.benches {
-      if part.has_gap() and part.uses_bench(shown.bench) { shown.visits is none }
+      if part.reaches_no_rate() and part.uses_bench(shown.bench) { shown.visits is none }
     }
   }
 
@@ -65,7 +67,7 @@ pub fn of(work: [Underway]) -> Workload {
     // Once a bench's figure is withheld, no later route brings it back.
     invariant every at in 0..done {
       every bench: Text {
-        if work[at].has_gap() and work[at].uses_bench(bench) { is_unknown(benches, bench) }
+        if work[at].reaches_no_rate() and work[at].uses_bench(bench) { is_unknown(benches, bench) }
       }
     }
 
