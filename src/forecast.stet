@@ -1,5 +1,5 @@
 // Estimates the blanks that an order needs, and the visits that its pieces will make.
-part proofs/forecast
+part forecast/arithmetic, forecast/reply, proofs/forecast
 
 import json { Json }
 import ./doubts
@@ -15,95 +15,6 @@ pub type Reason = no_rate | thin_history | endless_loop | nothing_finishes | too
 
 // Why there's no estimate, and the steps that it's down to, if there are any.
 pub data Withheld is Json { reason: Reason, steps: List<Text> = [] }
-
-// A figure under this has at most 15 digits with its hundredths, so any JSON reader keeps it exact.
-const max_figure = 1_000_000_000_000
-
-pub type Amount = Decimal(2)
-pub type Yield = Decimal(6)
-
-pub data StepLoad is Json { step: Text, bench: Text, inspected: Int, waiting: Int, visits: Amount }
-pub data BenchLoad is Json { bench: Text, waiting: Int, visits: Amount }
-
-// `expected_finished`, `is_enough` and `chance_now` are about the pieces that have been started
-// already. The surplus counts `blanks_to_start` too, as do the visits, which are those still to
-// come.
-pub data Forecast is Json {
-  blanks_to_start: Int,
-  is_enough: Bool,
-  confidence: Confidence?,
-  chance_now: Chance?,
-  chance_with_blanks: Chance?,
-  expected_finished: Amount,
-  expected_surplus: Amount,
-  yield_per_blank: Yield,
-  benches: List<BenchLoad>,
-  steps: List<StepLoad>,
-}
-
-// How many of an order's pieces will be finished in the end, on average, if so many more blanks are
-// started. It's over `chances.bottom`.
-spec fn finished_in_the_end(steps: [Step], counted: Pieces, chances: Chances, blanks: Int) -> Int {
-  require chances.tops.size == steps.size, steps.size > 0
-
-  counted.finished * chances.bottom
-    + chances.of(steps.map(step => counted.at(step.name)))
-    + blanks * chances.tops[0]
-}
-
-spec fn reaches(chance: Chance?, confidence: Confidence?) -> Bool {
-  wanted = confidence else return true
-  chance is some(known) and known.units >= wanted.units
-}
-
-// Whether there's a confidence, and so many blanks don't reach it.
-spec fn misses(odds: Outlook?, blanks: Int, confidence: Confidence?) -> Bool {
-  opaque
-
-  0 <= blanks <= max_figure
-    and confidence is some(wanted)
-    and odds is some(known)
-    and known.chance_with(blanks).units < wanted.units
-}
-
-// Whether an estimate says what these chances do about meeting the order.
-spec fn Forecast.agrees_with(
-  self,
-  chances: Chances,
-  steps: [Step],
-  quantity: Int,
-  counted: Pieces,
-) -> Bool {
-  require chances.tops.size == steps.size, steps.size > 0
-
-  (blanks, wanted) = (@blanks_to_start, quantity * chances.bottom)
-  expected = finished_in_the_end(steps, counted, chances, 0)
-  blanks >= 0
-    and finished_in_the_end(steps, counted, chances, blanks) >= wanted
-    and @is_enough == (expected >= wanted and reaches(@chance_now, @confidence))
-    and fraction.is_floor(
-      @expected_surplus.units,
-      (finished_in_the_end(steps, counted, chances, blanks) - wanted) * 100,
-      chances.bottom,
-    )
-    and fraction.is_floor(@expected_finished.units, expected * 100, chances.bottom)
-    and fraction.is_nearest(@yield_per_blank.units, chances.tops[0] * 1_000_000, chances.bottom)
-}
-
-// Whether one blank fewer would still be enough on average.
-spec fn Forecast.has_one_to_spare(
-  self,
-  chances: Chances,
-  steps: [Step],
-  quantity: Int,
-  counted: Pieces,
-) -> Bool {
-  require chances.tops.size == steps.size, steps.size > 0
-
-  @blanks_to_start > 0
-    and finished_in_the_end(steps, counted, chances, @blanks_to_start - 1)
-      >= quantity * chances.bottom
-}
 
 pub fn for_order(
   drawn: Route,
@@ -242,38 +153,12 @@ pub fn for_order(
   made
 }
 
-// It's none if the order is too large to have chances.
-fn outlook_of(quantity: Int, splits: [Split], waiting: [Int], finished: Int) -> Outlook? {
-  require splits.size > 0, waiting.size == splits.size
-  require every split in splits { split.to_steps.size == splits.size }
-  claim (result is none) == (quantity > 100_000)
-  claim if result is some(known) {
-    exact = flow.chances_of_finishing(splits)
-    known.quantity == quantity
-      and known.per_blank == exact[0]
-      and known.sure_pieces
-        == finished + range_list(0, splits.size).sum(at => outlook.at_worst(waiting[at], exact[at]))
-  }
-
-  if quantity > outlook.max_quantity { return none }
-
-  chances = flow.chances_of_finishing(splits)
-  underway = List.filled_by(splits.size, at => Batch { pieces: waiting[at], chance: chances[at] })
-  Outlook(quantity, underway + [Batch { pieces: finished, chance: fraction.whole(1) }], chances[0])
-}
-
 // An order's pieces set out from the first step, and from wherever some are waiting.
 fn starts(steps: [Step], counted: Pieces) -> List<Bool> {
   claim result.size == steps.size
   claim every at in 0..steps.size { result[at] == (at == 0 or counted.at(steps[at].name) > 0) }
 
   List.filled_by(steps.size, at => at == 0 or counted.at(steps[at].name) > 0)
-}
-
-pub spec fn has_pieces(steps: [Step], piles: Map<Text, Int>) -> [Bool] {
-  claim result.size == steps.size
-
-  steps.map(step => piles.get(step.name) is some(count) and count > 0)
 }
 
 // The visits that pieces in progress have still to make. `piles` has those at each step.
@@ -297,124 +182,74 @@ fn splits_from(steps: [Step], history: History, is_start: [Bool]) -> List<Split>
   rates.splits(steps, history)
 }
 
-fn follow(steps: [Step], splits: [Split], waiting: [Int]) -> Flow {
-  flow.follow(splits, waiting) catch trapped {
-    fail Withheld { reason: :endless_loop, steps: route.names_of(steps, trapped.is_trap) }
-  }
+// ## What the claims mean
+
+// How many of an order's pieces will be finished in the end, on average, if so many more blanks are
+// started. It's over `chances.bottom`.
+spec fn finished_in_the_end(steps: [Step], counted: Pieces, chances: Chances, blanks: Int) -> Int {
+  require chances.tops.size == steps.size, steps.size > 0
+
+  counted.finished * chances.bottom
+    + chances.of(steps.map(step => counted.at(step.name)))
+    + blanks * chances.tops[0]
 }
 
-// Whether expected + blanks * per_blank >= quantity, with the fractions multiplied out.
-spec fn is_met(quantity: Int, expected: Fraction, per_blank: Fraction, blanks: Int) -> Bool {
-  expected.top.value() * per_blank.bottom.value()
-      + blanks * per_blank.top.value() * expected.bottom.value()
-    >= quantity * expected.bottom.value() * per_blank.bottom.value()
+spec fn reaches(chance: Chance?, confidence: Confidence?) -> Bool {
+  wanted = confidence else return true
+  chance is some(known) and known.units >= wanted.units
 }
 
-// The fewest blanks that bring the expected finished pieces up to the quantity.
-fn blanks_needed(quantity: Quantity, expected: Fraction, per_blank: Fraction) -> Int {
-  claim if succeeds {
-    result >= 0 and is_met(quantity, expected, per_blank, result)
-  }
-
-  claim if succeeds and result > 0 { not is_met(quantity, expected, per_blank, result - 1) }
-  claim if is_met(quantity, expected, per_blank, 0) { succeeds and result == 0 }
-  claim if per_blank.top.value() > 0 and is_met(quantity, expected, per_blank, max_figure) {
-    succeeds
-  }
-
-  shortfall = expected.bottom.mul_int(quantity).sub(expected.top)
-  if shortfall.sign() <= 0 { return 0 }
-  if not per_blank.is_positive() { fail Withheld { reason: :nothing_finishes } }
-
-  exact = shortfall.mul(per_blank.bottom).div_rounded(expected.bottom.mul(per_blank.top), :ceiling)
-    else panic("both factors of the divisor are positive")
-  if exact.to_int() is some(blanks) and blanks <= max_figure { return blanks }
-  fail Withheld { reason: :too_large }
-}
-
-// The fewest blanks that reach any confidence, and are at least those needed on average.
-fn blanks_to_be_sure(
-  confidence: Confidence?,
-  odds: Outlook?,
-  on_average: Int,
-  per_blank: Fraction,
-) -> Int {
-  claim if fails Withheld { reason, .. } { reason == :too_large or reason == :nothing_finishes }
-  claim if succeeds {
-    result == on_average or (result > on_average and per_blank.top.value() > 0)
-  }
-
-  claim if succeeds and confidence is not none { reaches(odds?.chance_with(result), confidence) }
-  claim if succeeds and result > on_average {
-    misses(odds, result - 1, confidence) and not reaches(odds?.chance_with(on_average), confidence)
-  }
-
-  wanted = confidence else return on_average
-  known = odds else panic("an order with a confidence has chances")
-  if not per_blank.is_positive() and known.chance_with(on_average) < wanted {
-    fail Withheld { reason: :nothing_finishes }
-  }
-
-  known.fewest_blanks(wanted, on_average, max_figure) else fail Withheld { reason: :too_large }
-}
-
-// Whether it's expected + blanks * per_blank - quantity, with the fractions multiplied out.
-spec fn is_surplus(
-  surplus: Fraction,
-  quantity: Int,
-  expected: Fraction,
-  per_blank: Fraction,
-  blanks: Int,
-) -> Bool {
+// Whether there's a confidence, and so many blanks don't reach it.
+spec fn misses(odds: Outlook?, blanks: Int, confidence: Confidence?) -> Bool {
   opaque
 
-  bottom = expected.bottom.value() * per_blank.bottom.value()
-  surplus.bottom.value() == bottom
-    and surplus.top.value()
-      == expected.top.value() * per_blank.bottom.value()
-        + blanks * per_blank.top.value() * expected.bottom.value()
-        - quantity * bottom
+  0 <= blanks <= max_figure
+    and confidence is some(wanted)
+    and odds is some(known)
+    and known.chance_with(blanks).units < wanted.units
 }
 
-fn surplus_with(
-  quantity: Quantity,
-  expected: Fraction,
-  per_blank: Fraction,
-  blanks: Int,
-) -> Fraction {
-  claim is_surplus(result, quantity, expected, per_blank, blanks)
+// Whether an estimate says what these chances do about meeting the order.
+spec fn Forecast.agrees_with(
+  self,
+  chances: Chances,
+  steps: [Step],
+  quantity: Int,
+  counted: Pieces,
+) -> Bool {
+  require chances.tops.size == steps.size, steps.size > 0
 
-  bottom = expected.bottom.mul(per_blank.bottom)
-  finished =
-    expected.top.mul(per_blank.bottom).add(per_blank.top.mul_int(blanks).mul(expected.bottom))
-  Fraction(finished.sub(bottom.mul_int(quantity)), bottom)
+  (blanks, wanted) = (@blanks_to_start, quantity * chances.bottom)
+  expected = finished_in_the_end(steps, counted, chances, 0)
+  blanks >= 0
+    and finished_in_the_end(steps, counted, chances, blanks) >= wanted
+    and @is_enough == (expected >= wanted and reaches(@chance_now, @confidence))
+    and fraction.is_floor(
+      @expected_surplus.units,
+      (finished_in_the_end(steps, counted, chances, blanks) - wanted) * 100,
+      chances.bottom,
+    )
+    and fraction.is_floor(@expected_finished.units, expected * 100, chances.bottom)
+    and fraction.is_nearest(@yield_per_blank.units, chances.tops[0] * 1_000_000, chances.bottom)
 }
 
-fn amount(figure: Fraction, rounding: Round) -> Amount {
-  if figure.in_parts(100, rounding) is some(hundredths) and hundredths <= max_figure * 100 {
-    return Amount.units(hundredths)
-  }
+// Whether one blank fewer would still be enough on average.
+spec fn Forecast.has_one_to_spare(
+  self,
+  chances: Chances,
+  steps: [Step],
+  quantity: Int,
+  counted: Pieces,
+) -> Bool {
+  require chances.tops.size == steps.size, steps.size > 0
 
-  fail Withheld { reason: :too_large }
+  @blanks_to_start > 0
+    and finished_in_the_end(steps, counted, chances, @blanks_to_start - 1)
+      >= quantity * chances.bottom
 }
 
-// Adds up the steps that share a bench. The busiest comes first, since work piles up there.
-fn by_bench(steps: [Step], waiting: [Int], visits: [Fraction]) -> List<BenchLoad> {
-  claim if fails { fails Withheld { reason: :too_large, .. } }
+pub spec fn has_pieces(steps: [Step], piles: Map<Text, Int>) -> [Bool] {
+  claim result.size == steps.size
 
-  var totals = Map<Text, (Int, Fraction)>()
-  for at, step in steps {
-    totals[step.bench] = match totals.get(step.bench) {
-      some((count, so_far)) => (count + waiting[at], so_far.plus(visits[at]))
-      none => (waiting[at], visits[at])
-    }
-  }
-
-  loads = totals.map((bench, total) => BenchLoad {
-    bench,
-    waiting: total.0,
-    visits: amount(total.1, :half_even),
-  })
-
-  loads.sorted_by(load => (-load.visits.units, load.bench[..]))
+  steps.map(step => piles.get(step.name) is some(count) and count > 0)
 }
