@@ -24,6 +24,8 @@ pub fn for_order(
   confidence: Confidence? = none,
 ) -> Forecast {
   require confidence is none or quantity <= outlook.max_quantity
+
+  // There's no estimate while a step with no rate is reachable.
   spec is_start = starts(drawn.steps, counted)
   claim (fails Withheld { reason: :no_rate, .. })
     == doubts.is_reached(:no_rate, drawn.steps, history, is_start)
@@ -45,8 +47,9 @@ pub fn for_order(
     doubts.are_named(named, :thin, drawn.steps, history, is_start)
   }
 
+  // The blanks are enough on average, and the averages count every branch and loop.
   spec in_force = rates.splits_in_force(drawn.steps, history)
-  spec piles = drawn.steps.map(step => counted.at(step.name))
+  spec waiting = drawn.steps.map(step => counted.at(step.name))
   claim every chances: Chances {
     if succeeds and chances.fit(in_force) {
       result.agrees_with(chances, drawn.steps, quantity, counted)
@@ -58,13 +61,13 @@ pub fn for_order(
     if succeeds
         and chances.fit(in_force)
         and result.has_one_to_spare(chances, drawn.steps, quantity, counted) {
-      known = outlook_of(quantity, in_force, piles, counted.finished)
+      known = outlook_of(quantity, in_force, waiting, counted.finished)
       misses(known, result.blanks_to_start - 1, confidence)
     }
   }
 
   claim if succeeds and not is_thin {
-    known = outlook_of(quantity, in_force, piles, counted.finished)
+    known = outlook_of(quantity, in_force, waiting, counted.finished)
     result.chance_now == known?.chance_with(0)
       and result.chance_with_blanks == known?.chance_with(result.blanks_to_start)
   }
@@ -82,74 +85,23 @@ pub fn for_order(
         and reaches(result.chance_now, confidence))
   }
 
+  // Find the rates in force, and whether they can be relied on.
   steps = drawn.steps
-  splits = splits_from(steps, history, starts(steps, counted))
-  thin = doubts.reachable(:thin, steps, history, starts(steps, counted))
-  if thin.size > 0 and confidence is not none {
-    fail Withheld { reason: :thin_history, steps: thin }
-  }
+  is_start = starts(steps, counted)
+  splits = splits_from(steps, history, is_start)
+  has_chances = allows_chances(steps, history, is_start, confidence)
 
+  // Find the blanks that are enough on average, and add any that the confidence needs.
   waiting = steps.map(step => counted.at(step.name))
-  at_first_step = List.filled_by(steps.size, at => if at == 0 { 1 } else { 0 })
-  one_blank = follow(steps, splits, at_first_step)
-  underway = follow(steps, splits, waiting)
-  expected = underway.finished.plus(fraction.whole(counted.finished))
-  on_average = blanks_needed(quantity, expected, one_blank.finished)
-  odds = if thin.size > 0 { none } else { outlook_of(quantity, splits, waiting, counted.finished) }
-  blanks = blanks_to_be_sure(confidence, odds, on_average, one_blank.finished)
-  surplus = surplus_with(quantity, expected, one_blank.finished, blanks)
-  visits =
-    List.filled_by(steps.size, at => underway.visits[at].plus(one_blank.visits[at].times(blanks)))
+  averages = averages_of(steps, splits, waiting, counted.finished)
+  on_average = blanks_needed(quantity, averages.expected, averages.per_blank)
+  odds = if has_chances { outlook_of(quantity, splits, waiting, counted.finished) } else { none }
+  blanks = blanks_to_be_sure(confidence, odds, on_average, averages.per_blank)
+  surplus = surplus_with(quantity, averages.expected, averages.per_blank, blanks)
 
-  made = Forecast {
-    blanks_to_start: blanks,
-    is_enough: blanks == 0,
-    confidence,
-    chance_now: odds?.chance_with(0),
-    chance_with_blanks: odds?.chance_with(blanks),
-
-    // Rounded down, so that an order which falls just short doesn't look as if it were met.
-    expected_finished: amount(expected, :floor),
-    expected_surplus: amount(surplus, :floor),
-    yield_per_blank: Yield.units(
-      one_blank.finished.in_parts(1_000_000, :half_even) else panic("a yield is at most 1")
-    ),
-    benches: by_bench(steps, waiting, visits),
-    steps: List.filled_by(steps.size, at => StepLoad {
-      step: steps[at].name,
-      bench: steps[at].bench,
-      inspected: rates.inspected(steps[at], history),
-      waiting: waiting[at],
-      visits: amount(visits[at], :half_even),
-    }),
-  }
-
-  proof more_blanks_still_meet(quantity, expected, one_blank.finished, on_average, blanks)
-  proof more_blanks_still_meet(quantity, expected, one_blank.finished, 0, on_average - 1)
-
-  // The figures are right for the code's own fractions, and those equal what the chances say.
-  prove made.has_figures_for(quantity, expected, one_blank.finished, surplus)
-  proof enough_shows_in_hundredths(made, quantity, expected, one_blank.finished, surplus)
-  prove splits == in_force
-  prove is_thin or identical(odds, outlook_of(quantity, in_force, piles, counted.finished))
-  prove every chances: Chances {
-    if chances.fit(in_force) {
-      made.agrees_with(chances, steps, quantity, counted)
-        and (blanks > on_average or not made.has_one_to_spare(chances, steps, quantity, counted))
-    }
-  } by {
-    prove chances.fit(splits)
-    one_blank_has_the_first_chance(chances, at_first_step)
-    adding_a_whole(
-      expected,
-      underway.finished,
-      counted.finished,
-      chances.of(waiting),
-      chances.bottom,
-    )
-    figures_agree(made, expected, one_blank.finished, surplus, chances, steps, quantity, counted)
-  }
-
+  plan = Plan { averages, blanks, surplus, confidence, odds }
+  made = plan.shown(steps, history, waiting)
+  proof reply_agrees(made, plan, on_average, splits, steps, quantity, counted)
   made
 }
 
@@ -177,9 +129,29 @@ pub fn for_underway(drawn: Route, history: History, piles: Map<Text, Int>) -> Li
 }
 
 fn splits_from(steps: [Step], history: History, is_start: [Bool]) -> List<Split> {
+  require is_start.size == steps.size, steps.size <= route.max_steps
+  claim fails == doubts.is_reached(:no_rate, steps, history, is_start)
+  claim if succeeds { result == rates.splits_in_force(steps, history) }
+  claim if fails Withheld { reason, steps: named } {
+    reason == :no_rate and doubts.are_named(named, :no_rate, steps, history, is_start)
+  }
+
   unrated = doubts.reachable(:no_rate, steps, history, is_start)
   if unrated.size > 0 { fail Withheld { reason: :no_rate, steps: unrated } }
   rates.splits(steps, history)
+}
+
+// A thin step hides the chances, and a confidence can't be reached without them.
+fn allows_chances(
+  steps: [Step],
+  history: History,
+  is_start: [Bool],
+  confidence: Confidence?,
+) -> Bool {
+  thin = doubts.reachable(:thin, steps, history, is_start)
+  if thin.size == 0 { return true }
+  if confidence is not none { fail Withheld { reason: :thin_history, steps: thin } }
+  false
 }
 
 // ## What the claims mean

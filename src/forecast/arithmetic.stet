@@ -1,6 +1,56 @@
 // Works out an order's figures. They aren't rounded until they go into the reply.
 part of forecast
 
+// What becomes of an order's pieces on average, and of one more blank. `expected` is how many of
+// those started will be finished in the end, and `per_blank` is that blank's chance of it.
+data Averages {
+  expected: Fraction,
+  per_blank: Fraction,
+  visits: List<Fraction>,
+  visits_per_blank: List<Fraction>,
+}
+
+fn averages_of(steps: [Step], splits: [Split], waiting: [Int], finished: Int) -> Averages {
+  require splits.size > 0, waiting.size == splits.size
+  claim if fails { fails Withheld { reason: :endless_loop, .. } }
+  claim if succeeds { result.agree_with(splits, waiting, finished) }
+
+  at_first_step = List.filled_by(splits.size, at => if at == 0 { 1 } else { 0 })
+  one_blank = follow(steps, splits, at_first_step)
+  underway = follow(steps, splits, waiting)
+  expected = underway.finished.plus(fraction.whole(finished))
+  prove every chances: Chances {
+    if chances.fit(splits) {
+      expected.equals(finished * chances.bottom + chances.of(waiting), chances.bottom)
+        and one_blank.finished.equals(chances.tops[0], chances.bottom)
+    }
+  } by {
+    one_blank_has_the_first_chance(chances, at_first_step)
+    adding_a_whole(expected, underway.finished, finished, chances.of(waiting), chances.bottom)
+  }
+
+  Averages {
+    expected,
+    per_blank: one_blank.finished,
+    visits: underway.visits,
+    visits_per_blank: one_blank.visits,
+  }
+}
+
+// Whether they're what any chances that fit the splits would give.
+spec fn Averages.agree_with(self, splits: [Split], waiting: [Int], finished: Int) -> Bool {
+  opaque
+
+  require splits.size > 0, waiting.size == splits.size
+
+  every chances: Chances {
+    if chances.fit(splits) {
+      @expected.equals(finished * chances.bottom + chances.of(waiting), chances.bottom)
+        and @per_blank.equals(chances.tops[0], chances.bottom)
+    }
+  }
+}
+
 fn follow(steps: [Step], splits: [Split], waiting: [Int]) -> Flow {
   flow.follow(splits, waiting) catch trapped {
     fail Withheld { reason: :endless_loop, steps: route.names_of(steps, trapped.is_trap) }
@@ -16,6 +66,7 @@ spec fn is_met(quantity: Int, expected: Fraction, per_blank: Fraction, blanks: I
 
 // The fewest blanks that bring the expected finished pieces up to the quantity.
 fn blanks_needed(quantity: Quantity, expected: Fraction, per_blank: Fraction) -> Int {
+  claim if fails Withheld { reason, .. } { reason == :too_large or reason == :nothing_finishes }
   claim if succeeds {
     result >= 0 and is_met(quantity, expected, per_blank, result)
   }

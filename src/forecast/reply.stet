@@ -26,6 +26,76 @@ pub data Forecast is Json {
   steps: List<StepLoad>,
 }
 
+// The blanks to start for an order, and what they come to.
+data Plan {
+  averages: Averages,
+  blanks: Int,
+  surplus: Fraction,
+  confidence: Confidence?,
+  odds: Outlook?,
+}
+
+fn Plan.shown(self, steps: [Step], history: History, waiting: [Int]) -> Forecast {
+  claim if fails { fails Withheld { reason: :too_large, .. } }
+  claim if succeeds {
+    result.blanks_to_start == @blanks
+      and result.is_enough == (@blanks == 0)
+      and result.confidence == @confidence
+      and result.chance_now == @odds?.chance_with(0)
+      and result.chance_with_blanks == @odds?.chance_with(@blanks)
+      and result.is_rounded_from(@averages.expected, @averages.per_blank, @surplus)
+  }
+
+  visits = List.filled_by(
+    steps.size,
+    at => @averages.visits[at].plus(@averages.visits_per_blank[at].times(@blanks)),
+  )
+
+  Forecast {
+    blanks_to_start: @blanks,
+    is_enough: @blanks == 0,
+    confidence: @confidence,
+    chance_now: @odds?.chance_with(0),
+    chance_with_blanks: @odds?.chance_with(@blanks),
+
+    // Rounded down, so that an order which falls just short doesn't look as if it were met.
+    expected_finished: amount(@averages.expected, :floor),
+    expected_surplus: amount(@surplus, :floor),
+    yield_per_blank: Yield.units(
+      @averages.per_blank.in_parts(1_000_000, :half_even) else panic("a yield is at most 1")
+    ),
+    benches: by_bench(steps, waiting, visits),
+    steps: List.filled_by(steps.size, at => StepLoad {
+      step: steps[at].name,
+      bench: steps[at].bench,
+      inspected: rates.inspected(steps[at], history),
+      waiting: waiting[at],
+      visits: amount(visits[at], :half_even),
+    }),
+  }
+}
+
+spec fn Forecast.is_rounded_from(
+  self,
+  expected: Fraction,
+  per_blank: Fraction,
+  surplus: Fraction,
+) -> Bool {
+  opaque
+
+  fraction.is_floor(@expected_surplus.units, surplus.top.value() * 100, surplus.bottom.value())
+    and fraction.is_floor(
+      @expected_finished.units,
+      expected.top.value() * 100,
+      expected.bottom.value(),
+    )
+    and fraction.is_nearest(
+      @yield_per_blank.units,
+      per_blank.top.value() * 1_000_000,
+      per_blank.bottom.value(),
+    )
+}
+
 fn amount(figure: Fraction, rounding: Round) -> Amount {
   if figure.in_parts(100, rounding) is some(hundredths) and hundredths <= max_figure * 100 {
     return Amount.units(hundredths)

@@ -1,5 +1,55 @@
 part of forecast
 
+// The figures are right for the code's own fractions, and those equal what the chances say.
+// `on_average` is the fewest blanks that are enough on average.
+proof fn reply_agrees(
+  made: Forecast,
+  plan: Plan,
+  on_average: Int,
+  splits: [Split],
+  steps: [Step],
+  quantity: Int,
+  counted: Pieces,
+) {
+  spec expected = plan.averages.expected
+  spec per_blank = plan.averages.per_blank
+  spec surplus = plan.surplus
+  spec blanks = made.blanks_to_start
+
+  require splits.size == steps.size, steps.size > 0
+  require plan.averages.agree_with(
+    splits,
+    steps.map(step => counted.at(step.name)),
+    counted.finished,
+  )
+  require on_average >= 0, is_met(quantity, expected, per_blank, on_average)
+  require if on_average > 0 {
+    not is_met(quantity, expected, per_blank, on_average - 1)
+      and not is_met(quantity, expected, per_blank, 0)
+  }
+
+  require blanks == on_average or (blanks > on_average and per_blank.top.value() > 0)
+  require made.is_enough == (on_average == 0 and reaches(made.chance_now, made.confidence))
+  require is_surplus(surplus, quantity, expected, per_blank, blanks)
+  require made.is_rounded_from(expected, per_blank, surplus)
+
+  claim made.is_enough
+    == (made.expected_finished.units >= quantity * 100
+      and reaches(made.chance_now, made.confidence))
+  claim every chances: Chances {
+    if chances.fit(splits) {
+      made.agrees_with(chances, steps, quantity, counted)
+        and (blanks > on_average or not made.has_one_to_spare(chances, steps, quantity, counted))
+    }
+  } by {
+    figures_agree(made, expected, per_blank, surplus, chances, steps, quantity, counted)
+  }
+
+  more_blanks_still_meet(quantity, expected, per_blank, on_average, blanks)
+  prove made.has_figures_for(quantity, expected, per_blank, surplus)
+  enough_shows_in_hundredths(made, quantity, expected, per_blank, surplus)
+}
+
 // What `agrees_with` says, but in terms of the fractions that the code worked out.
 spec fn Forecast.has_figures_for(
   self,
@@ -16,21 +66,7 @@ spec fn Forecast.has_figures_for(
     and @is_enough
       == (is_met(quantity, expected, per_blank, 0) and reaches(@chance_now, @confidence))
     and is_surplus(surplus, quantity, expected, per_blank, blanks)
-    and fraction.is_floor(
-      @expected_surplus.units,
-      surplus.top.value() * 100,
-      surplus.bottom.value(),
-    )
-    and fraction.is_floor(
-      @expected_finished.units,
-      expected.top.value() * 100,
-      expected.bottom.value(),
-    )
-    and fraction.is_nearest(
-      @yield_per_blank.units,
-      per_blank.top.value() * 1_000_000,
-      per_blank.bottom.value(),
-    )
+    and @is_rounded_from(expected, per_blank, surplus)
 }
 
 proof fn enough_shows_in_hundredths(
