@@ -124,68 +124,6 @@ pub fn Route.step_named(self, name: Str) -> read Step? {
   @steps.first_where(step => step.name == name)
 }
 
-// Whether a drawing has a step of this name with all of these arrows, in any order, and with no
-// stated rate above 0 for any other.
-pub spec fn has_same_work(steps: [Step], step: Step) -> Bool {
-  opaque
-
-  any same in steps {
-    same.name == step.name
-      and (every place in step.sends_to { same.sends_to.has(place) })
-      and every place in same.sends_to { step.sends_to.has(place) or stated_rate(same, place) == 0 }
-  }
-}
-
-// The names of this route's steps whose work a later drawing changes. It drops them, takes one of
-// their arrows away, or states a rate above 0 for a new one.
-pub fn Route.steps_changed_in(self, later: Route) -> List<Text> {
-  claim every name: Text {
-    result.has(name)
-      == any step in @steps { step.name == name and not has_same_work(later.steps, step) }
-  }
-
-  names_of(@steps, @steps.map(step => not later.keeps(step)))
-}
-
-// Drawing more arrows from a step, with no rate above 0 for them, never costs it its history.
-pub proof fn more_arrows_cost_nothing(
-  earlier: Route,
-  later: Route,
-  was: Int,
-  now: Int,
-  added: [Name],
-) {
-  require 0 <= was < earlier.steps.size, 0 <= now < later.steps.size
-
-  spec before = earlier.steps[was]
-  spec after = later.steps[now]
-
-  require after.name == before.name
-  require every place: Name {
-    after.sends_to.has(place) == (before.sends_to.has(place) or added.has(place))
-  }
-
-  require if after.rates is some(stated) {
-    every place, rate in stated {
-      if added.has(place) { rate.units == 0 }
-    }
-  }
-
-  claim not earlier.steps_changed_in(later).has(before.name)
-
-  names_differ(earlier.steps)
-}
-
-fn Route.keeps(self, step: Step) -> Bool {
-  claim result == has_same_work(@steps, step)
-
-  proof names_differ(@steps)
-  same = @step_named(step.name) else return false
-  (earlier, later) = (Set.of(step.sends_to), Set.of(same.sends_to))
-  later.has_all(earlier)
-    and same.sends_to.all(place => earlier.has(place) or same.stated(place) == 0)
-}
-
 pub proof fn names_differ(steps: [Step]) {
   require every step in steps { makes_sense(step, steps) }
   claim every later in 0..steps.size {

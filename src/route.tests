@@ -49,24 +49,3 @@ test "a route has up to 100 steps" {
   expect Route(line_of(100)).steps.size == 100
   expect Route(line_of(101)) fails Flaw.step_count
 }
-
-test "a step is changed by a lost arrow, and not by their order or its rates" {
-  earlier = Route([step("a", ["b", "scrap"]), step("b", ["finished"])])
-  last = earlier.steps[1]
-  expect earlier.steps_changed_in(Route([last, step("a", ["scrap", "b"], [("b", 1)])])) == []
-  expect earlier.steps_changed_in(Route([step("a", ["b"]), last])) == ["a"]
-  expect earlier.steps_changed_in(Route([step("a", ["b", "a", "finished"]), last])) == ["a"]
-  expect earlier.steps_changed_in(Route([last])) == ["a"]
-}
-
-fn is_changed_by_two_more_arrows(rates: [(Str, Rate)]?) -> Bool {
-  later = Route([step("a", ["scrap", "finished", "a"], rates)])
-  Route([step("a", ["finished"])]).steps_changed_in(later) == ["a"]
-}
-
-test "a new arrow only changes its step if it's given a rate above 0" {
-  expect not is_changed_by_two_more_arrows(none)
-  expect not is_changed_by_two_more_arrows([("finished", 1)])
-  expect not is_changed_by_two_more_arrows([("finished", 1), ("scrap", 0), ("a", 0)])
-  expect is_changed_by_two_more_arrows([("finished", 0.9999), (each("scrap", "a"), 0.0001)])
-}
