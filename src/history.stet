@@ -43,10 +43,10 @@ pub fn take_back(edit tx: Tx, route_id: Int, inspection_id: Int, step: Str, move
 pub fn forget(edit tx: Tx, route_id: Int, earlier: Route, later: Route, named: [Text]) {
   recorded = load(edit tx, route_id)
   steps = redrawing.steps_to_forget(earlier, later, recorded, named) catch lost {
-    fail refusals.about_step(
+    fail refusals.about_names(
       error.conflict(code: "history_lost"),
-      `These steps would lose their history, and aren't named in forget: {step}.`,
-      lost.steps.join(", "),
+      `These steps would lose their history, and aren't named in forget: {names}.`,
+      lost.steps,
     )
   }
 

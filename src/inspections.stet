@@ -98,7 +98,7 @@ fn check_report(drawn: Route, report: Report) {
   step = drawn.step_named(report.step) else fail refusals.unknown_step(report.step)
   for place, _ in report.sent {
     if not step.sends_to.has(place) {
-      fail refusals.about_step(
+      fail refusals.about_arrow(
         error.new(422, code: "no_arrow"),
         `The route has no arrow from {step} to {place}.`,
         step.name,

@@ -1,4 +1,4 @@
-// Turns a failure into its response. A refusal that names a step has the name as a value of its
+// Turns a failure into its response. A refusal that names something has the name as a value of its
 // sentence, since an error's own message is logged and can't hold what a caller wrote.
 import error
 import json
@@ -26,13 +26,24 @@ fn fill_in(sentence: Str, values: [(Text, Text)]) -> Text {
 
 expect fill_in(`From {a} to {b}.`, [("a", `{b}`), ("b", "x")]) == `From {b} to x.`
 
-pub fn about_step(
+// The sentence has a `{step}`.
+pub fn about_step(take failure: error.Error, sentence: Literal, step: Str) -> error.Error {
+  error.with_sentence(failure, sentence, [("step", step)])
+}
+
+// The sentence has a `{step}`, and the `{place}` that it sends to.
+pub fn about_arrow(
   take failure: error.Error,
   sentence: Literal,
   step: Str,
-  place: Str = "",
+  place: Str,
 ) -> error.Error {
   error.with_sentence(failure, sentence, [("step", step), ("place", place)])
+}
+
+// The sentence has `{names}`, where they're listed.
+pub fn about_names(take failure: error.Error, sentence: Literal, names: [Text]) -> error.Error {
+  error.with_sentence(failure, sentence, [("names", names.join(", "))])
 }
 
 pub fn unknown_step(name: Str) -> error.Error {

@@ -123,11 +123,15 @@ fn refusal_for(flaw: Flaw) -> error.Error {
     :step_count => error.new(422, "A route has 1 to {route.max_steps} steps.", code: "bad_route")
     :reserved_name(step) => refusals.about_step(bad, `No step may be called {step}.`, step)
     :repeated_name(step) => refusals.about_step(bad, `Two steps are called {step}.`, step)
-    :unknown_place(step, place) =>
-      refusals.about_step(bad, `The step {step} sends to {place}, which isn't a step.`, step, place)
+    :unknown_place(step, place) => refusals.about_arrow(
+      bad,
+      `The step {step} sends to {place}, which isn't a step.`,
+      step,
+      place,
+    )
     :repeated_arrow(step, place) =>
-      refusals.about_step(bad, `The step {step} lists {place} twice.`, step, place)
-    :rate_without_arrow(step, place) => refusals.about_step(
+      refusals.about_arrow(bad, `The step {step} lists {place} twice.`, step, place)
+    :rate_without_arrow(step, place) => refusals.about_arrow(
       bad,
       `The step {step} has a rate for {place}, but doesn't send there.`,
       step,
@@ -135,10 +139,10 @@ fn refusal_for(flaw: Flaw) -> error.Error {
     )
     :rates_not_whole(step) =>
       refusals.about_step(bad, `The rates of {step} don't add up to 1.`, step)
-    :no_way_out(steps) => refusals.about_step(
+    :no_way_out(steps) => refusals.about_names(
       error.new(422, code: "no_way_out"),
-      `These steps can't lead to completion or scrap: {step}.`,
-      steps.join(", "),
+      `These steps can't lead to completion or scrap: {names}.`,
+      steps,
     )
   }
 }
