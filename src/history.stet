@@ -1,6 +1,5 @@
 // A running total of the pieces that have gone along each arrow, so that an estimate doesn't slow
 // down as inspections pile up.
-import error
 import json { Json }
 import sql { Row }
 import server/db { Tx }
@@ -9,9 +8,7 @@ import server/verbs { Verbs }
 import ./access { Bearer }
 import ./pieces { Move }
 import ./rates { History, Source }
-import ./redrawing
-import ./refusals
-import ./route { Route, Share, Step }
+import ./route { Share, Step }
 import ./routes
 
 pub fn add_routes(edit router: http.Router<Bearer>) {
@@ -39,17 +36,8 @@ pub fn take_back(edit tx: Tx, route_id: Int, inspection_id: Int, step: Str, move
   }
 }
 
-// For a redrawing. It fails if a step that isn't named would lose any pieces from its history.
-pub fn forget(edit tx: Tx, route_id: Int, earlier: Route, later: Route, named: [Text]) {
-  recorded = load(edit tx, route_id)
-  steps = redrawing.steps_to_forget(earlier, later, recorded, named) catch lost {
-    fail refusals.about_names(
-      error.conflict(code: "history_lost"),
-      `These steps would lose their history, and aren't named in forget: {names}.`,
-      lost.steps,
-    )
-  }
-
+// These steps begin their history again.
+pub fn forget(edit tx: Tx, route_id: Int, steps: [Text]) {
   tx.execute("delete from {access.tallies()} where route_id = {route_id} and step = any({steps})")
 }
 

@@ -11,6 +11,7 @@ import ./access { Bearer, Routes }
 import ./history
 import ./names { Name }
 import ./orders
+import ./redrawing
 import ./refusals
 import ./route { Flaw, Route, Step }
 
@@ -60,30 +61,22 @@ fn draw(manager: Staff<Bearer>, edit tx: Tx, new: Drawing) -> Created<Drawn> {
 // The new drawing applies at once to all of the route's orders. Steps are matched by name.
 fn redraw(manager: Staff<Bearer>, edit tx: Tx, id: Id<Routes>, new: Redrawing) -> Drawn {
   access.hold_token(edit tx, http.caller_of_staff(manager))
-  (earlier, accepted) = (load(edit tx, id.value), accept(new.steps))
-  named = new.forget else []
-  if named.first_where(name => earlier.step_named(name) is none) is some(unknown) {
-    fail refusals.unknown_step(unknown)
+  (earlier, named) = (load(edit tx, id.value), new.forget else [])
+
+  // Each of these may refuse the redrawing, and their order is a rule in NOTES.md. Lost history is
+  // last, so that a manager is never asked to give up history for a drawing that can't be saved.
+  accepted = accept(new.steps)
+  check_steps_are_on(earlier, named)
+  check_name_is_free(edit tx, id, new.name)
+  check_no_piece_is_stranded(edit tx, id.value, accepted)
+  recorded = history.load(edit tx, id.value)
+  forgotten = redrawing.steps_to_forget(earlier, accepted, recorded, named) catch lost {
+    fail history_lost(lost.steps)
   }
 
-  if tx.one<Int>("select id from {access.routes()} where name = {new.name} and id <> {id}")
-      is not none {
-    fail name_taken()
-  }
+  history.forget(edit tx, id.value, forgotten)
 
-  for step in orders.steps_in_use(edit tx, id.value) {
-    if accepted.step_named(step) is none {
-      fail refusals.about_step(
-        error.conflict(code: "step_in_use"),
-        `Pieces are waiting at {step}, so it has to stay.`,
-        step,
-      )
-    }
-  }
-
-  history.forget(edit tx, id.value, earlier, accepted, named)
-
-  // The check above can't see a route that's being drawn with this name at the same moment.
+  // The name was free, but a route may be being drawn with it at this same moment.
   _ = tx.try_execute("""
     update {access.routes_for_manager(manager)} set name = {new.name}, drawing = {to_save(accepted)}
     where id = {id}
@@ -92,6 +85,38 @@ fn redraw(manager: Staff<Bearer>, edit tx: Tx, id: Id<Routes>, new: Redrawing) -
   }
 
   Drawn { id, name: new.name, steps: accepted.steps }
+}
+
+fn check_steps_are_on(drawn: Route, names: [Text]) {
+  if names.first_where(name => drawn.step_named(name) is none) is some(unknown) {
+    fail refusals.unknown_step(unknown)
+  }
+}
+
+// Saving the route would find a taken name too, but only after the refusals that have to follow it.
+fn check_name_is_free(edit tx: Tx, id: Id<Routes>, name: Name) {
+  other = tx.one<Int>("select id from {access.routes()} where name = {name} and id <> {id}")
+  if other is not none { fail name_taken() }
+}
+
+fn check_no_piece_is_stranded(edit tx: Tx, id: Int, later: Route) {
+  for step in orders.steps_in_use(edit tx, id) {
+    if later.step_named(step) is none {
+      fail refusals.about_step(
+        error.conflict(code: "step_in_use"),
+        `Pieces are waiting at {step}, so it has to stay.`,
+        step,
+      )
+    }
+  }
+}
+
+fn history_lost(steps: [Text]) -> error.Error {
+  refusals.about_names(
+    error.conflict(code: "history_lost"),
+    `These steps would lose their history, and aren't named in forget: {names}.`,
+    steps,
+  )
 }
 
 fn to_save(accepted: Route) -> json.AsText<SavedSteps> {
