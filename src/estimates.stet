@@ -8,13 +8,11 @@ import server/slots
 import server/verbs { Verbs }
 import ./access { Bearer }
 import ./forecast { Forecast, Withheld }
-import ./history
 import ./orders
 import ./outlook { Confidence }
 import ./pieces { Pieces, Quantity }
 import ./query
-import ./rates { History }
-import ./route { Route }
+import ./rates { RatedRoute }
 import ./routes
 import ./workload { Underway, Workload }
 
@@ -33,15 +31,16 @@ pub type Estimate = estimated(Forecast) | withheld(Withheld)
 pub Estimate is Json { tag = :member("status") }
 
 pub fn estimate(
-  drawn: Route,
-  recorded: History,
+  rated: RatedRoute,
   quantity: Quantity,
   counted: Pieces,
   confidence: Confidence?,
 ) -> Estimate {
-  :estimated(forecast.for_order(drawn, recorded, quantity, counted, confidence) catch why {
+  made = forecast.for_order(rated.drawn, rated.history, quantity, counted, confidence) catch why {
     return :withheld(why)
-  })
+  }
+
+  :estimated(made)
 }
 
 data Wanted is http.Query { quantity: Quantity }
@@ -61,21 +60,21 @@ fn for_route(
   query.refuse_other_names(request, ["quantity", "confidence"])
   (quantity, confidence) = (wanted.read().quantity, trial.read().confidence)
   orders.check_confidence(confidence, quantity)
-  (drawn, recorded) = db.snapshot(tx => (routes.load(edit tx, id), history.load(edit tx, id)))
-  request.compute(() => estimate(drawn, recorded, quantity, Pieces(), confidence))
+  rated = db.snapshot(tx => routes.load_rated(edit tx, id))
+  request.compute(() => estimate(rated, quantity, Pieces(), confidence))
 }
 
 fn for_order(_: SignedIn<Bearer>, request: http.Request, id: Int, trial: Later<Trial>) -> Estimate {
   query.refuse_other_names(request, ["confidence"])
   tried = trial.read().confidence
-  (order, drawn, recorded) = db.snapshot(tx => {
+  (order, rated) = db.snapshot(tx => {
     found = orders.load(edit tx, id)
-    (found, routes.load(edit tx, found.route_id), history.load(edit tx, found.route_id))
+    (found, routes.load_rated(edit tx, found.route_id))
   })
 
   orders.check_confidence(tried, order.quantity)
   confidence = tried else order.confidence
-  request.compute(() => estimate(drawn, recorded, order.quantity, order.pieces, confidence))
+  request.compute(() => estimate(rated, order.quantity, order.pieces, confidence))
 }
 
 // This can hold a connection for seconds, so only a few run at once. That leaves the rest for the
@@ -88,9 +87,8 @@ fn for_workshop(_: SignedIn<Bearer>, request: http.Request) -> Workload {
 fn estimate_benches(request: http.Request) -> Workload {
   work = db.snapshot(tx => {
     var found = List<Underway>()
-    for route_id, waiting in orders.waiting_by_route(edit tx) {
-      (drawn, recorded) = (routes.load(edit tx, route_id), history.load(edit tx, route_id))
-      found.push(Underway { route_id, drawn, history: recorded, waiting })
+    for route_id, piles in orders.piles_by_route(edit tx) {
+      found.push(Underway { route_id, rated: routes.load_rated(edit tx, route_id), piles })
     }
 
     found

@@ -52,8 +52,8 @@ data StepRates is Json { step: Text, source: Source, inspected: Int, rates: Map<
 data RouteRates is Json { steps: List<StepRates> }
 
 fn show_rates(_: SignedIn<Bearer>, edit tx: Tx, id: Int) -> RouteRates {
-  (drawn, recorded) = (routes.load(edit tx, id), load(edit tx, id))
-  RouteRates { steps: drawn.steps.map(step => rates_at(step, recorded)) }
+  rated = routes.load_rated(edit tx, id)
+  RouteRates { steps: rated.drawn.steps.map(step => rates_at(step, rated.history)) }
 }
 
 // These are rounded to be read. An estimate uses the exact ones.

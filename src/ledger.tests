@@ -7,7 +7,7 @@ import server/test_db
 import ./forecast
 import ./names { Name }
 import ./pieces { Pieces }
-import ./rates { History }
+import ./rates { History, RatedRoute }
 import ./route { Route, Step }
 import ./workload { Underway }
 import ./workshop { manager }
@@ -285,9 +285,10 @@ pub fn Ledger.check_estimates(self) {
   var work = List<Underway>()
   for route_id, steps in @drawings {
     expect workshop.route_estimate(route_id, quantity).body == @estimate(route_id, Pieces())
-    waiting = Map.of(Station.all, at => (Text(at.name), @held_on_route(route_id, at.name)))
-    if waiting.values().sum() > 0 {
-      work.push(Underway { route_id, drawn: Route(steps), history: @history(route_id), waiting })
+    piles = Map.of(Station.all, at => (Text(at.name), @held_on_route(route_id, at.name)))
+    if piles.values().sum() > 0 {
+      rated = RatedRoute { drawn: Route(steps), history: @history(route_id) }
+      work.push(Underway { route_id, rated, piles })
     }
   }
 

@@ -115,7 +115,7 @@ pub fn steps_in_use(edit tx: Tx, route_id: Int) -> List<Text> {
 data RoutePile is Row { route_id: Int, step: Text, pieces: Int }
 
 // For each route that has pieces in progress, how many of all its orders' are at each step.
-pub fn waiting_by_route(edit tx: Tx) -> Map<Int, Map<Text, Int>> {
+pub fn piles_by_route(edit tx: Tx) -> Map<Int, Map<Text, Int>> {
   var by_route = Map<Int, Map<Text, Int>>()
   for pile in tx.all<RoutePile>("""
     select route_id, step, sum(pieces)::bigint as pieces

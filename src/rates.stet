@@ -9,6 +9,9 @@ import ./route { Route, Step, stated_rate }
 // How many pieces have gone from a step to a place, over all of a route's orders.
 pub type History = Map<(Text, Text), Size>
 
+// A route with its history, which is all that its rates come from.
+pub data RatedRoute { drawn: Route, history: History }
+
 // Until a step's history has this many pieces, its stated rates stand in for those that it lacks.
 // With no stated rates and a choice of arrows, it's thin until then.
 pub const full_history = 100

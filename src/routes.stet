@@ -11,6 +11,7 @@ import ./access { Bearer, Routes }
 import ./history
 import ./names { Name }
 import ./orders
+import ./rates { RatedRoute }
 import ./redrawing
 import ./refusals
 import ./route { Flaw, Route, Step }
@@ -43,6 +44,10 @@ data Stored is Row { id: Id<Routes>, name: Text, drawing: json.AsText<SavedSteps
 pub fn load(edit tx: Tx, id: Int) -> Route {
   stored = tx.find<Stored>(access.routes(), id) else fail error.not_found("There's no such route.")
   Route(stored.drawing.value.steps) catch _ { panic("only a route that was accepted is saved") }
+}
+
+pub fn load_rated(edit tx: Tx, id: Int) -> RatedRoute {
+  RatedRoute { drawn: load(edit tx, id), history: history.load(edit tx, id) }
 }
 
 fn draw(manager: Staff<Bearer>, edit tx: Tx, new: Drawing) -> Created<Drawn> {

@@ -9,11 +9,10 @@ import server/slots
 import server/verbs { Verbs }
 import ./access { Bearer }
 import ./estimates { Estimate }
-import ./history
 import ./orders { Order }
 import ./outlook
 import ./query
-import ./rates { History }
+import ./rates { RatedRoute }
 import ./route { Route }
 import ./routes
 
@@ -72,8 +71,6 @@ fn find_page(
   }
 }
 
-data RatedRoute { drawn: Route, history: History }
-
 // Some unfinished orders and their routes, all as they were at one moment.
 data OrderBatch { orders: List<Order> = [], routes: Map<Int, RatedRoute> = Map(), next: Text? }
 
@@ -90,11 +87,7 @@ fn load_batch(edit tx: Tx, after: Text?) -> OrderBatch {
   for order in page.items {
     id = order.route_id
     if not batch.routes.has(id) {
-      batch.routes[id] = RatedRoute {
-        drawn: routes.load(edit tx, id),
-        history: history.load(edit tx, id),
-      }
-
+      batch.routes[id] = routes.load_rated(edit tx, id)
       route_bytes += bytes_for(batch.route_of(order).drawn)
     }
 
@@ -129,8 +122,7 @@ fn OrderBatch.route_of(self, order: Order) -> read RatedRoute {
 }
 
 fn OrderBatch.estimate(self, order: Order) -> Estimate {
-  rated = @route_of(order)
-  estimates.estimate(rated.drawn, rated.history, order.quantity, order.pieces, order.confidence)
+  estimates.estimate(@route_of(order), order.quantity, order.pieces, order.confidence)
 }
 
 fn OrderBatch.first_shortfalls(self, most: Int) -> List<Shortfall> {

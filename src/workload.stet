@@ -2,11 +2,10 @@
 import json { Json }
 import ./doubts
 import ./forecast { Amount, BenchLoad, Reason }
-import ./rates { History }
-import ./route { Route }
+import ./rates { RatedRoute }
 
-// One route's pieces in progress, over all its orders. `waiting` has those at each step.
-pub data Underway { route_id: Int, drawn: Route, history: History, waiting: Map<Text, Int> }
+// One route's pieces in progress, over all its orders. `piles` has those at each step.
+pub data Underway { route_id: Int, rated: RatedRoute, piles: Map<Text, Int> }
 
 // `visits` is none if the bench is on a route whose estimate is withheld, since a total that left
 // that route out would look too light. So benches are ranked by `least_visits`, in which each piece
@@ -21,25 +20,21 @@ pub Bench is Json {
 pub data WithheldRoute is Json { route_id: Int, reason: Reason, steps: List<Text> }
 pub data Workload is Json { benches: List<Bench>, withheld: List<WithheldRoute> }
 
+spec fn Underway.starts(self) -> [Bool] { forecast.has_pieces(@rated.drawn.steps, @piles) }
+
 // Whether a piece in progress can reach a step that has no history or stated rate.
 spec fn Underway.reaches_no_rate(self) -> Bool {
-  doubts.is_reached(:no_rate, @drawn.steps, @history, forecast.has_pieces(@drawn.steps, @waiting))
+  doubts.is_reached(:no_rate, @rated.drawn.steps, @rated.history, @starts())
 }
 
 spec fn Underway.is_listed_as(self, listed: WithheldRoute) -> Bool {
   listed.route_id == @route_id
     and listed.reason == :no_rate
-    and doubts.are_named(
-      listed.steps,
-      :no_rate,
-      @drawn.steps,
-      @history,
-      forecast.has_pieces(@drawn.steps, @waiting),
-    )
+    and doubts.are_named(listed.steps, :no_rate, @rated.drawn.steps, @rated.history, @starts())
 }
 
 spec fn Underway.uses_bench(self, bench: Str) -> Bool {
-  any step in @drawn.steps { step.bench == bench }
+  any step in @rated.drawn.steps { step.bench == bench }
 }
 
 pub fn of(work: [Underway]) -> Workload {
@@ -71,7 +66,8 @@ pub fn of(work: [Underway]) -> Workload {
       }
     }
 
-    loads = some(forecast.for_underway(part.drawn, part.history, part.waiting)) catch why {
+    rated = part.rated
+    loads = some(forecast.for_underway(rated.drawn, rated.history, part.piles)) catch why {
       withheld.push(WithheldRoute { route_id: part.route_id, reason: why.reason, steps: why.steps })
       none
     }
@@ -102,16 +98,16 @@ fn add_route(edit benches: Map<Text, Bench>, part: Underway, loads: List<BenchLo
       == (is_unknown(old benches, bench) or (loads is none and part.uses_bench(bench)))
   }
 
-  for done, step in part.drawn.steps {
+  for done, step in part.rated.drawn.steps {
     invariant is_by_name(benches)
     invariant every bench: Text {
       is_unknown(benches, bench)
         == (is_unknown(old benches, bench)
-          or (loads is none and any at in 0..done { part.drawn.steps[at].bench == bench }))
+          or (loads is none and any at in 0..done { part.rated.drawn.steps[at].bench == bench }))
     }
 
     edit total = benches.get_or_insert(step.bench, Bench { bench: step.bench, visits: some(0) })
-    waiting = part.waiting.get(step.name) else 0
+    waiting = part.piles.get(step.name) else 0
     total.waiting += waiting
     if loads is none {
       total.visits = none

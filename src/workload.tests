@@ -9,9 +9,11 @@ const benches_of: [[Str; 4]; 2] = [
 fn underway(route_id: Int, steps: [Drawn], setup: Setup) -> Underway {
   Underway {
     route_id,
-    drawn: rounds.route_of(steps, setup, benches_of[route_id]),
-    history: rounds.history_of(steps, setup),
-    waiting: Map.of([0, 1, 2, 3], at => ("{at}", Int(steps[at].waiting))),
+    rated: RatedRoute {
+      drawn: rounds.route_of(steps, setup, benches_of[route_id]),
+      history: rounds.history_of(steps, setup),
+    },
+    piles: Map.of([0, 1, 2, 3], at => ("{at}", Int(steps[at].waiting))),
   }
 }
 
