@@ -1,10 +1,8 @@
 // The routes that give estimates. Each reads one snapshot, and lets go of the database before it
 // computes, since a large route's equations can take a while.
-import error
 import json { Json }
 import server/db
 import server/http { Later, SignedIn }
-import server/slots
 import server/verbs { Verbs }
 import ./access { Bearer }
 import ./forecast { Forecast, Withheld }
@@ -14,6 +12,7 @@ import ./pieces { Pieces, Quantity }
 import ./query
 import ./rates { RatedRoute }
 import ./routes
+import ./turns
 import ./workload { Underway, Workload }
 
 pub fn add_routes(edit router: http.Router<Bearer>) {
@@ -77,11 +76,8 @@ fn for_order(_: SignedIn<Bearer>, request: http.Request, id: Int, trial: Later<T
   request.compute(() => estimate(rated, order.quantity, order.pieces, confidence))
 }
 
-// This can hold a connection for seconds, so only a few run at once. That leaves the rest for the
-// inspectors, and one person can't have every turn.
 fn for_workshop(_: SignedIn<Bearer>, request: http.Request) -> Workload {
-  slots.run_when_free("benches", () => 4, 20s, max_per_tenant: 3, () => estimate_benches(request))
-    else fail error.new(429, "Too many are asking for the benches. Try again soon.", code: "busy")
+  turns.run("benches", () => estimate_benches(request))
 }
 
 fn estimate_benches(request: http.Request) -> Workload {

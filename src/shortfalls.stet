@@ -1,11 +1,9 @@
 // Lists the unfinished orders that need more blanks, or can't be estimated. Only an order's
 // estimate can tell, so this reads and estimates them a batch at a time, until it has a page.
-import error
 import json { Json }
 import server/db { Page, PageRequest, Tx }
 import server/http { Later, SignedIn }
 import server/owned
-import server/slots
 import server/verbs { Verbs }
 import ./access { Bearer }
 import ./estimates { Estimate }
@@ -15,6 +13,7 @@ import ./query
 import ./rates { RatedRoute }
 import ./route { Route }
 import ./routes
+import ./turns
 
 pub fn add_routes(edit router: http.Router<Bearer>) {
   router.with(http.Options { cpu: 30s }, group => group.read("GET /shortfalls", list))
@@ -26,7 +25,6 @@ data Shortfall is Json { order: orders.Shown, estimate: Estimate }
 // seen. So it ends with what it has after half of that, which leaves time for a slow last batch.
 const time_for_page = 15s
 
-// As with the benches, only a few run at once, which leaves connections for the inspectors.
 fn list(
   _: SignedIn<Bearer>,
   request: http.Request,
@@ -35,14 +33,7 @@ fn list(
   query.refuse_other_names(request, ["limit", "after"])
   wanted = paging.read().page()
   deadline = Clock.monotonic() + time_for_page
-  slots.run_when_free("shortfalls", () => 4, 20s, max_per_tenant: 3, () => {
-    find_page(request, wanted, deadline)
-  })
-    else fail error.new(
-      429,
-      "Too many are asking for the shortfalls. Try again soon.",
-      code: "busy",
-    )
+  turns.run("shortfalls", () => find_page(request, wanted, deadline))
 }
 
 fn find_page(

@@ -70,15 +70,19 @@ test "someone who asks for the benches too often is told so, and others still ge
   with_server(() => {
     asma = add_account("Asma")
     slow_down_estimates()
-    (statuses, others) = tasks.all(
-      () => tasks.map_index(60, max_tasks: 60, _ => asma.get("/benches").status()),
+    (replies, others) = tasks.all(
+      () => tasks.map_index(60, max_tasks: 60, _ => asma.get("/benches")),
       () => {
         wait(1s)
         manager().with_timeout(2s).get("/benches")
       },
     )
 
-    expect Set.of(statuses) == Set.of([200, 429]) and others.status() == 200
+    expect Set.of(replies.map(reply => reply.status())) == Set.of([200, 429])
+    expect replies.any(
+      reply => reply.contains("Too many are asking for the benches. Try again soon.")
+    )
+    expect others.status() == 200
     expect asma.get("/benches").status() == 200
   })
 }
