@@ -258,10 +258,10 @@ and confidence.
 - That an estimate is given whenever one can be: the solver's answer passes its check, and the
   reasons other than `no_rate` and `thin_history` are only given when they apply. Also the visits to
   each step and bench, and which bench is busiest. The tests use worked examples, a model that moves
-  pieces a round at a time (src/rounds.tests), and a second solver in test/workshop.py.
+  pieces a round at a time (src/rounds.tests), and a second solver in test/workshop/second_methods.py.
 - That a chance is within a billionth of the true one before it's rounded, and that exact ties hold.
   It's worked out in floats. The tests compare it with an exact model that takes pieces one by one
-  (src/one_by_one.tests), and at full size with a second method in test/workshop.py.
+  (src/one_by_one.tests), and at full size with a second method in test/workshop/second_methods.py.
 - That the history equals the inspections that still count, and that estimates are made from it and
   from the right pieces. The server runs beside a plain ledger (src/ledger.tests), through generated
   mixes of starting, correcting, recording, voiding and redrawing. Postgres doesn't check this, since

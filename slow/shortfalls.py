@@ -7,11 +7,12 @@ It takes minutes, so the gate doesn't run it. After `stet build`:
 """
 import itertools
 import sys
-import time
 from pathlib import Path
 
 sys.path.insert(0, str(Path(__file__).parent.parent / "test"))
-from workshop import ENDS, add_order, call, copy_order, fill_every_step, long_names, run, sql
+from workshop.client import ENDS, add_order, call, fill_every_step, follow_shortfalls, long_names
+from workshop.database import copy_order, sql
+from workshop.servers import run
 
 # A page ends after 15 seconds, and a request is stopped after 30. A page that ran on for long would
 # be stopped on a slower machine, or after it had waited 20 seconds for its turn.
@@ -45,16 +46,10 @@ def fill_books(size, has_long_names, is_enough):
 def extreme_books():
     for shape in itertools.product([2, 25, 50, 100], [False, True], [False, True]):
         sql("; ".join(f"delete from {table}" for table in ["tally", "inspection", "pile", "work_order", "route"]))
-        short, listed, after, times = fill_books(*shape), [], "", []
-        while after is not None:
-            began = time.monotonic()
-            page = call("GET", f"/shortfalls?after={after}")
-            times.append(time.monotonic() - began)
-            listed += [item["order"]["id"] for item in page["items"]]
-            after = page.get("next")
-
-        print(f"{shape}: {len(times)} pages, and the slowest took {max(times):.1f} s")
-        assert listed == short and max(times) < MOST_SECONDS, shape
+        short = fill_books(*shape)
+        listed, seconds = follow_shortfalls()
+        print(f"{shape}: {len(seconds)} pages, and the slowest took {max(seconds):.1f} s")
+        assert listed == short and max(seconds) < MOST_SECONDS, shape
 
 
 run(extreme_books)

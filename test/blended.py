@@ -5,7 +5,9 @@ import random
 from collections import Counter
 from fractions import Fraction
 
-from workshop import ENDS, add_order, call, chances_of_finishing, run, timed
+from workshop.client import ENDS, add_order, call, timed
+from workshop.second_methods import chances_of_finishing
+from workshop.servers import run
 
 
 def largest_blended_route():

@@ -8,7 +8,9 @@ from concurrent.futures import ThreadPoolExecutor
 from fractions import Fraction
 from threading import Barrier
 
-from workshop import ENDS, add_order, call, chances_of_finishing, check_chances, fill_every_step, run, send, timed
+from workshop.client import ENDS, add_order, call, fill_every_step, send, timed
+from workshop.second_methods import chances_of_finishing, check_chances
+from workshop.servers import run
 
 
 def busy_shift():

@@ -1,6 +1,8 @@
 #!/usr/bin/env python3
 """Follows the built server's shortfalls over routes that wouldn't all fit in one request's memory."""
-from workshop import ENDS, add_order, call, copy_order, follow_shortfalls, long_names, run
+from workshop.client import ENDS, add_order, call, follow_shortfalls, long_names
+from workshop.database import copy_order
+from workshop.servers import run
 
 
 def routes_with_long_names():
@@ -17,7 +19,9 @@ def routes_with_long_names():
     orders = copy_order(order, 259, with_route=True)
     first = call("GET", "/shortfalls?limit=1")
     assert [item["order"]["id"] for item in first["items"]] == [order] and first["next"]
-    assert follow_shortfalls("a page of routes with long names") == orders
+    listed, seconds = follow_shortfalls()
+    print(f"routes with long names: {len(seconds)} pages, and the slowest took {max(seconds):.2f} s")
+    assert listed == orders
 
 
 run(routes_with_long_names)

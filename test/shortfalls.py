@@ -5,7 +5,9 @@ import time
 from collections import Counter
 from concurrent.futures import ThreadPoolExecutor
 
-from workshop import ENDS, add_order, call, chances_of_finishing, check_chances, fill_every_step, run, timed
+from workshop.client import ENDS, add_order, call, fill_every_step, timed
+from workshop.second_methods import chances_of_finishing, check_chances
+from workshop.servers import run
 
 
 def many_orders():
