@@ -70,8 +70,11 @@ const batch_size = 250
 // A request may use 256 MiB. This leaves room for one more route, the orders and the page itself.
 const max_route_bytes = 32 << 20
 
-// A batch ends early once its routes fill their share of memory, or it's about as much work as one
-// order on the largest route, so that it doesn't run far past the deadline.
+// This is about one order on the largest route, which takes a second. See `work_for`.
+const max_work = route.max_steps.pow(4)
+
+// A batch ends early once its routes fill their share of memory, or it has so much work that
+// more could run far past the deadline.
 fn load_batch(edit tx: Tx, after: Text?) -> OrderBatch {
   page = orders.unfinished(edit tx, PageRequest { after, limit: batch_size })
   var batch = OrderBatch { next: page.next }, work = 0, route_bytes = 0
@@ -84,7 +87,7 @@ fn load_batch(edit tx: Tx, after: Text?) -> OrderBatch {
 
     batch.orders.push(order)
     work += work_for(order, batch.route_of(order).drawn)
-    if route_bytes >= max_route_bytes or work >= route.max_steps.pow(4) {
+    if route_bytes >= max_route_bytes or work >= max_work {
       batch.next = orders.cursor_after(edit tx, order.id.value)
       break
     }
@@ -93,19 +96,29 @@ fn load_batch(edit tx: Tx, after: Text?) -> OrderBatch {
   batch
 }
 
+// A rough allowance for what an arrow takes besides its names' letters: the four texts that hold
+// them, its rate, its count, and its entries in two maps.
+const bytes_per_arrow = 256
+
 // About the most memory that a route and its history take. An arrow's place is named in `sends_to`,
 // the stated rates and the history, which also names its step.
 fn bytes_for(drawn: Route) -> Int {
   drawn.steps.sum(
-    step => step.bench.size + step.sends_to.sum(place => 256 + step.name.size + 3 * place.size)
+    step => step.bench.size
+      + step.sends_to.sum(place => bytes_per_arrow + step.name.size + 3 * place.size)
   )
 }
 
-// Solving the loops grows with the route's steps. The chances grow with the quantity, for each step
-// that has pieces.
+// About how long an order's estimate takes at worst. The two kinds of work can be added because a
+// unit of either was measured at about 10 ns, to within a factor of two.
 fn work_for(order: Order, drawn: Route) -> Int {
-  has_chances = order.quantity <= outlook.max_quantity
-  drawn.steps.size.pow(4) + if has_chances { order.quantity * order.pieces.waiting.size } else { 0 }
+  // Solving the loops takes steps³ operations, on numbers whose digits also grow with the steps.
+  solving = drawn.steps.size.pow(4)
+  if order.quantity > outlook.max_quantity { return solving }
+
+  // For each step that has pieces, the chances multiply every pair of counts from two spreads. Each
+  // spread's width grows with the square root of the quantity.
+  solving + order.quantity * order.pieces.waiting.size
 }
 
 fn OrderBatch.route_of(self, order: Order) -> read RatedRoute {
