@@ -26,7 +26,6 @@ fn averages_of(steps: [Step], splits: [Split], waiting: [Int], finished: Int) ->
     }
   } by {
     one_blank_has_the_first_chance(chances, at_first_step)
-    adding_a_whole(expected, underway.finished, finished, chances.of(waiting), chances.bottom)
   }
 
   Averages {

@@ -46,8 +46,6 @@ proof fn reply_agrees(
   }
 
   more_blanks_still_meet(quantity, expected, per_blank, on_average, blanks)
-  prove made.has_figures_for(quantity, expected, per_blank, surplus)
-  enough_shows_in_hundredths(made, quantity, expected, per_blank, surplus)
 }
 
 // What `agrees_with` says, but in terms of the fractions that the code worked out.
@@ -67,19 +65,6 @@ spec fn Forecast.has_figures_for(
       == (is_met(quantity, expected, per_blank, 0) and reaches(@chance_now, @confidence))
     and is_surplus(surplus, quantity, expected, per_blank, blanks)
     and @is_rounded_from(expected, per_blank, surplus)
-}
-
-proof fn enough_shows_in_hundredths(
-  made: Forecast,
-  quantity: Int,
-  expected: Fraction,
-  per_blank: Fraction,
-  surplus: Fraction,
-) {
-  require made.has_figures_for(quantity, expected, per_blank, surplus)
-  claim made.is_enough
-    == (made.expected_finished.units >= quantity * 100
-      and reaches(made.chance_now, made.confidence))
 }
 
 // The code's fractions equal the chances', though their bottoms differ.
@@ -180,12 +165,6 @@ proof fn rounds_alike(figure: Fraction, top: Int, bottom: Int, parts: Int, count
     == fraction.is_floor(count, top * parts, bottom)
   claim fraction.is_nearest(count, own_top, own_bottom)
     == fraction.is_nearest(count, top * parts, bottom)
-}
-
-proof fn adding_a_whole(sum: Fraction, figure: Fraction, number: Int, top: Int, bottom: Int) {
-  require sum.equals(figure.top.value() + number * figure.bottom.value(), figure.bottom.value())
-  require figure.equals(top, bottom)
-  claim sum.equals(number * bottom + top, bottom)
 }
 
 proof fn one_blank_has_the_first_chance(chances: Chances, counts: [Int]) {
