@@ -37,8 +37,8 @@
   where pieces are waiting, which gets a 409 `step_in_use`.
 - A redrawing with several mistakes is refused for the first of these: a flaw in the drawing,
   `unknown_step`, `name_taken`, `step_in_use` and `history_lost`.
-- `forget` may be null or empty, or name a step twice. Any other text in it gets `unknown_step`,
-  even one that couldn't be a name. `POST /routes` doesn't take it.
+- `forget` may be null or empty, or name a step twice. Any text in it that isn't a step gets
+  `unknown_step`, even one that couldn't be a name. `POST /routes` doesn't take it.
 
 ### Orders and inspections
 
